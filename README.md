@@ -1,0 +1,3 @@
+# damp
+
+A Stet package that lays a coarse thermal image over an ordinary photograph.

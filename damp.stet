@@ -1,0 +1,3 @@
+// Lays a coarse thermal image over an ordinary photograph.
+
+pub module
