@@ -1,0 +1,71 @@
+// The two kinds of image: a picture in color, and a grid of temperatures. Both are stored a row at
+// a time from the top left, with no padding.
+
+// With sides up to this size, the alignment's products fit in 128 bits, and the sum of a column of
+// bytes fits in 32.
+pub const max_side = 1 << 24
+
+pub type Side = Int where 1 <= it <= max_side
+
+// In hundredths of a degree Celsius, so 1850 is 18.50 °C.
+pub type Temperature = i16
+
+pub data Color { red: u8, green: u8, blue: u8 }
+pub data Point { x: Int, y: Int }
+
+pub type BadImage = side_out_of_range(Int) | wrong_length(expected: Int, found: Int)
+
+pub BadImage is Shown {
+  fn text(self) -> Text {
+    match self {
+      :side_out_of_range(side) => "an image's sides must be from 1 to {max_side}, and not {side}"
+      :wrong_length(expected, found) => "the image needs {expected} values, and has {found}"
+    }
+  }
+}
+
+pub type Picture { pub readonly width: Side, pub readonly height: Side, pub readonly rgb: List<u8> }
+  where rgb.size == 3 * width * height
+
+// Takes three bytes for each pixel: red, green and blue.
+pub fn Picture.new(width: Int, height: Int, take rgb: List<u8>) -> Picture fails BadImage {
+  columns = side(width)
+  rows = side(height)
+  if rgb.size != 3 * columns * rows { fail :wrong_length(3 * columns * rows, rgb.size) }
+  Picture { width: columns, height: rows, rgb }
+}
+
+pub fn Picture.color_at(self, x: Int, y: Int) -> Color {
+  require 0 <= x < @width, 0 <= y < @height
+
+  at = 3 * (y * @width + x)
+  Color { red: @rgb[at], green: @rgb[at + 1], blue: @rgb[at + 2] }
+}
+
+pub fn Picture.row(self, y: Int) -> [u8] {
+  require 0 <= y < @height
+
+  @rgb.chunk(y, 3 * @width)
+}
+
+// What the heat camera's sensor read. Nothing can change a grid once it's made.
+pub type Grid {
+  pub readonly width: Side,
+  pub readonly height: Side,
+  pub readonly readings: List<Temperature>,
+} where readings.size == width * height
+
+pub fn Grid.new(width: Int, height: Int, take readings: List<Temperature>) -> Grid fails BadImage {
+  columns = side(width)
+  rows = side(height)
+  if readings.size != columns * rows { fail :wrong_length(columns * rows, readings.size) }
+  Grid { width: columns, height: rows, readings }
+}
+
+pub fn Grid.reading(self, column: Int, row: Int) -> Temperature {
+  require 0 <= column < @width, 0 <= row < @height
+
+  @readings[row * @width + column]
+}
+
+fn side(length: Int) -> Side fails BadImage { Side.of(length) else fail :side_out_of_range(length) }
