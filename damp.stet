@@ -2,13 +2,21 @@
 
 pub module
 
+import ./src/alignment
 import ./src/raster
-
-pub type Side = raster.Side
 
 pub type Picture = raster.Picture
 pub type Grid = raster.Grid
+pub type Side = raster.Side
 pub type Temperature = raster.Temperature
 pub type Color = raster.Color
 pub type Point = raster.Point
 pub type BadImage = raster.BadImage
+
+pub type Rig = alignment.Rig
+pub type Lens = alignment.Lens
+pub type Millimeters = alignment.Millimeters
+pub type Distance = alignment.Distance
+pub type Extent = alignment.Extent
+pub type Offset = alignment.Offset
+pub type BadAngle = alignment.BadAngle

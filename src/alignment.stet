@@ -1,0 +1,132 @@
+// Works out where each pixel of the photograph falls on the thermal grid.
+//
+// Both cameras are taken to be pinholes that face a flat wall squarely. So a pixel's column decides
+// the grid's column and its row decides the grid's row, and each axis is aligned by itself.
+
+import ./raster { Side }
+
+pub type Millimeters = Decimal(2)
+
+// The ranges reach well past any real rig, and keep the products below within 128 bits.
+pub type Distance = Millimeters where 1 <= it <= 1_000_000
+pub type Extent = Millimeters where 1 <= it <= 100_000
+pub type Offset = Millimeters where -100_000 <= it <= 100_000
+
+// One meter, in the hundredths of a millimeter that a length counts.
+const meter = 100_000
+
+// A field of view, as the size of the wall that the camera sees from one meter away.
+pub data Lens { width: Extent, height: Extent }
+
+pub data BadAngle { degrees: F64 }
+
+pub BadAngle is Shown {
+  fn text(self) -> Text {
+    "a field of view must be from 0.06 to 177.7 degrees, and not {@degrees}"
+  }
+}
+
+// Takes the horizontal and vertical fields of view, as a data sheet gives them.
+pub fn Lens.from_degrees(across: F64, down: F64) -> Lens fails BadAngle {
+  Lens { width: extent_of(across), height: extent_of(down) }
+}
+
+fn extent_of(degrees: F64) -> Extent fails BadAngle {
+  if not (0.06 <= degrees <= 177.7) { fail BadAngle { degrees } }
+  Millimeters.from_float(2000.0 * (degrees / 2.0).to_radians().tan(), :half_even)
+    else panic("the tangent of such an angle is small")
+}
+
+// How the two cameras are mounted. Right and down are as they appear in the photograph.
+pub data Rig {
+  photo: Lens,
+  thermal: Lens,
+
+  // Where the thermal lens is, measured from the photo lens.
+  offset_right: Offset = 0,
+  offset_down: Offset = 0,
+
+  // If the cameras aren't quite parallel, how far the thermal one's aim drifts in each meter.
+  drift_right: Offset = 0,
+  drift_down: Offset = 0,
+}
+
+// A position on the grid counts this many steps for each sample, from the grid's left or top edge.
+internal const steps = 256
+
+// One axis of the scene.
+internal data Geometry {
+  pixels: Side,
+  samples: Side,
+  photo_extent: Extent,
+  thermal_extent: Extent,
+  offset: Offset,
+  drift: Offset,
+  distance: Distance,
+}
+
+internal fn Rig.across(self, pixels: Side, samples: Side, distance: Distance) -> Geometry {
+  Geometry {
+    pixels,
+    samples,
+    photo_extent: @photo.width,
+    thermal_extent: @thermal.width,
+    offset: @offset_right,
+    drift: @drift_right,
+    distance,
+  }
+}
+
+internal fn Rig.down(self, pixels: Side, samples: Side, distance: Distance) -> Geometry {
+  Geometry {
+    pixels,
+    samples,
+    photo_extent: @photo.height,
+    thermal_extent: @thermal.height,
+    offset: @offset_down,
+    drift: @drift_down,
+    distance,
+  }
+}
+
+// Returns where the middle of a pixel falls on the grid, or none if it's beyond the thermal view.
+internal fn Geometry.position(self, pixel: Int) -> Size? {
+  require 0 <= pixel < @pixels
+
+  // These are lengths on the wall, from the point that the photo lens faces. They're all multiplied
+  // by 2 * pixels * meter, so that nothing is rounded until the end.
+  distance = i128(@distance.units)
+  point = i128(2 * pixel + 1 - @pixels) * @photo_extent.units * distance
+  view_middle = i128(2 * @pixels) * (@offset.units * meter + @drift.units * distance)
+  half_view = i128(@pixels) * @thermal_extent.units * distance
+
+  from_edge = point - view_middle + half_view
+  if from_edge < 0 or from_edge >= 2 * half_view { return none }
+  Size(from_edge * (@samples * steps) / (2 * half_view))
+}
+
+// The run of pixels that the thermal view covers on one axis, with each one's position on the grid.
+internal type Axis { pub readonly start: Size, pub readonly positions: List<Size> }
+
+// Returns none if the thermal view covers no pixel.
+internal fn Axis.of(geometry: Geometry) -> Axis? {
+  var start: Size = 0
+  while start < geometry.pixels and geometry.position(start) is none { start += 1 }
+
+  var positions = List<Size>()
+  for pixel in start..geometry.pixels {
+    position = geometry.position(pixel) else break
+    positions.push(position)
+  }
+
+  if positions.is_empty() { none } else { Axis { start, positions } }
+}
+
+internal fn Axis.size(self) -> Size { @positions.size }
+
+internal fn Axis.covers(self, pixel: Int) -> Bool { @start <= pixel < @start + @size() }
+
+// Returns the sample whose cell holds the middle of the pixel.
+internal fn Axis.sample_under(self, pixel: Int) -> Size? {
+  if @covers(pixel) { @positions[pixel - @start] / steps } else { none }
+}
