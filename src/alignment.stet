@@ -106,7 +106,11 @@ internal fn Geometry.position(self, pixel: Int) -> Size? {
 }
 
 // The run of pixels that the thermal view covers on one axis, with each one's position on the grid.
-internal type Axis { pub readonly start: Size, pub readonly positions: List<Size> }
+internal type Axis {
+  pub readonly start: Size,
+  pub readonly positions: List<Size>,
+  pub readonly samples: Side,
+}
 
 // Returns none if the thermal view covers no pixel.
 internal fn Axis.of(geometry: Geometry) -> Axis? {
@@ -119,7 +123,7 @@ internal fn Axis.of(geometry: Geometry) -> Axis? {
     positions.push(position)
   }
 
-  if positions.is_empty() { none } else { Axis { start, positions } }
+  if positions.is_empty() { none } else { Axis { start, positions, samples: geometry.samples } }
 }
 
 internal fn Axis.size(self) -> Size { @positions.size }
@@ -129,4 +133,14 @@ internal fn Axis.covers(self, pixel: Int) -> Bool { @start <= pixel < @start + @
 // Returns the sample whose cell holds the middle of the pixel.
 internal fn Axis.sample_under(self, pixel: Int) -> Size? {
   if @covers(pixel) { @positions[pixel - @start] / steps } else { none }
+}
+
+// Returns the start and end of the pixels in a sample's cell. If it has none, because it's smaller
+// than a pixel or beyond the photograph, that's the next pixel in view, or else the last.
+internal fn Axis.footprint(self, sample: Int) -> (Size, Size) {
+  require 0 <= sample < @samples
+
+  first = min(@positions.partition_point(position => position < sample * steps), @size() - 1)
+  end = @positions.partition_point(position => position < (sample + 1) * steps)
+  (@start + first, @start + max(end, first + 1))
 }

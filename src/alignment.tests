@@ -73,3 +73,12 @@ test "the largest numbers don't overflow" {
 
   expect geometry.position((1 << 24) - 1) == (1 << 24) * steps - steps / 2
 }
+
+test "every sample has a footprint, even one that holds no pixel" {
+  rig = Rig { photo: one_meter_square, thermal: one_meter_square, offset_right: 250 }
+  shifted = Axis.of(rig.across(8, 4, 1000)) else panic("the views overlap")
+  expect List.filled_by(4, i => shifted.footprint(i)) == [(2, 4), (4, 6), (6, 8), (7, 8)]
+
+  fine = Axis.of(rig.down(2, 4, 1000)) else panic("the views overlap")
+  expect List.filled_by(4, i => fine.footprint(i)) == [(0, 1), (0, 1), (1, 2), (1, 2)]
+}

@@ -1,0 +1,69 @@
+// Small scenes for the tests to share.
+
+import random
+import ./alignment { Axis, Extent, Lens, Millimeters, Rig }
+import ./raster { Color, Grid, Picture, Temperature }
+
+pub const square_lens = Lens { width: 1000, height: 1000 }
+
+// The two cameras see just the same part of the wall.
+pub const matched_rig = Rig { photo: square_lens, thermal: square_lens }
+
+pub fn gray(level: u8) -> Color { Color { red: level, green: level, blue: level } }
+
+pub fn picture_of(width: Int, height: Int, color_at: fn(Int, Int) -> Color) -> Picture {
+  var rgb = List<u8>()
+  for y in 0..height {
+    for x in 0..width {
+      color = color_at(x, y)
+      rgb.extend([color.red, color.green, color.blue])
+    }
+  }
+
+  Picture.new(width, height, rgb) catch e { panic("{e}") }
+}
+
+pub fn grid_of(width: Int, height: Int, reading_at: fn(Int, Int) -> Int) -> Grid {
+  readings = List.filled_by(width * height, i => Temperature(reading_at(i % width, i / width)))
+  Grid.new(width, height, readings) catch e { panic("{e}") }
+}
+
+pub data Scene { photo: Picture, grid: Grid, rig: Rig }
+
+// Either image may be the finer one or have the wider view, but from one meter they always overlap.
+pub fn random_scene(seed: u32) -> Scene {
+  var rng = random.new(seed)
+  contrast = [1, 20, 70, 256][rng.below(4)]
+  photo = picture_of(1 + rng.below(80), 1 + rng.below(40), (_, _) => Color {
+    red: u8(rng.below(contrast)),
+    green: u8(255 - rng.below(contrast)),
+    blue: u8(rng.below(contrast)),
+  })
+
+  (coldest, spread) =
+    [(1500, 600), (-2, 5), (-32_768, 3), (32_765, 3), (-32_768, 65_536)][rng.below(5)]
+
+  grid = grid_of(1 + rng.below(9), 1 + rng.below(9), (_, _) => coldest + rng.below(spread))
+  rig = Rig {
+    photo: square_lens,
+    thermal: Lens {
+      width: wide_enough(photo.width, edit rng),
+      height: wide_enough(photo.height, edit rng),
+    },
+    offset_right: Millimeters(rng.below(201) - 100),
+    offset_down: Millimeters(rng.below(201) - 100),
+  }
+
+  Scene { photo, grid, rig }
+}
+
+fn wide_enough(pixels: Int, edit rng: random.Rng) -> Extent {
+  Millimeters(300 + 1000 / pixels + rng.below(1200))
+}
+
+// Returns the columns and rows in view from one meter.
+pub fn axes_of(scene: Scene) -> (Axis, Axis) {
+  columns = Axis.of(scene.rig.across(scene.photo.width, scene.grid.width, 1000))
+  rows = Axis.of(scene.rig.down(scene.photo.height, scene.grid.height, 1000))
+  (columns else panic("the views overlap"), rows else panic("the views overlap"))
+}
