@@ -1,0 +1,117 @@
+import ./scenes { Scene, axes_of, gray, grid_of, matched_rig, picture_of, random_scene }
+
+fn enlarged(scene: Scene) -> List<Temperature> {
+  (columns, rows) = axes_of(scene)
+  enlarge(scene.photo, scene.grid, columns, rows)
+}
+
+// The four samples whose middles are nearest to a position, with the outer ones repeated.
+fn samples_around(position: Int, samples: Int) -> List<Int> {
+  before = (position - 128).floor_div(256)
+  [before - 1, before, before + 1, before + 2].map(sample => sample.clamp(0, samples - 1))
+}
+
+// Works out one pixel at a time, in numbers that can't wrap.
+fn plain_enlarged(scene: Scene) -> List<Int> {
+  (columns, rows) = axes_of(scene)
+  colors = guide.sample_colors(scene.photo, columns, rows)
+  var temperatures = List<Int>()
+  for y, down in rows.positions {
+    for x, across in columns.positions {
+      pixel = scene.photo.color_at(columns.start + x, rows.start + y)
+      var sum = 0, total = 0
+      for j, row in samples_around(down, scene.grid.height) {
+        for i, column in samples_around(across, scene.grid.width) {
+          near = Int(splines[(across + 128) % 256][i]) * splines[(down + 128) % 256][j]
+          weight = near * plain_likeness(pixel, colors[row][column]) / 65_536
+          sum += weight * scene.grid.reading(column, row)
+          total += weight
+        }
+      }
+
+      temperatures.push(sum.sign() * ((2 * sum.abs() + total) / (2 * total)))
+    }
+  }
+
+  temperatures
+}
+
+fn plain_likeness(a: Color, b: Color) -> Int {
+  distance =
+    (Int(a.red) - b.red).abs() + (Int(a.green) - b.green).abs() + (Int(a.blue) - b.blue).abs()
+  max(252 - 4 * distance, 0).pow(4) / 65_536 + 256
+}
+
+test "the vector code agrees with the plain version" (seed: u32) {
+  scene = random_scene(seed)
+  expect enlarged(scene).map(temperature => Int(temperature)) == plain_enlarged(scene)
+}
+
+test "a temperature is within the range of the samples around it" (seed: u32) {
+  scene = random_scene(seed)
+  (columns, rows) = axes_of(scene)
+  for at, temperature in enlarged(scene) {
+    beside = samples_around(columns.positions[at % columns.size()], scene.grid.width)
+    readings = samples_around(rows.positions[at / columns.size()], scene.grid.height)
+      .flat_map(row => beside.map(column => scene.grid.reading(column, row)))
+
+    expect readings.any(reading => reading <= temperature)
+    expect readings.any(reading => reading >= temperature)
+  }
+}
+
+test "the weights follow a B-spline" {
+  for step, weights in splines {
+    expect weights.sum(weight => Int(weight)) == 256
+    for i, weight in weights {
+      away = (F64(step) / 256.0 + 1.0 - F64(i)).abs()
+      exact = ((2.0 - away).powi(3) - 4.0 * max(1.0 - away, 0.0).powi(3)) / 6.0
+      expect (F64(weight) - 256.0 * exact).abs() < 1.5
+    }
+  }
+}
+
+test "an even wall stays even, at the ends of the range and under any photograph" {
+  reading = each(-32_768, -1, 1850, 32_767)
+  checks = each(0, 255)
+  photo = picture_of(70, 20, (x, y) => gray(u8((x + y) % 2 * checks)))
+  scene = Scene { photo, grid: grid_of(2, 2, (_, _) => reading), rig: matched_rig }
+  expect enlarged(scene).all(temperature => temperature == reading)
+}
+
+// A wall at 20 °C, which is 15 °C before the edge. Each sample reads the mean of its 12 pixels.
+fn wall_with_edge(edge: Int, is_upright: Bool, cold: Color, warm: Color) -> List<Temperature> {
+  reading = List.filled_by(6, sample => 2000 - 500 * (edge - 12 * sample).clamp(0, 12) / 12)
+  (width, height) = if is_upright { (6, 1) } else { (1, 6) }
+  photo = picture_of(12 * width, 12 * height, (x, y) => {
+    if (if is_upright { x } else { y }) < edge { cold } else { warm }
+  })
+
+  all = enlarged(Scene {
+    photo,
+    grid: grid_of(width, height, (x, y) => reading[x + y]),
+    rig: matched_rig,
+  })
+
+  List.filled_by(72, i => all[if is_upright { i } else { 12 * i }])
+}
+
+test "a cold patch stays inside an edge, wherever that cuts a sample" {
+  edge = each(24..36)
+
+  // The second pair are about as bright as each other.
+  (cold, warm) = each(
+    (gray(120), gray(180)),
+    (Color { red: 90, green: 150, blue: 120 }, Color { red: 190, green: 100, blue: 120 }),
+  )
+
+  for at, temperature in wall_with_edge(edge, each(true, false), cold, warm) {
+    if at < edge { expect temperature <= 1560 } else { expect temperature >= 1940 }
+  }
+}
+
+test "where the photograph shows no edge, the temperature changes smoothly" {
+  line = wall_with_edge(36, true, gray(150), gray(150))
+  expect line[0] == 1500 and line[71] == 2000
+  for at in 1..72 { expect 0 <= line[at] - line[at - 1] <= 35 }
+}
