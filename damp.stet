@@ -4,6 +4,10 @@ pub module
 
 import ./src/alignment
 import ./src/raster
+import ./src/survey
+
+pub type Survey = survey.Survey
+pub type NoOverlap = survey.NoOverlap
 
 pub type Picture = raster.Picture
 pub type Grid = raster.Grid
@@ -11,6 +15,7 @@ pub type Side = raster.Side
 pub type Temperature = raster.Temperature
 pub type Color = raster.Color
 pub type Point = raster.Point
+pub type Rect = raster.Rect
 pub type BadImage = raster.BadImage
 
 pub type Rig = alignment.Rig

@@ -11,7 +11,18 @@ pub type Side = Int where 1 <= it <= max_side
 pub type Temperature = i16
 
 pub data Color { red: u8, green: u8, blue: u8 }
+
+// A pixel, counted from 0 at the top left.
 pub data Point { x: Int, y: Int }
+
+pub data Rect { left: Int, top: Int, width: Size, height: Size }
+
+pub fn Rect.right(self) -> Int { @left + @width }
+pub fn Rect.bottom(self) -> Int { @top + @height }
+
+pub fn Rect.has(self, point: Point) -> Bool {
+  @left <= point.x < @right() and @top <= point.y < @bottom()
+}
 
 pub type BadImage = side_out_of_range(Int) | wrong_length(expected: Int, found: Int)
 

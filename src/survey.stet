@@ -1,0 +1,54 @@
+// A photograph and a thermal grid that have been aligned, with a temperature for each pixel in
+// view.
+
+import ./alignment { Axis, Distance, Rig }
+import ./enlarge { enlarge }
+import ./raster { Grid, Picture, Point, Rect, Temperature }
+
+pub type Survey {
+  pub readonly photo: Picture,
+  pub readonly grid: Grid,
+  columns: Axis,
+  rows: Axis,
+  temperatures: List<Temperature>,
+}
+
+pub data NoOverlap {}
+
+pub NoOverlap is Shown {
+  fn text(self) -> Text {
+    "at that distance, the thermal view covers none of the photograph"
+  }
+}
+
+// The distance is from the lenses to the wall.
+pub fn Survey.new(take photo: Picture, take grid: Grid, rig: Rig, distance: Distance) -> Survey
+    fails NoOverlap {
+  columns = Axis.of(rig.across(photo.width, grid.width, distance)) else fail NoOverlap {}
+  rows = Axis.of(rig.down(photo.height, grid.height, distance)) else fail NoOverlap {}
+  temperatures = enlarge(photo, grid, columns, rows)
+  Survey { photo, grid, columns, rows, temperatures }
+}
+
+// The part of the photograph that the heat camera saw.
+pub fn Survey.view(self) -> Rect {
+  Rect { left: @columns.start, top: @rows.start, width: @columns.size(), height: @rows.size() }
+}
+
+// Returns what the sensor read at a pixel of the photograph, or none beyond the thermal view.
+pub fn Survey.reading_at(self, point: Point) -> Temperature? {
+  @grid.reading(try @columns.sample_under(point.x), try @rows.sample_under(point.y))
+}
+
+// Returns the enlarged temperature, which is an estimate, or none beyond the thermal view.
+pub fn Survey.estimate_at(self, point: Point) -> Temperature? {
+  if not @view().has(point) { return none }
+  @estimates_in_row(point.y)[point.x - @columns.start]
+}
+
+// Returns the enlarged temperatures of one row of the photograph, from the view's left edge.
+internal fn Survey.estimates_in_row(self, y: Int) -> [Temperature] {
+  require @rows.covers(y)
+
+  @temperatures.chunk(y - @rows.start, @columns.size())
+}
