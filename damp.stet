@@ -3,11 +3,19 @@
 pub module
 
 import ./src/alignment
+import ./src/colors
 import ./src/raster
+import ./src/report
 import ./src/survey
 
 pub type Survey = survey.Survey
 pub type NoOverlap = survey.NoOverlap
+
+pub type Style = report.Style
+pub type Report = report.Report
+pub type BadStyle = report.BadStyle
+pub type Palette = colors.Palette
+pub type Scale = colors.Scale
 
 pub type Picture = raster.Picture
 pub type Grid = raster.Grid

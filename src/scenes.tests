@@ -2,7 +2,8 @@
 
 import random
 import ./alignment { Axis, Extent, Lens, Millimeters, Rig }
-import ./raster { Color, Grid, Picture, Temperature }
+import ./raster { Color, Grid, Picture, Point, Temperature }
+import ./survey { Survey }
 
 pub const square_lens = Lens { width: 1000, height: 1000 }
 
@@ -66,4 +67,14 @@ pub fn axes_of(scene: Scene) -> (Axis, Axis) {
   columns = Axis.of(scene.rig.across(scene.photo.width, scene.grid.width, 1000))
   rows = Axis.of(scene.rig.down(scene.photo.height, scene.grid.height, 1000))
   (columns else panic("the views overlap"), rows else panic("the views overlap"))
+}
+
+pub fn survey_of(scene: Scene) -> Survey {
+  Survey.new(scene.photo, scene.grid, scene.rig, 1000) catch e { panic("{e}") }
+}
+
+pub fn points_of(picture: Picture) -> List<Point> {
+  List.filled_by(picture.width * picture.height, i => {
+    Point { x: i % picture.width, y: i / picture.width }
+  })
 }

@@ -52,3 +52,14 @@ internal fn Survey.estimates_in_row(self, y: Int) -> [Temperature] {
 
   @temperatures.chunk(y - @rows.start, @columns.size())
 }
+
+// Returns the coldest and the warmest of the enlarged temperatures.
+internal simd fn Survey.extremes(self) -> (Temperature, Temperature) {
+  var coldest = @temperatures[0], warmest = @temperatures[0]
+  for temperature in @temperatures {
+    coldest = min(coldest, temperature)
+    warmest = max(warmest, temperature)
+  }
+
+  (coldest, warmest)
+}

@@ -1,0 +1,38 @@
+// Paints the thermal view over the photograph.
+
+import ./colors { Ramp }
+import ./raster { Temperature }
+import ./survey { Survey }
+
+// How many rows a core takes at a time.
+const band_height = 16
+
+// Fills the start of each row of `rgb`, whose rows are `stride` bytes apart.
+internal fn paint(survey: Survey, ramp: Ramp, edit rgb: [u8], stride: Size) {
+  require stride >= 3 * survey.photo.width, rgb.size == stride * survey.photo.height
+
+  view = survey.view()
+  rgb.parallel_chunks(stride * band_height, (first, edit band) => {
+    for i in 0..band.size / stride {
+      y = first / stride + i
+      edit row = band.chunk(i, stride)
+      row[..3 * survey.photo.width].copy_from(survey.photo.row(y))
+      if not (view.top <= y < view.bottom()) { continue }
+
+      // Only this part of the row is passed on, so nothing beyond the view can be painted.
+      edit in_view = row[3 * view.left..3 * view.right()]
+      colorize(survey.estimates_in_row(y), ramp, edit in_view)
+    }
+  })
+}
+
+fn colorize(temperatures: [Temperature], ramp: Ramp, edit rgb: [u8]) {
+  require rgb.size == 3 * temperatures.size
+
+  for x, temperature in temperatures {
+    color = ramp.color_of(temperature)
+    rgb[3 * x] = color.red
+    rgb[3 * x + 1] = color.green
+    rgb[3 * x + 2] = color.blue
+  }
+}
