@@ -4,6 +4,7 @@ pub module
 
 import ./src/alignment
 import ./src/colors
+import ./src/emboss
 import ./src/raster
 import ./src/report
 import ./src/survey
@@ -16,6 +17,7 @@ pub type Report = report.Report
 pub type BadStyle = report.BadStyle
 pub type Palette = colors.Palette
 pub type Scale = colors.Scale
+pub type Depth = emboss.Depth
 
 pub type Picture = raster.Picture
 pub type Grid = raster.Grid

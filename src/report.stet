@@ -1,7 +1,8 @@
 // Draws a survey as the picture that goes in an assessor's report.
 
 import ./colors { Palette, Ramp, Scale }
-import ./paint { paint }
+import ./emboss { Depth }
+import ./paint { Brush, paint, zoom_for }
 import ./raster { BadImage, Picture }
 import ./survey { Survey }
 
@@ -11,6 +12,8 @@ pub data Style {
   // Set this to compare several pictures, or to keep a radiator from using up the palette.
   // Otherwise the scale is fitted to the picture.
   scale: Scale? = none,
+
+  outlines: Depth = 100,
 }
 
 pub data Report { picture: Picture, scale: Scale }
@@ -31,7 +34,9 @@ pub fn Report.draw(survey: Survey, style: Style) -> Report fails BadStyle | BadI
   if scale.coldest >= scale.warmest { fail BadStyle.empty_scale }
 
   photo = survey.photo
+  ramp = Ramp.new(style.palette, scale)
+  brush = Brush { ramp, outlines: style.outlines, zoom: zoom_for(photo) }
   var rgb = List.filled(photo.rgb.size, u8(0))
-  paint(survey, Ramp.new(style.palette, scale), edit rgb, 3 * photo.width)
+  paint(survey, brush, edit rgb, 3 * photo.width)
   Report { picture: Picture.new(photo.width, photo.height, rgb), scale }
 }

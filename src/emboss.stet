@@ -1,0 +1,86 @@
+// Presses the photograph's outlines into the colors, as a light line on the brighter side of each
+// edge and a dark line on the other. Unlike light from one side, that shows edges at every angle.
+
+import ./raster { Picture }
+
+// How deep the outlines are, as a percentage of the usual depth.
+pub type Depth = Int where 0 <= it <= 400
+
+// Differences in brightness up to this are the photograph's grain, and aren't drawn.
+const grain = 12
+
+// The most that an outline changes a channel, so that some of its color always shows.
+const max_relief = 96
+
+// How many pixels away a pixel's neighbors are taken to be, which is how wide a line is.
+internal type Reach = Int where 1 <= it <= 1 << 16
+
+// Embosses part of a row. It keeps the brightness of that part, with `reach` more on each side, and
+// of the rows above and below it.
+internal type Embosser {
+  depth: Depth,
+  reach: Reach,
+  left: Size,
+  above: List<u8>,
+  middle: List<u8>,
+  below: List<u8>,
+}
+
+internal fn Embosser.new(depth: Depth, reach: Reach, left: Size, width: Size) -> Embosser {
+  above = List.filled(width, u8(0))
+  Embosser { depth, reach, left, above, middle: List.filled(width + 2 * reach, 0), below: above }
+}
+
+internal fn Embosser.press(edit self, photo: Picture, y: Int, edit rgb: [u8]) {
+  read_brightness(photo.row(max(y - @reach, 0)), @left, edit @above)
+  read_brightness(photo.row(y), @left - @reach, edit @middle)
+  read_brightness(photo.row(min(y + @reach, photo.height - 1)), @left, edit @below)
+  add_relief(@above, @middle, @below, @reach, @depth, edit rgb)
+}
+
+// Reads the pixels from `left` on. Those past either end of the row repeat the pixel at that end.
+simd fn read_brightness(row: [u8], left: Int, edit brightness: [u8]) {
+  start = max(-left, 0)
+  end = min(row.size / 3 - left, brightness.size)
+  rgb = row[3 * (left + start)..3 * (left + end)]
+  edit inside = brightness[start..end]
+  for x in 0..inside.size {
+    inside[x] =
+      u8((77 * u16(rgb[3 * x]) + 150 * u16(rgb[3 * x + 1]) + 29 * u16(rgb[3 * x + 2])) >> 8)
+  }
+
+  brightness[..start].fill(brightness[start])
+  brightness[end..].fill(brightness[end - 1])
+}
+
+simd fn add_relief(
+  above: [u8],
+  middle: [u8],
+  below: [u8],
+  reach: Reach,
+  depth: Depth,
+  edit rgb: [u8],
+) {
+  require below.size == above.size,
+    middle.size == above.size + 2 * reach,
+    rgb.size == 3 * above.size
+
+  gain = i16(depth * 32 / 100)
+  for x in 0..above.size {
+    around = i16(above[x]) + below[x] + middle[x] + middle[x + 2 * reach]
+    change = relief(4 * i16(middle[x + reach]) - around, gain)
+    for channel in 0..3 {
+      rgb[3 * x + channel] = u8((i16(rgb[3 * x + channel]) + change).clamp(0, 255))
+    }
+  }
+}
+
+// The contrast is how much brighter a pixel is than its four neighbors together, and the gain is in
+// sixteenths.
+inline fn relief(contrast: i16, gain: i16) -> i16 {
+  require -1020 <= contrast <= 1020, 0 <= gain <= 128
+
+  strength = (max(contrast, -contrast) - grain).clamp(0, 255)
+  height = min((strength * gain) >> 4, max_relief)
+  if contrast < 0 { -height } else { height }
+}
