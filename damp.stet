@@ -5,6 +5,7 @@ pub module
 import ./src/alignment
 import ./src/colors
 import ./src/emboss
+import ./src/hatch
 import ./src/raster
 import ./src/report
 import ./src/survey
@@ -18,6 +19,7 @@ pub type BadStyle = report.BadStyle
 pub type Palette = colors.Palette
 pub type Scale = colors.Scale
 pub type Depth = emboss.Depth
+pub type Margin = hatch.Margin
 
 pub type Picture = raster.Picture
 pub type Grid = raster.Grid

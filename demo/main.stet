@@ -1,6 +1,6 @@
 // Surveys a made-up room with a leak, and saves photo.png and report.png in the current folder.
 
-import damp { Report, Style, Survey }
+import damp { Point, Report, Style, Survey }
 import io
 import ./png
 import ./room
@@ -8,7 +8,7 @@ import ./room
 fn main() {
   survey =
     Survey.new(room.photograph(960, 720), room.thermal_image(80, 60), room.rig, room.distance)
-  report = Report.draw(survey, Style {})
+  report = Report.draw(survey, Style { dry_spot: Point { x: 480, y: 300 }, margin: 150 })
 
   io.save("photo.png", png.encode(survey.photo))
   io.save("report.png", png.encode(report.picture))

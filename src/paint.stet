@@ -2,25 +2,21 @@
 
 import ./colors { Ramp }
 import ./emboss { Depth, Embosser }
-import ./raster { Picture, Temperature }
+import ./hatch { Margin, Stripes, hatch }
+import ./raster { Temperature, Zoom }
 import ./survey { Survey }
 
 // How many rows a core takes at a time.
 const band_height = 16
 
-// How many pixels wide a dot of the drawing is, so that a report looks much the same whatever the
-// size of its photograph.
-internal type Zoom = Int where 1 <= it <= 1 << 16
-
-internal fn zoom_for(photo: Picture) -> Zoom { max(min(photo.width / 480, photo.height / 360), 1) }
-
-internal data Brush { ramp: Ramp, outlines: Depth, zoom: Zoom }
+internal data Brush { ramp: Ramp, outlines: Depth, dry: Temperature, margin: Margin, zoom: Zoom }
 
 // Fills the start of each row of `rgb`, whose rows are `stride` bytes apart.
 internal fn paint(survey: Survey, brush: Brush, edit rgb: [u8], stride: Size) {
   require stride >= 3 * survey.photo.width, rgb.size == stride * survey.photo.height
 
   view = survey.view()
+  stripes = Stripes.new(brush.zoom, view.width)
   rgb.parallel_chunks(stride * band_height, (first, edit band) => {
     var embosser = Embosser.new(brush.outlines, brush.zoom.ceil_div(2), view.left, view.width)
     for i in 0..band.size / stride {
@@ -31,8 +27,10 @@ internal fn paint(survey: Survey, brush: Brush, edit rgb: [u8], stride: Size) {
 
       // Only this part of the row is passed on, so nothing beyond the view can be painted.
       edit in_view = row[3 * view.left..3 * view.right()]
-      colorize(survey.estimates_in_row(y), brush.ramp, edit in_view)
+      temperatures = survey.estimates_in_row(y)
+      colorize(temperatures, brush.ramp, edit in_view)
       embosser.press(survey.photo, y, edit in_view)
+      hatch(temperatures, brush.dry, brush.margin, stripes.row(y), edit in_view)
     }
   })
 }

@@ -1,4 +1,5 @@
 import ./colors { Palette, Scale }
+import ./raster { Picture }
 import ./scenes {
   Scene, gray, grid_of, matched_rig, picture_of, points_of, random_scene, survey_of,
 }
@@ -9,13 +10,13 @@ fn painted(survey: Survey, brush: Brush) -> Picture {
   Picture.new(survey.photo.width, survey.photo.height, rgb) catch e { panic("{e}") }
 }
 
-test "without outlines, each pixel in view has its temperature's color" (
+test "without outlines or hatching, each pixel in view has its temperature's color" (
   seed: u32,
   palette: Palette,
 ) {
   survey = survey_of(random_scene(seed))
   ramp = Ramp.new(palette, Scale { coldest: -100, warmest: 2000 })
-  picture = painted(survey, Brush { ramp, outlines: 0, zoom: 1 })
+  picture = painted(survey, Brush { ramp, outlines: 0, dry: -32_768, margin: 0, zoom: 1 })
   for point in points_of(picture) {
     temperature = survey.estimate_at(point) else continue
     expect picture.color_at(point.x, point.y) == ramp.color_of(temperature)
@@ -26,7 +27,33 @@ test "an outline shows on a wall that's all one temperature, and changes nothing
   photo = picture_of(8, 1, (x, _) => gray(if x < 4 { 100 } else { 130 }))
   survey = survey_of(Scene { photo, grid: grid_of(2, 1, (_, _) => 0), rig: matched_rig })
   ramp = Ramp.new(:gray, Scale { coldest: -100, warmest: 100 })
-  picture = painted(survey, Brush { ramp, outlines: 100, zoom: 1 })
+  picture = painted(survey, Brush { ramp, outlines: 100, dry: -32_768, margin: 0, zoom: 1 })
   expect List.filled_by(8, x => picture.color_at(x, 0).red)
     == [127, 127, 127, 91, 163, 127, 127, 127]
+}
+
+test "stripes cover just what's cold enough, under any palette and scale" (
+  seed: u32,
+  palette: Palette,
+  outlines: Depth,
+  coldest: i8,
+  margin: u8,
+) {
+  survey = survey_of(random_scene(seed))
+  view = survey.view()
+  dry = survey.grid.readings[Int(seed) % survey.grid.readings.size]
+  ramp = Ramp.new(palette, Scale { coldest, warmest: 1700 })
+  brush = Brush { ramp, outlines, dry, margin, zoom: 1 }
+  hatched = painted(survey, brush)
+  bare = painted(survey, Brush { ..brush, dry: -32_768 })
+  for point in points_of(hatched) {
+    is_cold = survey.estimate_at(point) is some(estimate) and Int(estimate) + margin < dry
+    stripe = (point.x - view.left + point.y) % 7
+    expect hatched.color_at(point.x, point.y)
+      == if is_cold and stripe < 2 {
+        gray(u8(255 * stripe))
+      } else {
+        bare.color_at(point.x, point.y)
+      }
+  }
 }

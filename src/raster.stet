@@ -59,6 +59,12 @@ pub fn Picture.row(self, y: Int) -> [u8] {
   @rgb.chunk(y, 3 * @width)
 }
 
+// How many pixels wide a dot of the drawing is, so that a report looks much the same whatever the
+// size of its photograph.
+internal type Zoom = Int where 1 <= it <= 1 << 16
+
+internal fn Picture.zoom(self) -> Zoom { max(min(@width / 480, @height / 360), 1) }
+
 // What the heat camera's sensor read. Nothing can change a grid once it's made.
 pub type Grid {
   pub readonly width: Side,

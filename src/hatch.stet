@@ -1,0 +1,45 @@
+// Hatches what's colder than the dry spot. Nothing here knows about palettes or scales, and each
+// stripe is a black line beside a white one, so that it shows on any color.
+
+import ./raster { Temperature, Zoom }
+
+// A difference in temperature, in hundredths of a degree.
+pub type Margin = u16
+
+internal inline fn is_damp(temperature: Temperature, dry: Temperature, margin: Margin) -> Bool {
+  i32(dry) - temperature > i32(margin)
+}
+
+const black: u8 = 0
+const white: u8 = 255
+const clear: u8 = 1
+
+// One repeat of the pattern, in dots.
+const pattern = [black, white, clear, clear, clear, clear, clear]
+
+// The stripes for rows of some width. Each row starts one pixel further into them, so they slant.
+internal type Stripes { period: Size, inks: List<u8> }
+
+internal fn Stripes.new(zoom: Zoom, width: Size) -> Stripes {
+  period = pattern.size * zoom
+  Stripes { period, inks: List.filled_by(width + period, x => pattern[x % period / zoom]) }
+}
+
+internal fn Stripes.row(self, y: Size) -> [u8] { @inks[y % @period..][..@inks.size - @period] }
+
+internal simd fn hatch(
+  temperatures: [Temperature],
+  dry: Temperature,
+  margin: Margin,
+  inks: [u8],
+  edit rgb: [u8],
+) {
+  require inks.size == temperatures.size, rgb.size == 3 * temperatures.size
+
+  for x in 0..temperatures.size {
+    is_inked = is_damp(temperatures[x], dry, margin) & (inks[x] != clear)
+    for channel in 0..3 {
+      rgb[3 * x + channel] = if is_inked { inks[x] } else { rgb[3 * x + channel] }
+    }
+  }
+}
