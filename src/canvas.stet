@@ -1,0 +1,47 @@
+// A picture that's being drawn.
+
+import ./font
+import ./raster { Color, Point, Rect, Zoom }
+
+internal const black = Color { red: 0, green: 0, blue: 0 }
+internal const white = Color { red: 255, green: 255, blue: 255 }
+
+internal data Canvas { width: Size, height: Size, zoom: Zoom, rgb: List<u8> }
+
+// It starts black.
+internal fn Canvas.new(width: Size, height: Size, zoom: Zoom) -> Canvas {
+  Canvas { width, height, zoom, rgb: List.filled(3 * width * height, 0) }
+}
+
+// Returns the bytes of one of a rectangle's rows.
+internal fn Canvas.row(self, area: Rect, y: Int) -> edit [u8] {
+  require 0 <= area.left, area.right() <= @width, 0 <= y < @height
+
+  @rgb[3 * (y * @width + area.left)..3 * (y * @width + area.right())]
+}
+
+internal fn Canvas.fill(edit self, area: Rect, color: Color) {
+  for y in area.top..area.bottom() {
+    edit row = @row(area, y)
+    for x in 0..area.width {
+      row.chunk(x, 3).copy_from([color.red, color.green, color.blue])
+    }
+  }
+}
+
+// In pixels.
+internal fn Canvas.width_of(self, text: Str) -> Size { font.width_of(text) * @zoom }
+
+// Writes in white, from the text's top left corner. All of it has to fit, since a number that was
+// cut short would read as another.
+internal fn Canvas.write(edit self, text: Str, corner: Point) {
+  for i, character in text.char_list() {
+    for y in 0..font.glyph_height {
+      for x in 0..font.glyph_width {
+        if not font.has_dot(character, x, y) { continue }
+        left = corner.x + (i * font.advance + x) * @zoom
+        @fill(Rect { left, top: corner.y + y * @zoom, width: @zoom, height: @zoom }, white)
+      }
+    }
+  }
+}
