@@ -35,7 +35,7 @@ internal fn paint(survey: Survey, brush: Brush, edit rgb: [u8], stride: Size) {
   })
 }
 
-fn colorize(temperatures: [Temperature], ramp: Ramp, edit rgb: [u8]) {
+internal fn colorize(temperatures: [Temperature], ramp: Ramp, edit rgb: [u8]) {
   require rgb.size == 3 * temperatures.size
 
   for x, temperature in temperatures {

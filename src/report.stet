@@ -1,8 +1,10 @@
 // Draws a survey as the picture that goes in an assessor's report.
 
+import ./canvas { Canvas }
 import ./colors { Palette, Ramp, Scale }
 import ./emboss { Depth }
 import ./hatch { Margin }
+import ./legend
 import ./paint { Brush, paint }
 import ./raster { BadImage, Picture, Point }
 import ./survey { Survey }
@@ -23,6 +25,7 @@ pub data Style {
   outlines: Depth = 100,
 }
 
+// The picture has the photograph at its top left, and the scale below that.
 pub data Report { picture: Picture, scale: Scale }
 
 pub type BadStyle = out_of_view(Point) | empty_scale
@@ -38,14 +41,17 @@ pub BadStyle is Shown {
 
 pub fn Report.draw(survey: Survey, style: Style) -> Report fails BadStyle | BadImage {
   dry = survey.reading_at(style.dry_spot) else fail BadStyle.out_of_view(style.dry_spot)
-  (coldest, warmest) = survey.extremes()
-  scale = style.scale else Scale.around(coldest, warmest)
+  extremes = survey.extremes()
+  scale = style.scale else Scale.around(extremes.coldest, extremes.warmest)
   if scale.coldest >= scale.warmest { fail BadStyle.empty_scale }
 
   photo = survey.photo
   ramp = Ramp.new(style.palette, scale)
   brush = Brush { ramp, outlines: style.outlines, dry, margin: style.margin, zoom: photo.zoom() }
-  var rgb = List.filled(photo.rgb.size, u8(0))
-  paint(survey, brush, edit rgb, 3 * photo.width)
-  Report { picture: Picture.new(photo.width, photo.height, rgb), scale }
+
+  width = max(photo.width, legend.min_width * brush.zoom)
+  var canvas = Canvas.new(width, photo.height + legend.height * brush.zoom, brush.zoom)
+  paint(survey, brush, edit canvas.rgb[..3 * width * photo.height], 3 * width)
+  legend.draw(edit canvas, photo.height, brush, extremes)
+  Report { picture: Picture.new(canvas.width, canvas.height, take canvas.rgb), scale }
 }

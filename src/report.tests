@@ -1,5 +1,5 @@
 import ./scenes {
-  Scene, gray, grid_of, matched_rig, picture_of, points_of, random_scene, survey_of,
+  Scene, gray, grid_of, matched_rig, picture_of, shows, points_of, random_scene, survey_of,
 }
 
 fn corner_of(survey: Survey) -> Point { Point { x: survey.view().left, y: survey.view().top } }
@@ -38,4 +38,55 @@ test "a scale that's empty or backward is refused" {
 test "a dry spot beyond the thermal view is refused" {
   style = Style { dry_spot: Point { x: 200, y: 30 } }
   expect Report.draw(sloping_wall(), style) fails BadStyle.out_of_view(Point { x: 200, y: 30 })
+}
+
+test "the scale's numbers and the hatching's limit are written below the photograph" {
+  picture = Report.draw(sloping_wall(), Style { dry_spot, margin: 150 }).picture
+  expect picture.width == 240 and picture.height == 60 + 54
+  expect ["14.00°C", "16.50°C", "19.00°C"].all(text => shows(picture, text, 60 + 27))
+  expect shows(picture, "BELOW 15.70°C", 60 + 40)
+}
+
+test "an end of the scale says when the picture goes beyond it" {
+  cut = Report.draw(sloping_wall(), Style {
+    dry_spot,
+    scale: Scale { coldest: 1500, warmest: 1600 },
+  })
+
+  expect shows(cut.picture, "≤15.00°C", 87) and shows(cut.picture, "≥16.00°C", 87)
+
+  scale = Scale { coldest: 1000, warmest: 2000 }
+  whole = Report.draw(sloping_wall(), Style { dry_spot, scale }).picture
+  expect not shows(whole, "≤10.00°C", 87) and not shows(whole, "≥20.00°C", 87)
+}
+
+test "the longest numbers fit, even below a photograph of one pixel" {
+  (width, ticks) = each((1, 2), (399, 2), (400, 4))
+  photo = picture_of(width, 1, (_, _) => gray(0))
+  survey = survey_of(Scene { photo, grid: grid_of(1, 1, (_, _) => -32_768), rig: matched_rig })
+  scale = Scale { coldest: -32_000, warmest: -31_600 }
+  picture =
+    Report.draw(survey, Style { dry_spot: corner_of(survey), margin: 65_535, scale }).picture
+  expect shows(picture, "≤-320.00°C", 28) and shows(picture, "BELOW -983.03°C", 41)
+  for tick in 1..=ticks { expect shows(picture, "-{320 - 4 * tick / ticks}.00°C", 28) }
+}
+
+test "a wall has the color that the bar has at its temperature" {
+  // The bar is 224 pixels long and starts at 8, so each pixel is a hundredth of a degree.
+  scale = Scale { coldest: 1500, warmest: 1723 }
+  survey = sloping_wall()
+  picture =
+    Report.draw(survey, Style { dry_spot, margin: 50, palette: each(Palette.all), scale }).picture
+  for x in 0..200 {
+    temperature = survey.estimate_at(Point { x, y: 0 }) else panic("that's in view")
+    if temperature < 1670 and x % 7 < 2 { continue }
+    expect picture.color_at(x, 0)
+      == picture.color_at(8 + (Int(temperature) - 1500).clamp(0, 223), 68)
+  }
+
+  // The lower half of the bar is hatched up to 16.70 °C.
+  for step in 0..224 {
+    is_hatched = [0, 1, 2, 3, 4, 5, 6].any(y => picture.color_at(8 + step, 75 + y) == gray(0))
+    expect is_hatched == (step < 170)
+  }
 }

@@ -2,6 +2,7 @@
 
 import random
 import ./alignment { Axis, Extent, Lens, Millimeters, Rig }
+import ./font
 import ./raster { Color, Grid, Picture, Point, Temperature }
 import ./survey { Survey }
 
@@ -77,4 +78,27 @@ pub fn points_of(picture: Picture) -> List<Point> {
   List.filled_by(picture.width * picture.height, i => {
     Point { x: i % picture.width, y: i / picture.width }
   })
+}
+
+// Whether the picture has just that text at a corner, in white on black, with a clear dot all
+// round.
+pub fn shows_at(picture: Picture, text: Str, corner: Point) -> Bool {
+  characters = text.char_list()
+  for y in -1..=7 {
+    for x in -1..6 * characters.size {
+      is_dot = 0 <= y < 7 and x >= 0 and x % 6 < 5 and font.has_dot(characters[x / 6], x % 6, y)
+      if picture.color_at(corner.x + x, corner.y + y) != gray(if is_dot { 255 } else { 0 }) {
+        return false
+      }
+    }
+  }
+
+  true
+}
+
+// Whether it has that text anywhere along a line.
+pub fn shows(picture: Picture, text: Str, y: Int) -> Bool {
+  List
+    .filled_by(picture.width - 6 * text.char_count(), x => Point { x: x + 1, y })
+    .any(corner => shows_at(picture, text, corner))
 }

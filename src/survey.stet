@@ -2,6 +2,7 @@
 // view.
 
 import ./alignment { Axis, Distance, Rig }
+import ./colors { Scale }
 import ./enlarge { enlarge }
 import ./raster { Grid, Picture, Point, Rect, Temperature }
 
@@ -54,12 +55,12 @@ internal fn Survey.estimates_in_row(self, y: Int) -> [Temperature] {
 }
 
 // Returns the coldest and the warmest of the enlarged temperatures.
-internal simd fn Survey.extremes(self) -> (Temperature, Temperature) {
+internal simd fn Survey.extremes(self) -> Scale {
   var coldest = @temperatures[0], warmest = @temperatures[0]
   for temperature in @temperatures {
     coldest = min(coldest, temperature)
     warmest = max(warmest, temperature)
   }
 
-  (coldest, warmest)
+  Scale { coldest, warmest }
 }
