@@ -6,6 +6,7 @@ import ./src/alignment
 import ./src/colors
 import ./src/emboss
 import ./src/hatch
+import ./src/labels
 import ./src/raster
 import ./src/report
 import ./src/survey
@@ -15,6 +16,7 @@ pub type NoOverlap = survey.NoOverlap
 
 pub type Style = report.Style
 pub type Report = report.Report
+pub type Label = labels.Label
 pub type BadStyle = report.BadStyle
 pub type Palette = colors.Palette
 pub type Scale = colors.Scale

@@ -24,6 +24,23 @@ pub fn Rect.has(self, point: Point) -> Bool {
   @left <= point.x < @right() and @top <= point.y < @bottom()
 }
 
+internal fn Rect.holds(self, other: Rect) -> Bool { other.within(self) == other }
+
+internal fn Rect.overlaps(self, other: Rect) -> Bool {
+  @left < other.right()
+    and other.left < @right()
+    and @top < other.bottom()
+    and other.top < @bottom()
+}
+
+// Returns the part that's inside the frame, which may be empty.
+internal fn Rect.within(self, frame: Rect) -> Rect {
+  left = max(@left, frame.left)
+  top = max(@top, frame.top)
+  width = max(min(@right(), frame.right()) - left, 0)
+  Rect { left, top, width, height: max(min(@bottom(), frame.bottom()) - top, 0) }
+}
+
 pub type BadImage = side_out_of_range(Int) | wrong_length(expected: Int, found: Int)
 
 pub BadImage is Shown {

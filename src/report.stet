@@ -4,6 +4,7 @@ import ./canvas { Canvas }
 import ./colors { Palette, Ramp, Scale }
 import ./emboss { Depth }
 import ./hatch { Margin }
+import ./labels { Label, Spot }
 import ./legend
 import ./paint { Brush, paint }
 import ./raster { BadImage, Picture, Point }
@@ -16,6 +17,9 @@ pub data Style {
   // What's colder than the dry spot's reading by more than this is hatched.
   margin: Margin = 0,
 
+  // Other pixels to label with their readings.
+  spots: List<Point> = [],
+
   palette: Palette = :iron,
 
   // Set this to compare several pictures, or to keep a radiator from using up the palette.
@@ -25,8 +29,9 @@ pub data Style {
   outlines: Depth = 100,
 }
 
-// The picture has the photograph at its top left, and the scale below that.
-pub data Report { picture: Picture, scale: Scale }
+// The picture has the photograph at its top left, and the scale below that. The first label is
+// the dry spot's, and the rest are in the order that they were asked for.
+pub data Report { picture: Picture, scale: Scale, labels: List<Label> }
 
 pub type BadStyle = out_of_view(Point) | empty_scale
 
@@ -39,19 +44,44 @@ pub BadStyle is Shown {
   }
 }
 
+// It fails with BadImage only if the scale and the labels make the picture too tall to be one.
 pub fn Report.draw(survey: Survey, style: Style) -> Report fails BadStyle | BadImage {
-  dry = survey.reading_at(style.dry_spot) else fail BadStyle.out_of_view(style.dry_spot)
+  spots = read_spots(survey, style)
   extremes = survey.extremes()
   scale = style.scale else Scale.around(extremes.coldest, extremes.warmest)
   if scale.coldest >= scale.warmest { fail BadStyle.empty_scale }
 
   photo = survey.photo
-  ramp = Ramp.new(style.palette, scale)
-  brush = Brush { ramp, outlines: style.outlines, dry, margin: style.margin, zoom: photo.zoom() }
+  zoom = photo.zoom()
+  legend_bottom = photo.height + legend.height * zoom
+  placed = labels.place(spots, survey.view(), legend_bottom, zoom)
+  var height = legend_bottom
+  for label in placed { height = max(height, label.area.bottom()) }
 
-  width = max(photo.width, legend.min_width * brush.zoom)
-  var canvas = Canvas.new(width, photo.height + legend.height * brush.zoom, brush.zoom)
+  ramp = Ramp.new(style.palette, scale)
+  brush = Brush {
+    ramp,
+    outlines: style.outlines,
+    dry: spots[0].reading,
+    margin: style.margin,
+    zoom,
+  }
+
+  width = max(photo.width, legend.min_width * zoom)
+  var canvas = Canvas.new(width, height, zoom)
   paint(survey, brush, edit canvas.rgb[..3 * width * photo.height], 3 * width)
   legend.draw(edit canvas, photo.height, brush, extremes)
-  Report { picture: Picture.new(canvas.width, canvas.height, take canvas.rgb), scale }
+  for label in placed { labels.draw(edit canvas, label, survey.view()) }
+  Report { picture: Picture.new(width, height, take canvas.rgb), scale, labels: placed }
+}
+
+// The dry spot comes first.
+fn read_spots(survey: Survey, style: Style) -> List<Spot> fails BadStyle {
+  var spots = [read_spot(survey, style.dry_spot, true)].list()
+  for point in style.spots { spots.push(read_spot(survey, point, false)) }
+  spots
+}
+
+fn read_spot(survey: Survey, point: Point, is_dry: Bool) -> Spot fails BadStyle {
+  Spot { point, reading: survey.reading_at(point) else fail :out_of_view(point), is_dry }
 }

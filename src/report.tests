@@ -1,5 +1,7 @@
+import ./alignment { Lens, Rig }
 import ./scenes {
-  Scene, gray, grid_of, matched_rig, picture_of, shows, points_of, random_scene, survey_of,
+  Scene, gray, grid_of, matched_rig, picture_of, shows, shows_at, points_of, random_scene,
+  survey_of, square_lens,
 }
 
 fn corner_of(survey: Survey) -> Point { Point { x: survey.view().left, y: survey.view().top } }
@@ -88,5 +90,45 @@ test "a wall has the color that the bar has at its temperature" {
   for step in 0..224 {
     is_hatched = [0, 1, 2, 3, 4, 5, 6].any(y => picture.color_at(8 + step, 75 + y) == gray(0))
     expect is_hatched == (step < 170)
+  }
+}
+
+test "a label quotes the sensor, where the enlarged temperature is warmer" {
+  photo = picture_of(200, 60, (_, _) => gray(170))
+  grid = grid_of(10, 3, (x, y) => if x == 2 and y == 1 { -305 } else { 2000 })
+  survey = survey_of(Scene { photo, grid, rig: matched_rig })
+  spot = Point { x: 59, y: 20 }
+  expect survey.estimate_at(spot) is some(estimate) and estimate > 1000
+
+  labels = Report.draw(survey, Style { dry_spot, spots: [spot] }).labels
+  expect labels.map(label => label.text) == ["DRY 20.00°C", "-3.05°C"]
+}
+
+test "any spot beyond the thermal view is refused" {
+  style = Style { dry_spot, spots: [dry_spot, Point { x: 5, y: -1 }] }
+  expect Report.draw(sloping_wall(), style) fails BadStyle.out_of_view(Point { x: 5, y: -1 })
+}
+
+test "however spots crowd, each reading can be read whole, and none is drawn beyond the view" (
+  picks: List<(u8, u8)>,
+) {
+  // The view is 120 by 60 pixels from 20,10, and each sample has 10 by 10 of them.
+  photo = picture_of(160, 80, (_, _) => gray(170))
+  grid = grid_of(12, 6, (x, y) => 37 * x + 501 * y - 1200)
+  rig = Rig { photo: square_lens, thermal: Lens { width: 750, height: 750 } }
+  survey = survey_of(Scene { photo, grid, rig })
+  spots = picks.map(((x, y)) => Point { x: 20 + Int(x) % 120, y: 10 + Int(y) % 60 })
+  report = Report.draw(survey, Style { dry_spot, spots })
+
+  expect report.labels.map(label => label.spot) == [dry_spot].list() + spots
+  for label in report.labels {
+    expect label.reading == 37 * (label.spot.x / 10 - 2) + 501 * (label.spot.y / 10 - 1) - 1200
+    expect label.text.words().has("{(F64(label.reading) / 100.0).to_fixed(2)}°C")
+    corner = Point { x: label.area.left + 2, y: label.area.top + 2 }
+    expect shows_at(report.picture, label.text, corner)
+  }
+
+  for point in points_of(photo) {
+    expect survey.view().has(point) or report.picture.color_at(point.x, point.y) == gray(170)
   }
 }

@@ -1,0 +1,84 @@
+// Marks spots on the picture, and writes the sensor's reading beside each.
+
+import ./canvas { Canvas, black, white }
+import ./font
+import ./legend
+import ./raster { Point, Rect, Temperature, Zoom }
+
+// The area is where the text is written on the report's picture.
+pub data Label { spot: Point, reading: Temperature, text: Text, area: Rect }
+
+internal data Spot { point: Point, reading: Temperature, is_dry: Bool }
+
+// These sizes are in dots.
+const arm = 4
+const gap = 2
+const border = 2
+const label_height = font.glyph_height + 2 * border
+
+// Puts each label beside its spot, where it's wholly in view and covers no other label or marker,
+// since part of a number would read as another. One that has no such place is listed from
+// `list_top` down, with its spot's position.
+internal fn place(spots: [Spot], view: Rect, list_top: Int, zoom: Zoom) -> List<Label> {
+  var taken = spots.map(spot => around(spot.point, arm + 1, arm + 1, zoom))
+  var labels = List<Label>(), next_line = list_top
+  for spot in spots {
+    var text = "{if spot.is_dry { "DRY " } else { "" }}{font.celsius(spot.reading)}"
+    var area = label_area(text, 0, 0, zoom)
+    free = places_beside(spot.point, area, view, zoom)
+      .filter(place => view.holds(place) and not taken.any(other => other.overlaps(place)))
+
+    if free.first() is some(place) {
+      area = place
+      taken.push(place)
+    } else {
+      text.add(" AT {spot.point.x},{spot.point.y}")
+      area = label_area(text, (legend.padding - border) * zoom, next_line, zoom)
+      next_line = area.bottom()
+    }
+
+    labels.push(Label { spot: spot.point, reading: spot.reading, text, area })
+  }
+
+  labels
+}
+
+fn label_area(text: Str, left: Int, top: Int, zoom: Zoom) -> Rect {
+  Rect { left, top, width: (font.width_of(text) + 2 * border) * zoom, height: label_height * zoom }
+}
+
+// To the right, to the left, below and above. Each slides along its side to stay in view.
+fn places_beside(point: Point, area: Rect, view: Rect, zoom: Zoom) -> [Rect; 4] {
+  clear = around(point, arm + gap, arm + gap, zoom)
+  left = max(min(point.x - area.width / 2, view.right() - area.width), view.left)
+  top = max(min(point.y - area.height / 2, view.bottom() - area.height), view.top)
+  [
+    Rect { ..area, left: clear.right(), top },
+    Rect { ..area, left: clear.left - area.width, top },
+    Rect { ..area, left, top: clear.bottom() },
+    Rect { ..area, left, top: clear.top - area.height },
+  ]
+}
+
+// Returns the dot at a point, with this many more dots on each side.
+fn around(point: Point, across: Size, down: Size, zoom: Zoom) -> Rect {
+  Rect {
+    left: point.x - zoom / 2 - across * zoom,
+    top: point.y - zoom / 2 - down * zoom,
+    width: (2 * across + 1) * zoom,
+    height: (2 * down + 1) * zoom,
+  }
+}
+
+// A marker is a white cross with a black edge, and is cut off where the view ends.
+internal fn draw(edit canvas: Canvas, label: Label, view: Rect) {
+  zoom = canvas.zoom
+  for (color, length, thickness) in [(black, arm + 1, 1), (white, arm, 0)] {
+    canvas.fill(around(label.spot, length, thickness, zoom).within(view), color)
+    canvas.fill(around(label.spot, thickness, length, zoom).within(view), color)
+  }
+
+  canvas.fill(label.area, black)
+  corner = Point { x: label.area.left + border * zoom, y: label.area.top + border * zoom }
+  canvas.write(label.text, corner)
+}
