@@ -13,19 +13,19 @@ const glyphs_per_line = 14
 const sheet = [
   ".###. ..#.. .###. ####. ...#. ##### ..##. ##### .###. .###. ..... ..... ..... ..##.",
   "#...# .##.. #...# ....# ..##. #.... .#... ....# #...# #...# ..... ..... ..... .#..#",
-  "#..## ..#.. ....# ....# .#.#. ####. #.... ...#. #...# #...# ..... ..... ..... .#..#",
-  "#.#.# ..#.. ...#. .###. #..#. ....# ####. ..#.. .###. .#### ##### ..... ..... ..##.",
-  "##..# ..#.. ..#.. ....# ##### ....# #...# .#... #...# ....# ..... ..... .##.. .....",
+  "#...# ..#.. ....# ....# .#.#. ####. #.... ...#. #...# #...# ..... ..... ..... .#..#",
+  "#...# ..#.. ...#. .###. #..#. ....# ####. ..#.. .###. .#### ##### ..... ..... ..##.",
+  "#...# ..#.. ..#.. ....# ##### ....# #...# .#... #...# ....# ..... ..... .##.. .....",
   "#...# ..#.. .#... ....# ...#. #...# #...# .#... #...# ...#. ..... .##.. ..#.. .....",
   ".###. .###. ##### ####. ...#. .###. .###. .#... .###. .##.. ..... .##.. .#... .....",
 
-  "...## ##... ..... .###. ####. .###. ####. ##### #.... .###. ####. ##### #...# #...#",
+  "...## ##... ..... .###. ####. .###. ####. ##### #.... ##### ####. ##### #...# #...#",
   ".##.. ..##. ..... #...# #...# #...# #...# #.... #.... #...# #...# ..#.. #...# #...#",
   "#.... ....# ..... #...# #...# #.... #...# #.... #.... #...# #...# ..#.. #...# .#.#.",
   ".##.. ..##. ..... ##### ####. #.... #...# ####. #.... #...# ####. ..#.. #.#.# ..#..",
   "...## ##... ..... #...# #...# #.... #...# #.... #.... #...# #.#.. ..#.. #.#.# ..#..",
   "..... ..... ..... #...# #...# #...# #...# #.... #.... #...# #..#. ..#.. ##.## ..#..",
-  "##### ##### ..... #...# ####. .###. ####. ##### ##### .###. #...# ..#.. #...# ..#..",
+  "##### ##### ..... #...# ####. .###. ####. ##### ##### ##### #...# ..#.. #...# ..#..",
 ]
 
 internal fn has_dot(character: Char, x: Int, y: Int) -> Bool {
