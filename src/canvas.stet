@@ -1,15 +1,15 @@
 // A picture that's being drawn.
 
 import ./font
-import ./raster { Color, Point, Rect, Zoom }
+import ./raster { Color, Point, Rect, Side, Zoom }
 
 internal const black = Color { red: 0, green: 0, blue: 0 }
 internal const white = Color { red: 255, green: 255, blue: 255 }
 
-internal data Canvas { width: Size, height: Size, zoom: Zoom, rgb: List<u8> }
+internal data Canvas { width: Side, height: Side, zoom: Zoom, rgb: List<u8> }
 
 // It starts black.
-internal fn Canvas.new(width: Size, height: Size, zoom: Zoom) -> Canvas {
+internal fn Canvas.new(width: Side, height: Side, zoom: Zoom) -> Canvas {
   Canvas { width, height, zoom, rgb: List.filled(3 * width * height, 0) }
 }
 

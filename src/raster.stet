@@ -102,4 +102,6 @@ pub fn Grid.reading(self, column: Int, row: Int) -> Temperature {
   @readings[row * @width + column]
 }
 
-fn side(length: Int) -> Side fails BadImage { Side.of(length) else fail :side_out_of_range(length) }
+internal fn side(length: Int) -> Side fails BadImage {
+  Side.of(length) else fail :side_out_of_range(length)
+}

@@ -7,7 +7,7 @@ import ./hatch { Margin }
 import ./labels { Label, Spot }
 import ./legend
 import ./paint { Brush, paint }
-import ./raster { BadImage, Picture, Point }
+import ./raster { BadImage, Picture, Point, side }
 import ./survey { Survey }
 
 pub data Style {
@@ -68,7 +68,7 @@ pub fn Report.draw(survey: Survey, style: Style) -> Report fails BadStyle | BadI
   }
 
   width = max(photo.width, legend.min_width * zoom)
-  var canvas = Canvas.new(width, height, zoom)
+  var canvas = Canvas.new(side(width), side(height), zoom)
   paint(survey, brush, edit canvas.rgb[..3 * width * photo.height], 3 * width)
   legend.draw(edit canvas, photo.height, brush, extremes)
   for label in placed { labels.draw(edit canvas, label, survey.view()) }

@@ -1,7 +1,7 @@
 // Checks the rules on a 12-megapixel photograph. Unlike the other tests, this runs on several cores
 // and with a zoom above 1.
 
-import damp { Color, Palette, Point, Report, Style, Survey }
+import damp { BadImage, Color, Grid, Palette, Picture, Point, Report, Rig, Style, Survey }
 import /demo/room
 
 const margin = 150
@@ -12,6 +12,16 @@ fn main() {
   photo = room.photograph(4000, 3000)
   survey = Survey.new(photo, room.thermal_image(160, 120), room.rig, room.distance)
   for palette in Palette.all { check(survey, palette) }
+  check_too_tall()
+}
+
+// The tallest photograph leaves no room for a scale. Drawing it first would take 12 GB.
+fn check_too_tall() {
+  photo = Picture.new(1, 1 << 24, List.filled(3 << 24, 0))
+  rig = Rig { photo: room.rig.photo, thermal: room.rig.photo }
+  survey = Survey.new(photo, Grid.new(1, 1, [0]), rig, 1000)
+  _ = Report.draw(survey, Style { dry_spot: Point { x: 0, y: 0 } }) catch BadImage(_) { return }
+  panic("a report that's too tall was drawn")
 }
 
 fn check(survey: Survey, palette: Palette) {
