@@ -93,6 +93,13 @@ internal fn Rig.down(self, pixels: Side, samples: Side, distance: Distance) -> G
 internal fn Geometry.position(self, pixel: Int) -> Size? {
   require 0 <= pixel < @pixels
 
+  // A pixel is in view exactly when the heat camera saw its point of the wall, and its position is
+  // the step of the grid that holds that point.
+  claim (result is not none) == (@step_edge(0) <= @wall_point(pixel) < @step_edge(@samples * steps))
+  claim if result is some(step) {
+    step < @samples * steps and @step_edge(step) <= @wall_point(pixel) < @step_edge(step + 1)
+  }
+
   // These are lengths on the wall, from the point that the photo lens faces. They're all multiplied
   // by 2 * pixels * meter, so that nothing is rounded until the end.
   distance = i128(@distance.units)
@@ -105,6 +112,20 @@ internal fn Geometry.position(self, pixel: Int) -> Size? {
   Size(from_edge * (@samples * steps) / (2 * half_view))
 }
 
+// Where the middle of a pixel is on the wall, by similar triangles. It's multiplied by
+// 2 * pixels * samples * steps * meter, to make it a whole number.
+spec fn Geometry.wall_point(self, pixel: Int) -> Int {
+  photo_span = @photo_extent.units * @distance.units
+  (photo_span * (2 * pixel + 1) - photo_span * @pixels) * @samples * steps
+}
+
+// Where a step of the grid begins on the wall, in the same units.
+spec fn Geometry.step_edge(self, step: Int) -> Int {
+  thermal_span = @thermal_extent.units * @distance.units
+  middle = @offset.units * meter + @drift.units * @distance.units
+  ((2 * middle - thermal_span) * @samples * steps + 2 * thermal_span * step) * @pixels
+}
+
 // The run of pixels that the thermal view covers on one axis, with each one's position on the grid.
 internal type Axis {
   pub readonly start: Size,
@@ -114,6 +135,12 @@ internal type Axis {
 
 // Returns none if the thermal view covers no pixel.
 internal fn Axis.of(geometry: Geometry) -> Axis? {
+  claim if result is some(axis) {
+    axis.samples == geometry.samples
+      and axis.start + axis.size() <= geometry.pixels
+      and every i, position in axis.positions { geometry.position(axis.start + i) == position }
+  }
+
   var start: Size = 0
   while start < geometry.pixels and geometry.position(start) is none { start += 1 }
 

@@ -20,6 +20,8 @@ pub data Scale { coldest: Temperature, warmest: Temperature }
 // Returns the narrowest scale of whole degrees that holds both temperatures.
 internal fn Scale.around(coldest: Temperature, warmest: Temperature) -> Scale {
   require coldest <= warmest
+  claim result.coldest <= coldest and warmest <= result.warmest and result.coldest < result.warmest
+  claim coldest - result.coldest < 100 and result.warmest - warmest <= 100
 
   low = Int(coldest).floor_div(100) * 100
   high = max(Int(warmest).ceil_div(100) * 100, low + 100)

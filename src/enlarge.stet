@@ -165,6 +165,14 @@ inline fn scaled(amount: u16, fraction: u16) -> u16 { u16((u32(amount) * u32(fra
 simd fn divide(readings: [i32], weights: [u16], edit means: [Temperature]) {
   require means.size <= readings.size, means.size <= weights.size
 
+  // Rounding never takes a mean past a temperature that the exact mean doesn't pass.
+  claim every x, mean in means {
+    every limit: Temperature {
+      (if readings[x] >= limit * weights[x] { mean >= limit })
+        and (if readings[x] <= limit * weights[x] { mean <= limit })
+    }
+  }
+
   for x in 0..means.size {
     weight = i32(weights[x])
     half = if readings[x] < 0 { -(weight / 2) } else { weight / 2 }

@@ -36,6 +36,16 @@ internal simd fn hatch(
 ) {
   require inks.size == temperatures.size, rgb.size == 3 * temperatures.size
 
+  // A byte takes a stripe's ink if its pixel is cold enough, and otherwise stays as it was.
+  claim every at, byte in rgb {
+    byte
+      == if temperatures[at / 3] + margin < dry and inks[at / 3] != clear {
+        inks[at / 3]
+      } else {
+        old rgb[at]
+      }
+  }
+
   for x in 0..temperatures.size {
     is_inked = is_damp(temperatures[x], dry, margin) & (inks[x] != clear)
     for channel in 0..3 {

@@ -20,6 +20,11 @@ const label_height = font.glyph_height + 2 * border
 // since part of a number would read as another. One that has no such place is listed from
 // `list_top` down, with its spot's position.
 internal fn place(spots: [Spot], view: Rect, list_top: Int, zoom: Zoom) -> List<Label> {
+  claim result.size == spots.size
+  claim every i, label in result {
+    label.spot == spots[i].point and label.reading == spots[i].reading
+  }
+
   var taken = spots.map(spot => around(spot.point, arm + 1, arm + 1, zoom))
   var labels = List<Label>(), next_line = list_top
   for spot in spots {

@@ -46,6 +46,17 @@ pub BadStyle is Shown {
 
 // It fails with BadImage only if the scale and the labels make the picture too tall to be one.
 pub fn Report.draw(survey: Survey, style: Style) -> Report fails BadStyle | BadImage {
+  // Every spot gets a label, which has the sensor's reading.
+  claim if succeeds {
+    result.labels.size == 1 + style.spots.size
+      and result.labels[0].spot == style.dry_spot
+      and every i, spot in style.spots { result.labels[i + 1].spot == spot }
+  }
+
+  claim if succeeds {
+    every label in result.labels { survey.reading_at(label.spot) == label.reading }
+  }
+
   spots = read_spots(survey, style)
   extremes = survey.extremes()
   scale = style.scale else Scale.around(extremes.coldest, extremes.warmest)

@@ -1,7 +1,7 @@
 // A photograph and a thermal grid that have been aligned, with a temperature for each pixel in
 // view.
 
-import ./alignment { Axis, Distance, Rig }
+import ./alignment { Axis, Distance, Rig, steps }
 import ./colors { Scale }
 import ./enlarge { enlarge }
 import ./raster { Grid, Picture, Point, Rect, Temperature }
@@ -38,6 +38,13 @@ pub fn Survey.view(self) -> Rect {
 
 // Returns what the sensor read at a pixel of the photograph, or none beyond the thermal view.
 pub fn Survey.reading_at(self, point: Point) -> Temperature? {
+  claim (result is not none) == @view().has(point)
+  claim if result is some(reading) {
+    column = @columns.positions[point.x - @columns.start] / steps
+    row = @rows.positions[point.y - @rows.start] / steps
+    reading == @grid.readings[row * @grid.width + column]
+  }
+
   @grid.reading(try @columns.sample_under(point.x), try @rows.sample_under(point.y))
 }
 
@@ -56,6 +63,8 @@ internal fn Survey.estimates_in_row(self, y: Int) -> [Temperature] {
 
 // Returns the coldest and the warmest of the enlarged temperatures.
 internal simd fn Survey.extremes(self) -> Scale {
+  claim every temperature in @temperatures { result.coldest <= temperature <= result.warmest }
+
   var coldest = @temperatures[0], warmest = @temperatures[0]
   for temperature in @temperatures {
     coldest = min(coldest, temperature)
