@@ -132,6 +132,7 @@ internal type Axis {
   pub readonly positions: List<Size>,
   pub readonly samples: Side,
 }
+  claim every position in @positions { position < @samples * steps }
 
 // Returns none if the thermal view covers no pixel.
 internal fn Axis.of(geometry: Geometry) -> Axis? {

@@ -5,6 +5,9 @@
 // the nearer it is, and the more its part of the photograph looks like the pixel, so little crosses
 // a visible edge. The weights are integers and none is negative, so a mean can't overshoot.
 
+part enlarge_proof
+
+import parallel
 import ./alignment { Axis, steps }
 import ./guide
 import ./raster { Color, Grid, Picture, Temperature }
@@ -12,48 +15,80 @@ import ./raster { Color, Grid, Picture, Temperature }
 // How many pixels of a row are blended at once.
 const lanes = 32
 
-// How many rows a core takes at a time.
-const band_height = 16
+// The weights of four samples in a line.
+type Spline = [u8; 4] where Int(it[0]) + it[1] + it[2] + it[3] == 256
 
 data Sample { color: Color, reading: Temperature }
 
-// Neighboring pixels of a row that share the same samples.
-data Run { window: Size, start: Size, end: Size }
+// Neighboring pixels of a row that share the same samples, and are blended at once.
+data Block { window: Size, start: Size, end: Size }
 
 // What's the same for every row. Each list of weights is for one of a window's four columns.
-data Columns { runs: List<Run>, weights: [List<u8>; 4] }
+type Columns { positions: List<Size>, blocks: List<Block>, weights: [List<u8>; 4] }
+  claim covers(@blocks, @positions, @positions.size)
+  claim every i in 0..4 { @weights[i].size == @positions.size + lanes }
+  claim every x in 0..@positions.size + lanes { total(@spline_at(x), 4) == 256 }
 
 // The lists that hold a row have room for a block that starts at its last pixel.
 data Planes { red: List<u8>, green: List<u8>, blue: List<u8> }
 data Sums { readings: List<i32>, weights: List<u16> }
 
-// Returns the temperatures of the pixels in view, a row at a time.
-internal fn enlarge(photo: Picture, grid: Grid, columns: Axis, rows: Axis) -> List<Temperature> {
+// Returns a list of temperatures for each row of pixels in view.
+internal fn enlarge(
+  photo: Picture,
+  grid: Grid,
+  columns: Axis,
+  rows: Axis,
+) -> List<List<Temperature>> {
+  require columns.samples == grid.width, rows.samples == grid.height
+  claim is_within_samples(result, grid, columns, rows)
+
   samples = padded_samples(grid, guide.sample_colors(photo, columns, rows))
   across = plan_columns(columns)
-  width = columns.size()
-
-  var temperatures = List.filled(width * rows.size(), Temperature(0))
-  temperatures.parallel_chunks(width * band_height, (first, edit band) => {
-    blank = List.filled(width + lanes, u8(0))
-    var planes = Planes { red: blank, green: blank, blue: blank }
-    var sums = Sums { readings: List.filled(blank.size, 0), weights: List.filled(blank.size, 0) }
-    for i in 0..band.size / width {
-      y = first / width + i
-      rgb = photo.row(rows.start + y)[3 * columns.start..3 * (columns.start + width)]
-      split_channels(rgb, edit planes.red, edit planes.green, edit planes.blue)
-
-      top = window_at(rows.positions[y])
-      blend_row(planes, across, samples[top..top + 4], nearness_at(rows.positions[y]), edit sums)
-      divide(sums.readings, sums.weights, edit band.chunk(i, width))
-    }
+  parallel.filled_by(rows.size(), y => {
+    rgb = photo.row(rows.start + y)[3 * columns.start..3 * (columns.start + columns.size())]
+    top = window_at(rows.positions[y])
+    enlarge_row(rgb, across, samples[top..top + 4], nearness_at(rows.positions[y]))
   })
+}
 
-  temperatures
+fn enlarge_row(
+  rgb: [u8],
+  across: Columns,
+  samples: [List<Sample>],
+  down: Spline,
+) -> List<Temperature> {
+  require samples.size == 4
+  claim result.size == across.positions.size
+  claim every x, position in across.positions {
+    coldest(samples, window_at(position)) <= result[x] <= warmest(samples, window_at(position))
+  }
+
+  room = across.positions.size + lanes
+  var planes = Planes {
+    red: List.filled(room, 0),
+    green: List.filled(room, 0),
+    blue: List.filled(room, 0),
+  }
+
+  split_channels(rgb, edit planes.red, edit planes.green, edit planes.blue)
+
+  var sums = Sums { readings: List.filled(room, 0), weights: List.filled(room, 0) }
+  blend_row(planes, across, samples, down, edit sums)
+
+  var means = List.filled(across.positions.size, Temperature(0))
+  divide(sums.readings, sums.weights, edit means)
+  means
 }
 
 // Repeats the outer samples twice on every side, so that no window is cut off.
 fn padded_samples(grid: Grid, colors: [List<Color>]) -> List<List<Sample>> {
+  claim result.size == grid.height + 4
+  claim every y, row in result {
+    row.size == grid.width + 4
+      and every x, sample in row { sample.reading == nearest_reading(grid, x - 2, y - 2) }
+  }
+
   List.filled_by(grid.height + 4, y => List.filled_by(grid.width + 4, x => {
     row = (y - 2).clamp(0, grid.height - 1)
     column = (x - 2).clamp(0, grid.width - 1)
@@ -65,13 +100,13 @@ fn padded_samples(grid: Grid, colors: [List<Color>]) -> List<List<Sample>> {
 fn window_at(position: Size) -> Size { (position + steps / 2) / steps }
 
 // Returns the weights of those four samples.
-fn nearness_at(position: Size) -> [u8; 4] { splines[(position + steps / 2) % steps] }
+fn nearness_at(position: Size) -> Spline { splines[(position + steps / 2) % steps] }
 
-const splines: List<[u8; 4]> = List.filled_by(steps, spline)
+const splines: List<Spline> = List.filled_by(steps, spline)
 
 // A cubic B-spline, whose weights add up to 256. Sharper cubics have negative weights, which would
 // draw a cold fringe beside a hot pipe.
-fn spline(step: Int) -> [u8; 4] {
+fn spline(step: Int) -> Spline {
   rest = steps - step
   unit = 6 * steps * steps * steps / 256
   first = (rest * rest * rest + unit / 2) / unit
@@ -81,18 +116,28 @@ fn spline(step: Int) -> [u8; 4] {
 }
 
 fn plan_columns(columns: Axis) -> Columns {
-  blank = List.filled(columns.size() + lanes, u8(64))
-  var plan = Columns { runs: [], weights: [blank, blank, blank, blank] }
+  claim result.positions == columns.positions
+
+  var blocks = List<Block>()
   for x, position in columns.positions {
-    for i, weight in nearness_at(position) { plan.weights[i][x] = weight }
-    if edit plan.runs.last() is some(run) and run.window == window_at(position) {
-      run.end = x + 1
+    invariant covers(blocks, columns.positions, x)
+
+    window = window_at(position)
+    if edit blocks.last() is some(block) and block.window == window and x < block.start + lanes {
+      block.end = x + 1
     } else {
-      plan.runs.push(Run { window: window_at(position), start: x, end: x + 1 })
+      blocks.push(Block { window, start: x, end: x + 1 })
     }
   }
 
-  plan
+  nearness = (columns.positions + List.filled(lanes, 0)).map(nearness_at)
+  weights = [
+    nearness.map(w => w[0]),
+    nearness.map(w => w[1]),
+    nearness.map(w => w[2]),
+    nearness.map(w => w[3]),
+  ]
+  Columns { positions: columns.positions, blocks, weights }
 }
 
 simd fn split_channels(rgb: [u8], edit red: [u8], edit green: [u8], edit blue: [u8]) {
@@ -105,43 +150,98 @@ simd fn split_channels(rgb: [u8], edit red: [u8], edit green: [u8], edit blue: [
   }
 }
 
-// A block may reach past the end of its run. The runs go from left to right, so the next one
-// overwrites those lanes.
+// A block's lanes may reach past its end. The blocks go from left to right, so the next one
+// overwrites those.
 simd fn blend_row(
   planes: Planes,
   across: Columns,
   samples: [List<Sample>],
-  down: [u8; 4],
+  down: Spline,
   edit sums: Sums,
 ) {
   require samples.size == 4
+  claim every x, position in across.positions {
+    is_between(
+      sums.readings[x],
+      sums.weights[x],
+      coldest(samples, window_at(position)),
+      warmest(samples, window_at(position)),
+    )
+  }
 
-  for run in across.runs {
-    for at in run.start..run.end by lanes {
-      red = planes.red[at..at + lanes]
-      green = planes.green[at..at + lanes]
-      blue = planes.blue[at..at + lanes]
+  for n, block in across.blocks {
+    invariant every x in 0..(if n == 0 { 0 } else { across.blocks[n - 1].end }) {
+      x < sums.readings.size
+        and x < sums.weights.size
+        and is_between(
+          sums.readings[x],
+          sums.weights[x],
+          coldest(samples, window_at(across.positions[x])),
+          warmest(samples, window_at(across.positions[x])),
+        )
+    }
 
-      // A pixel's weights add up to less than 2^16, so neither sum can wrap.
-      var readings = [i32(0); lanes], weights = [u16(0); lanes]
-      for j in 0..4 {
-        window = samples[j][run.window..run.window + 4]
-        for i in 0..4 {
-          sample = window[i]
-          nearness = across.weights[i][at..at + lanes]
-          for k in 0..lanes {
-            color = Color { red: red[k], green: green[k], blue: blue[k] }
-            weight = scaled(u16(nearness[k]) * u16(down[j]), likeness(color, sample.color))
-            weights[k] = weights[k] +% weight
-            readings[k] = readings[k] +% i32(weight) * i32(sample.reading)
-          }
-        }
+    at = block.start
+    (readings, weights) = blend_block(planes, across, at, samples, block.window, down)
+    sums.readings[at..at + lanes].copy_from(readings)
+    sums.weights[at..at + lanes].copy_from(weights)
+  }
+}
+
+inline fn blend_block(
+  planes: Planes,
+  across: Columns,
+  at: Size,
+  samples: [List<Sample>],
+  window: Size,
+  down: Spline,
+) -> ([i32; lanes], [u16; lanes]) {
+  require samples.size == 4
+  claim every k in 0..lanes {
+    is_between(result.0[k], result.1[k], coldest(samples, window), warmest(samples, window))
+  }
+
+  spec low = coldest(samples, window)
+  spec high = warmest(samples, window)
+  red = planes.red[at..at + lanes]
+  green = planes.green[at..at + lanes]
+  blue = planes.blue[at..at + lanes]
+
+  // A pixel's weights add up to less than 2^16, so neither sum can wrap. Guards on the two
+  // additions would make this four times as slow.
+  var readings = [i32(0); lanes], weights = [u16(0); lanes]
+  for j in 0..4 {
+    invariant every k in 0..lanes {
+      is_between(readings[k], weights[k], low, high)
+        and fits(weights[k], across.spline_at(at + k), down, j, 0)
+    }
+
+    row = samples[j][window..window + 4]
+    for i in 0..4 {
+      invariant every k in 0..lanes {
+        is_between(readings[k], weights[k], low, high)
+          and fits(weights[k], across.spline_at(at + k), down, j, i)
       }
 
-      sums.readings[at..at + lanes].copy_from(readings)
-      sums.weights[at..at + lanes].copy_from(weights)
+      sample = row[i]
+      nearness = across.weights[i][at..at + lanes]
+      for k in 0..lanes {
+        invariant every l in 0..lanes {
+          is_between(readings[l], weights[l], low, high)
+            and fits(weights[l], across.spline_at(at + l), down, j, if l < k { i + 1 } else { i })
+        }
+
+        color = Color { red: red[k], green: green[k], blue: blue[k] }
+        weight = scaled(u16(nearness[k]) * u16(down[j]), likeness(color, sample.color))
+        proof next_fits(weights[k], weight, across.spline_at(at + k), down, j, i)
+        proof stays_between(readings[k], weights[k], sample.reading, weight, low, high)
+        weights[k] = weights[k] +% weight
+        readings[k] = readings[k] +% i32(weight) * i32(sample.reading)
+      }
     }
   }
+
+  (readings, weights)
 }
 
 // How alike two colors are, out of 2^16. It falls steeply as they part, and is least once their

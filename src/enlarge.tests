@@ -2,7 +2,7 @@ import ./scenes { Scene, axes_of, gray, grid_of, matched_rig, picture_of, random
 
 fn enlarged(scene: Scene) -> List<Temperature> {
   (columns, rows) = axes_of(scene)
-  enlarge(scene.photo, scene.grid, columns, rows)
+  enlarge(scene.photo, scene.grid, columns, rows).flatten()
 }
 
 // The four samples whose middles are nearest to a position, with the outer ones repeated.

@@ -3,7 +3,7 @@
 
 import ./alignment { Axis, Distance, Rig, steps }
 import ./colors { Scale }
-import ./enlarge { enlarge }
+import ./enlarge { enlarge, is_within_samples }
 import ./raster { Grid, Picture, Point, Rect, Temperature }
 
 pub type Survey {
@@ -11,8 +11,10 @@ pub type Survey {
   pub readonly grid: Grid,
   columns: Axis,
   rows: Axis,
-  temperatures: List<Temperature>,
+  temperatures: List<List<Temperature>>,
 }
+  // No enlarged temperature is outside the range of the samples that produced it.
+  claim is_within_samples(@temperatures, @grid, @columns, @rows)
 
 pub data NoOverlap {}
 
@@ -58,17 +60,21 @@ pub fn Survey.estimate_at(self, point: Point) -> Temperature? {
 internal fn Survey.estimates_in_row(self, y: Int) -> [Temperature] {
   require @rows.covers(y)
 
-  @temperatures.chunk(y - @rows.start, @columns.size())
+  @temperatures[y - @rows.start]
 }
 
 // Returns the coldest and the warmest of the enlarged temperatures.
 internal simd fn Survey.extremes(self) -> Scale {
-  claim every temperature in @temperatures { result.coldest <= temperature <= result.warmest }
+  claim every row in @temperatures {
+    every temperature in row { result.coldest <= temperature <= result.warmest }
+  }
 
-  var coldest = @temperatures[0], warmest = @temperatures[0]
-  for temperature in @temperatures {
-    coldest = min(coldest, temperature)
-    warmest = max(warmest, temperature)
+  var coldest = @temperatures[0][0], warmest = @temperatures[0][0]
+  for row in @temperatures {
+    for temperature in row {
+      coldest = min(coldest, temperature)
+      warmest = max(warmest, temperature)
+    }
   }
 
   Scale { coldest, warmest }
