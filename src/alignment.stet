@@ -95,10 +95,8 @@ internal fn Geometry.position(self, pixel: Int) -> Size? {
 
   // A pixel is in view exactly when the heat camera saw its point of the wall, and its position is
   // the step of the grid that holds that point.
-  claim (result is not none) == (@step_edge(0) <= @wall_point(pixel) < @step_edge(@samples * steps))
-  claim if result is some(step) {
-    step < @samples * steps and @step_edge(step) <= @wall_point(pixel) < @step_edge(step + 1)
-  }
+  claim (result is not none) == @is_in_view(pixel)
+  claim if result is some(step) { step < @samples * steps and @falls_on(pixel, step) }
 
   // These are lengths on the wall, from the point that the photo lens faces. They're all multiplied
   // by 2 * pixels * meter, so that nothing is rounded until the end.
@@ -110,6 +108,14 @@ internal fn Geometry.position(self, pixel: Int) -> Size? {
   from_edge = point - view_middle + half_view
   if from_edge < 0 or from_edge >= 2 * half_view { return none }
   Size(from_edge * (@samples * steps) / (2 * half_view))
+}
+
+internal spec fn Geometry.is_in_view(self, pixel: Int) -> Bool {
+  @step_edge(0) <= @wall_point(pixel) < @step_edge(@samples * steps)
+}
+
+spec fn Geometry.falls_on(self, pixel: Int, step: Int) -> Bool {
+  @step_edge(step) <= @wall_point(pixel) < @step_edge(step + 1)
 }
 
 // Where the middle of a pixel is on the wall, by similar triangles. It's multiplied by
@@ -136,10 +142,9 @@ internal type Axis {
 
 // Returns none if the thermal view covers no pixel.
 internal fn Axis.of(geometry: Geometry) -> Axis? {
-  claim if result is some(axis) {
-    axis.samples == geometry.samples
-      and axis.start + axis.size() <= geometry.pixels
-      and every i, position in axis.positions { geometry.position(axis.start + i) == position }
+  claim if result is some(axis) { axis.follows(geometry) }
+  claim if result is none {
+    every pixel in 0..geometry.pixels { not geometry.is_in_view(pixel) }
   }
 
   var start: Size = 0
@@ -152,6 +157,16 @@ internal fn Axis.of(geometry: Geometry) -> Axis? {
   }
 
   if positions.is_empty() { none } else { Axis { start, positions, samples: geometry.samples } }
+}
+
+// Whether it has just the pixels that are in view, each at its right position.
+internal spec fn Axis.follows(self, geometry: Geometry) -> Bool {
+  @samples == geometry.samples
+    and @start + @positions.size <= geometry.pixels
+    and (every pixel in 0..geometry.pixels {
+      geometry.is_in_view(pixel) == (@start <= pixel < @start + @positions.size)
+    })
+    and every i, position in @positions { geometry.falls_on(@start + i, position) }
 }
 
 internal fn Axis.size(self) -> Size { @positions.size }

@@ -12,7 +12,7 @@ internal inline fn is_damp(temperature: Temperature, dry: Temperature, margin: M
 
 const black: u8 = 0
 const white: u8 = 255
-const clear: u8 = 1
+internal const clear: u8 = 1
 
 // One repeat of the pattern, in dots.
 const pattern = [black, white, clear, clear, clear, clear, clear]

@@ -27,6 +27,19 @@ pub NoOverlap is Shown {
 // The distance is from the lenses to the wall.
 pub fn Survey.new(take photo: Picture, take grid: Grid, rig: Rig, distance: Distance) -> Survey
     fails NoOverlap {
+  spec across = rig.across(old photo.width, old grid.width, distance)
+  spec down = rig.down(old photo.height, old grid.height, distance)
+
+  claim if succeeds { result.columns.follows(across) and result.rows.follows(down) }
+  claim if succeeds {
+    identical(result.photo, old photo) and identical(result.grid, old grid)
+  }
+
+  claim if fails {
+    (every x in 0..across.pixels { not across.is_in_view(x) })
+      or every y in 0..down.pixels { not down.is_in_view(y) }
+  }
+
   columns = Axis.of(rig.across(photo.width, grid.width, distance)) else fail NoOverlap {}
   rows = Axis.of(rig.down(photo.height, grid.height, distance)) else fail NoOverlap {}
   temperatures = enlarge(photo, grid, columns, rows)
