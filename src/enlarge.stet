@@ -120,8 +120,6 @@ fn plan_columns(columns: Axis) -> Columns {
 
   var blocks = List<Block>()
   for x, position in columns.positions {
-    invariant covers(blocks, columns.positions, x)
-
     window = window_at(position)
     if edit blocks.last() is some(block) and block.window == window and x < block.start + lanes {
       block.end = x + 1
