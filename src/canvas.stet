@@ -35,6 +35,10 @@ internal fn Canvas.width_of(self, text: Str) -> Size { font.width_of(text) * @zo
 // Writes in white, from the text's top left corner. All of it has to fit, since a number that was
 // cut short would read as another.
 internal fn Canvas.write(edit self, text: Str, corner: Point) {
+  require text.char_list().all(character => font.alphabet.has(character))
+  require 0 <= corner.x <= @width - @width_of(text)
+  require 0 <= corner.y <= @height - font.glyph_height * @zoom
+
   for i, character in text.char_list() {
     for y in 0..font.glyph_height {
       for x in 0..font.glyph_width {
