@@ -5,6 +5,9 @@
   they are. A caller who wants gray there can pass a gray photograph.
 - **How much colder than the dry spot counts?** By default any amount does, as the spec says. Sensor
   noise then hatches parts of a dry wall too, so the caller can set a margin.
+- **Is hatching decided by readings or by enlarged temperatures?** By enlarged ones, compared with
+  the dry spot's reading, so that hatching follows edges as the colors do. A lone cold sample on a
+  blank wall keeps under half of its difference, so with a margin it may go unhatched.
 
 ## What must always hold
 1. An enlarged temperature is never colder or warmer than all the samples that produced it.
@@ -15,3 +18,14 @@
 5. A temperature is drawn where that part of the wall is in the photograph, at any distance.
 6. A cold patch that follows an edge in the photograph stays on its own side of that edge.
 7. Away from outlines, hatching and labels, a color means what the scale says it means.
+
+## Other rules
+- A pixel is in view if its middle is.
+- The hatching is diagonal stripes, so a cold speck that's narrower than their gap can fall between.
+- A fitted scale is the narrowest in whole degrees that holds the enlarged temperatures.
+- A temperature beyond a chosen scale gets the color of its end, which is then marked ≤ or ≥.
+- A label is never cut off or covered. If it has no room beside its spot and within the thermal view,
+  it gets a line below the scale, with the spot's position.
+- The report has the photograph at its top left, at its own size. One that's under 240 pixels wide is
+  padded with black, to fit the scale.
+- Text, stripes and outlines grow with the photograph.

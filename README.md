@@ -1,3 +1,106 @@
 # damp
 
-A Stet package that lays a coarse thermal image over an ordinary photograph.
+A Stet package that lays a coarse thermal image over an ordinary photograph, so that a leak assessor
+can see which part of which wall is cold. It corrects for the offset between the two lenses, enlarges
+the temperatures along the photograph's edges, embosses its outlines into the colors, hatches what's
+colder than a dry spot, and adds spot labels and a scale.
+
+## Try it
+From this folder:
+
+    stet build demo/main.stet -o tmp/demo && tmp/demo
+
+That surveys a made-up room, and saves photo.png and report.png. [demo/main.stet](demo/main.stet) is
+a program to start from.
+
+## Use it
+Add the package with `stet add PATH/TO/THIS/FOLDER survey/damp`, and then:
+
+```stet
+import survey/damp { Grid, Lens, Picture, Point, Report, Rig, Style, Survey }
+
+fn main() {
+  // Your cameras' images go here: three bytes for each pixel, and hundredths of a degree Celsius.
+  photo = Picture.new(640, 480, List.filled(640 * 480 * 3, 200))
+  grid = Grid.new(80, 60, List.filled_by(80 * 60, i => if i % 80 < 20 { 1625 } else { 2010 }))
+
+  // The thermal lens is 12.5 mm below the photo lens, and the wall is 1,800 mm away.
+  rig = Rig {
+    photo: Lens.from_degrees(66.0, 52.0),
+    thermal: Lens.from_degrees(51.0, 39.0),
+    offset_down: 12.5,
+  }
+
+  survey = Survey.new(photo, grid, rig, 1800)
+
+  // Hatch what's more than 1.5 degrees colder than the dry spot, and label one more spot.
+  report = Report.draw(survey, Style {
+    dry_spot: Point { x: 420, y: 240 },
+    margin: 150,
+    spots: [Point { x: 130, y: 240 }],
+  })
+
+  // report.picture.rgb has the result. This prints "DRY 20.10°C" and "16.25°C".
+  for label in report.labels { Console.print(label.text) }
+}
+```
+
+A survey can be drawn many times, and can also be asked about one pixel: `reading_at` gives what the
+sensor read, `estimate_at` gives the enlarged temperature, and `view` gives the part of the
+photograph that has either.
+
+| `Style` field | Default | What it sets |
+|-|-|-|
+| `dry_spot` | | A pixel where the wall is known to be dry |
+| `margin` | 0 | How much colder than that spot's reading a wall may be and not be hatched, in hundredths of a degree. Set it above your sensor's noise |
+| `spots` | None | Other pixels to label |
+| `palette` | `:iron` | Or `:rainbow`, `:ocean` or `:gray` |
+| `scale` | Fitted | The temperatures at the palette's two ends |
+| `outlines` | 100 | How deep the embossing is, from 0 to 400 percent |
+
+A call fails if an image's size doesn't match its data, an angle is impossible, the two views don't
+overlap, a spot is beyond the thermal view or a scale is empty. Lengths have ranged types, so pass
+one from outside through `Distance.of`, `Extent.of` or `Offset.of`.
+
+## Limits
+- The cameras must be upright and face a flat wall squarely. Lens distortion and roll aren't
+  corrected. If their aims differ a little, set the rig's `drift_right` and `drift_down`.
+- An enlarged temperature is an estimate. A patch of only a sample or two that the photograph
+  doesn't show is drawn milder than it read, and a thin feature can take the temperature of a
+  neighbor with the same color. Label a spot to get the sensor's own number.
+- Temperatures run from -327.68 to 327.67 °C, and an image's sides from 1 to 2^24.
+- Decoding and saving image files is left to the caller.
+
+## Speed
+Measured by demo/bench.stet, on four cores with AVX-512. One core takes about three times as long.
+
+| Grid | Photograph | `Survey.new` | `Report.draw` |
+|-|-|-:|-:|
+| 80 × 60 | 640 × 480 | 0.5 ms | 0.3 ms |
+| 160 × 120 | 4000 × 3000 | 9 ms | 8 ms |
+| 640 × 480 | 8000 × 6000 | 52 ms | 31 ms |
+
+## What's proved
+These hold for every call that returns.
+- No enlarged temperature is outside the range of the 4 by 4 readings around it. That's proved of the
+  vector code itself.
+- On each axis, a survey has just the pixels that the heat camera saw, each at the place on the grid
+  that pinhole geometry gives. It's refused only if there are none. Turning degrees and a rig's
+  fields into each axis's numbers is only tested.
+- Every spot of a report gets a label, whose `reading` is the sensor's for the cell under that spot.
+  The label's text and its drawing are only tested.
+- The hatching step inks a stripe's pixel exactly when its enlarged temperature is colder than the
+  dry one by more than the margin, and painting a row keeps that ink under any palette. Passing it
+  the dry spot's reading, and the stripes' pattern, are only tested.
+- Painting a row leaves the photograph as it was beyond the thermal view. That the rows are put
+  together rightly, and that labels and the scale keep out of that area, are only tested.
+
+## What's only tested
+- The enlargement and the embossing agree with plain versions, on generated scenes.
+- At a straight edge of strong contrast, at most 12% of a step in temperature leaks across, wherever the edge
+  cuts a sample. That's for a sensor with no blur beyond its cells.
+- The colors match the scale's bar, and its numbers and the labels can be read back from the pixels.
+- The range, the hatching and the uncolored border hold on a 12-megapixel photograph.
+
+Indexes and sums that the compiler can't prove safe are checked at run time. The package isn't proved
+never to panic.
