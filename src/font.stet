@@ -29,7 +29,7 @@ const sheet = [
 ]
 
 internal fn has_dot(character: Char, x: Int, y: Int) -> Bool {
-  require 0 <= x < glyph_width, 0 <= y < glyph_height
+  require alphabet.has(character), 0 <= x < glyph_width, 0 <= y < glyph_height
 
   at = alphabet.find(character) else panic("a report uses only the font's characters")
   sheet[at / glyphs_per_line * glyph_height + y][at % glyphs_per_line * advance + x] == '#'
