@@ -1,3 +1,4 @@
+import ./plain
 import ./scenes { gray, picture_of, random_scene }
 
 // Returns how much each pixel of a row is changed.
@@ -31,11 +32,6 @@ test "grain and gradual shading aren't drawn" {
   expect changes(photo, each(0..5)).all(change => change == 0)
 }
 
-fn plain_brightness(photo: Picture, x: Int, y: Int) -> Int {
-  color = photo.color_at(x.clamp(0, photo.width - 1), y.clamp(0, photo.height - 1))
-  (77 * Int(color.red) + 150 * Int(color.green) + 29 * Int(color.blue)) / 256
-}
-
 test "the vector code agrees with a plain version" (
   seed: u32,
   depth: Depth,
@@ -51,13 +47,8 @@ test "the vector code agrees with a plain version" (
     var rgb = copy before
     embosser.press(photo, y, edit rgb)
     for at, channel in rgb {
-      x = left + at / 3
-      contrast = [(-reach, 0), (reach, 0), (0, -reach), (0, reach)].sum(((across, down)) => {
-        plain_brightness(photo, x, y) - plain_brightness(photo, x + across, y + down)
-      })
-
-      height = min((contrast.abs() - 12).clamp(0, 255) * (depth * 32 / 100) / 16, 96)
-      expect channel == (before[at] + contrast.sign() * height).clamp(0, 255)
+      change = plain.relief(photo, left + at / 3, y, depth, reach)
+      expect channel == (before[at] + change).clamp(0, 255)
     }
   }
 }

@@ -1,4 +1,6 @@
+import random
 import ./alignment { Lens, Rig }
+import ./plain
 import ./scenes {
   Scene, gray, grid_of, matched_rig, picture_of, shows, shows_at, points_of, random_scene,
   survey_of, square_lens,
@@ -16,6 +18,49 @@ test "beyond the thermal view, the photograph is left as it was" (seed: u32, pal
   }
 }
 
+fn spot_in(survey: Survey, edit rng: random.Rng) -> Point {
+  view = survey.view()
+  Point { x: view.left + rng.below(view.width), y: view.top + rng.below(view.height) }
+}
+
+test "every pixel of the photograph is drawn as the plain version draws it" (
+  seed: u32,
+  palette: Palette,
+  outlines: Depth,
+  margin: u8,
+  coldest: i8?,
+) {
+  survey = survey_of(random_scene(seed))
+  var rng = random.new(seed)
+  style = Style {
+    dry_spot: spot_in(survey, edit rng),
+    spots: List.filled_by(rng.below(3), _ => spot_in(survey, edit rng)),
+    margin,
+    palette,
+    scale: coldest.map(coldest_end => Scale { coldest: coldest_end, warmest: 1900 }),
+    outlines,
+  }
+
+  report = Report.draw(survey, style)
+  ramp = Ramp.new(palette, style.scale else report.scale)
+  for point in points_of(survey.photo) {
+    if report.labels.any(label => label.area.has(point)) { continue }
+    expect report.picture.color_at(point.x, point.y) == plain.pixel(survey, style, ramp, 1, point)
+  }
+}
+
+test "an outline is drawn on its edge, wherever the thermal view begins" {
+  photo = picture_of(80, 40, (x, y) => gray(if x < 50 and y < 20 { 100 } else { 130 }))
+  rig = Rig { ..matched_rig, offset_right: each(0, 250), offset_down: each(0, 250) }
+  survey = survey_of(Scene { photo, grid: grid_of(2, 2, (_, _) => 0), rig })
+  scale = Scale { coldest: -100, warmest: 100 }
+  picture =
+    Report.draw(survey, Style { dry_spot: Point { x: 79, y: 39 }, palette: :gray, scale }).picture
+
+  expect List.filled_by(4, i => picture.color_at(48 + i, 15).red) == [127, 91, 163, 127]
+  expect List.filled_by(4, i => picture.color_at(30, 18 + i).red) == [127, 91, 163, 127]
+}
+
 // A blank wall, which warms from 14.20 °C on the left to 18.70 °C on the right.
 fn sloping_wall() -> Survey {
   photo = picture_of(200, 60, (_, _) => gray(170))
@@ -24,6 +69,26 @@ fn sloping_wall() -> Survey {
 
 // Where that wall reads 17.20 °C.
 const dry_spot = Point { x: 130, y: 30 }
+
+test "hatching is measured from the dry spot, whatever else is labeled" {
+  spots = each([Point { x: 10, y: 50 }].list(), [Point { x: 190, y: 50 }].list())
+  picture = Report.draw(sloping_wall(), Style { dry_spot, spots }).picture
+  for x in 0..200 by 7 { expect (picture.color_at(x, 0) == gray(0)) == (x < 130) }
+}
+
+test "each palette has its own colors" {
+  (palette, cold, warm): (Palette, u32, u32) = each(
+    (:iron, 0x140c50, 0xfff5b4),
+    (:rainbow, 0x28288c, 0xc81e1e),
+    (:ocean, 0x0a1e5a, 0xf5f0d7),
+    (:gray, 0x141414, 0xebebeb),
+  )
+
+  scale = Scale { coldest: 1500, warmest: 1800 }
+  picture = Report.draw(sloping_wall(), Style { dry_spot, palette, scale }).picture
+  expect picture.row(0)[3 * 2..3 * 3] == cold.be_bytes()[1..]
+  expect picture.row(0)[3 * 199..3 * 200] == warm.be_bytes()[1..]
+}
 
 test "the scale is fitted to the picture, unless one is given" {
   survey = sloping_wall()
