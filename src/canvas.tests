@@ -35,3 +35,45 @@ test "the zoom enlarges each dot" {
   canvas.write("-", Point { x: 1, y: 0 })
   expect art(canvas)[5..9] == ["............", ".##########.", ".##########.", "............"]
 }
+
+test "the zoom enlarges the spacing of the characters too" {
+  zoom = each(2, 3, 8)
+  var small = Canvas.new(41, 7, 1), large = Canvas.new(41 * zoom, 7 * zoom, zoom)
+  small.write("18.50°C", Point { x: 0, y: 0 })
+  large.write("18.50°C", Point { x: 0, y: 0 })
+  dots = art(small)
+  for y, line in art(large) {
+    for x, dot in line.bytes { expect dot == dots[y / zoom][x / zoom] }
+  }
+}
+
+fn written(text: Str) -> List<Text> {
+  var canvas = Canvas.new(Side(font.width_of(text)), 7, 1)
+  canvas.write(text, Point { x: 0, y: 0 })
+  art(canvas)
+}
+
+// The other tests read text back with the font itself, so they'd miss two swapped characters.
+test "each character of a number looks like itself" {
+  expect written("0123456789-.,≤≥") == [
+    ".###....#....###..####.....#..#####...##..#####..###...###.......................##.##...",
+    "#...#..##...#...#.....#...##..#......#........#.#...#.#...#....................##.....##.",
+    "#...#...#.......#.....#..#.#..####..#........#..#...#.#...#...................#.........#",
+    "#...#...#......#...###..#..#......#.####....#....###...####.#####..............##.....##.",
+    "#...#...#.....#.......#.#####.....#.#...#..#....#...#.....#..............##......##.##...",
+    "#...#...#....#........#....#..#...#.#...#..#....#...#....#.........##.....#..............",
+    ".###...###..#####.####.....#...###...###...#.....###...##..........##....#....#####.#####",
+  ]
+}
+
+test "the words look like themselves" {
+  expect written("DRY AT BELOW") == [
+    "####..####..#...#........###..#####.......####..#####.#.....#####.#...#",
+    "#...#.#...#.#...#.......#...#...#.........#...#.#.....#.....#...#.#...#",
+    "#...#.#...#..#.#........#...#...#.........#...#.#.....#.....#...#.#...#",
+    "#...#.####....#.........#####...#.........####..####..#.....#...#.#.#.#",
+    "#...#.#.#.....#.........#...#...#.........#...#.#.....#.....#...#.#.#.#",
+    "#...#.#..#....#.........#...#...#.........#...#.#.....#.....#...#.##.##",
+    "####..#...#...#.........#...#...#.........####..#####.#####.#####.#...#",
+  ]
+}

@@ -20,3 +20,8 @@ test "data of the wrong length is refused" {
   expect Picture.new(max_side, max_side, []) fails :wrong_length(_, 0)
   expect Grid.new(2, 2, [1, 2, 3]) fails :wrong_length(4, 3)
 }
+
+test "the zoom grows with whichever side has less room" {
+  (width, height, zoom) = each((1, 1, 1), (959, 720, 1), (960, 719, 1), (960, 720, 2))
+  expect Picture.new(width, height, List.filled(3 * width * height, 0)).zoom() == zoom
+}

@@ -1,9 +1,10 @@
 import random
-import ./alignment { Lens, Rig }
+import ./alignment { Extent, Lens, Rig }
 import ./plain
+import ./raster { Temperature }
 import ./scenes {
-  Scene, gray, grid_of, matched_rig, picture_of, shows, shows_at, points_of, random_scene,
-  survey_of, square_lens,
+  Scene, find_text, gray, grid_of, matched_rig, picture_of, shows, shows_at, points_of,
+  random_scene, survey_of, square_lens,
 }
 
 fn corner_of(survey: Survey) -> Point { Point { x: survey.view().left, y: survey.view().top } }
@@ -195,5 +196,76 @@ test "however spots crowd, each reading can be read whole, and none is drawn bey
 
   for point in points_of(photo) {
     expect survey.view().has(point) or report.picture.color_at(point.x, point.y) == gray(170)
+  }
+}
+
+// A wall of tiles, which warms from 14.20 °C on the left to 18.70 °C on the right. The thermal view
+// covers the given share of its height, in thousandths, and leaves a border on the left.
+fn large_wall(zoom: Int, height: Extent) -> Survey {
+  photo = picture_of(480 * zoom, 360 * zoom, (x, y) => gray(u8(150 + (x / 50 + y / 9) % 2 * 15)))
+  rig = Rig { photo: square_lens, thermal: Lens { width: 750, height }, offset_right: 100 }
+  survey_of(Scene { photo, grid: grid_of(10, 3, (x, _) => 1420 + 50 * x), rig })
+}
+
+test "on a large photograph, the stripes, outlines, markers and labels all grow" {
+  zoom = each(2, 3)
+  survey = large_wall(zoom, 50)
+  style = Style {
+    dry_spot: Point { x: 340 * zoom, y: 180 * zoom },
+    spots: [Point { x: 110 * zoom, y: 172 * zoom }, Point { x: 112 * zoom, y: 186 * zoom }],
+  }
+
+  report = Report.draw(survey, style)
+  expect report.labels.map(label => label.text)
+    == ["DRY 17.20°C", "14.20°C AT {110 * zoom},{172 * zoom}", "14.20°C"]
+
+  for label in report.labels {
+    corner = Point { x: label.area.left + 2 * zoom, y: label.area.top + 2 * zoom }
+    expect shows_at(report.picture, label.text, corner, zoom)
+  }
+
+  ramp = Ramp.new(:iron, report.scale)
+  for y in 165 * zoom..195 * zoom {
+    for x in 0..survey.photo.width {
+      point = Point { x, y }
+      if report.labels.any(label => label.area.has(point)) { continue }
+      expect report.picture.color_at(x, y) == plain.pixel(survey, style, ramp, zoom, point)
+    }
+  }
+}
+
+test "on a large photograph, each number of the scale is below its own color" {
+  zoom = each(1, 2, 3)
+  scale = Scale { coldest: 1400, warmest: 1900 }
+  style = Style { dry_spot: Point { x: 340 * zoom, y: 180 * zoom }, margin: 150, scale }
+  picture = Report.draw(large_wall(zoom, 10), style).picture
+  top = 360 * zoom
+  expect picture.width == 480 * zoom and picture.height == top + (54 + 11) * zoom
+
+  // Each tick is a white line that hangs from the bar.
+  ticks = List
+    .filled_by(picture.width, x => x)
+    .filter(x => picture.color_at(x, top + 22 * zoom) == gray(255))
+
+  expect ticks.size == 5 * zoom
+  ramp = Ramp.new(:iron, scale)
+  for i, number in ["14.00°C", "15.25°C", "16.50°C", "17.75°C", "19.00°C"] {
+    tick = ticks[i * zoom]
+    expect find_text(picture, number, top + 27 * zoom, zoom) is some(left)
+      and left <= tick < left + 41 * zoom
+
+    // A dot of the bar spans a little over a hundredth of a degree.
+    expect [-1, 0, 1].any(error => {
+      ramp.color_of(Temperature(1400 + 125 * i + error)) == picture.color_at(tick, top + 8 * zoom)
+    })
+  }
+
+  // The key is a hatched swatch, and then the limit.
+  expect find_text(picture, "BELOW 15.70°C", top + 40 * zoom, zoom) == 35 * zoom
+  for y in top + 40 * zoom..top + 47 * zoom {
+    for x in 0..21 * zoom {
+      expect picture.color_at(8 * zoom + x, y)
+        == gray([u8(0), 255, 128, 128, 128, 128, 128][(x + y) / zoom % 7])
+    }
   }
 }

@@ -82,23 +82,27 @@ pub fn points_of(picture: Picture) -> List<Point> {
 
 // Whether the picture has just that text at a corner, in white on black, with a clear dot all
 // round.
-pub fn shows_at(picture: Picture, text: Str, corner: Point) -> Bool {
+pub fn shows_at(picture: Picture, text: Str, corner: Point, zoom: Int = 1) -> Bool {
   characters = text.char_list()
-  for y in -1..=7 {
-    for x in -1..6 * characters.size {
+  for down in -zoom..8 * zoom {
+    for across in -zoom..6 * characters.size * zoom {
+      (x, y) = (across.floor_div(zoom), down.floor_div(zoom))
       is_dot = 0 <= y < 7 and x >= 0 and x % 6 < 5 and font.has_dot(characters[x / 6], x % 6, y)
-      if picture.color_at(corner.x + x, corner.y + y) != gray(if is_dot { 255 } else { 0 }) {
-        return false
-      }
+      color = picture.color_at(corner.x + across, corner.y + down)
+      if color != gray(if is_dot { 255 } else { 0 }) { return false }
     }
   }
 
   true
 }
 
-// Whether it has that text anywhere along a line.
-pub fn shows(picture: Picture, text: Str, y: Int) -> Bool {
+// Returns where that text begins, if it's anywhere along a line.
+pub fn find_text(picture: Picture, text: Str, y: Int, zoom: Int = 1) -> Int? {
   List
-    .filled_by(picture.width - 6 * text.char_count(), x => Point { x: x + 1, y })
-    .any(corner => shows_at(picture, text, corner))
+    .filled_by(picture.width - 6 * text.char_count() * zoom - zoom + 1, x => x + zoom)
+    .first_where(x => shows_at(picture, text, Point { x, y }, zoom))
+}
+
+pub fn shows(picture: Picture, text: Str, y: Int, zoom: Int = 1) -> Bool {
+  find_text(picture, text, y, zoom) is not none
 }
