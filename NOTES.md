@@ -1,6 +1,10 @@
 # Notes
 
 ## Open questions about the spec
+- **Is it enough that edges hold cold patches only in part?** The spec says that a patch is kept
+  inside the edges that it follows. With a faint edge or a blurry sensor, a third of the step can
+  cross a straight edge, and more at a corner (rule 6). With the default margin, hatching spills with
+  it. Doing better would take another method of enlarging, so the limits are stated and kept.
 - **Does "uncolored" mean gray?** Beyond the thermal view, the photograph's own pixels are kept as
   they are. A caller who wants gray there can pass a gray photograph.
 - **How much colder than the dry spot counts?** By default any amount does, as the spec says. Sensor
@@ -16,7 +20,10 @@
    or scale changes that.
 4. Beyond the thermal view, the photograph is left as it was.
 5. A temperature is drawn where that part of the wall is in the photograph, at any distance.
-6. A cold patch that follows an edge in the photograph stays on its own side of that edge.
+6. No more of a step in temperature crosses an edge in the photograph than README.md's table says.
+   At a straight edge whose sides differ by 60 in each channel, that's 10% with a sharp sensor, and
+   32% with a blur of one sample. Whatever the photograph shows, a reading has no effect on a pixel
+   that's more than two samples from its middle, across or down.
 7. Away from outlines, hatching and labels, a color means what the scale says it means.
 
 ## Other rules

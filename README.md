@@ -71,6 +71,29 @@ one from outside through `Distance.of`, `Extent.of` or `Offset.of`.
 - Temperatures run from -327.68 to 327.67 °C, and an image's sides from 1 to 2^24.
 - Decoding and saving image files is left to the caller.
 
+## How well edges hold
+An edge in the photograph cuts down how much of a step in temperature crosses it, but doesn't stop
+it all. These are the worst errors on either side of an edge, as percentages of the step, wherever
+the edge cuts a sample. They're measured on made-up scenes, with 8 and with 25 pixels to a sample.
+
+The columns are how much the two sides differ in each channel, so 0 is an edge that can't be seen.
+The blur is the standard deviation of a Gaussian, in samples, on top of each cell's own averaging.
+
+| Edge | Sensor's blur | 0 | 10 | 30 | 60 | 200 |
+|-|-|-:|-:|-:|-:|-:|
+| Straight | None | 53 | 33 | 16 | 10 | 6 |
+| | 0.7 | 51 | 36 | 28 | 26 | 25 |
+| | 1 | 51 | 39 | 33 | 32 | 31 |
+| The corner of a square patch | None | 77 | 59 | 32 | 33 | 54 |
+| | 0.7 | 75 | 63 | 48 | 45 | 58 |
+| | 1 | 75 | 65 | 55 | 53 | 61 |
+| Slanting, within two samples of the view's end | None | 75 | 55 | 32 | 44 | 75 |
+| | 0.7 | 65 | 53 | 42 | 49 | 64 |
+| | 1 | 62 | 52 | 44 | 49 | 61 |
+
+The worst errors are right at the edge. For the three blurs, they're at most 17%, 27% and 36% one
+sample away, and 1%, 4% and 9% two samples away. Sharper corners and thin strips aren't measured.
+
 ## Speed
 Measured by demo/bench.stet, on four cores with AVX-512. One core takes about three times as long.
 
@@ -97,8 +120,7 @@ These hold for every call that returns.
 
 ## What's only tested
 - The enlargement and the embossing agree with plain versions, on generated scenes.
-- At a straight edge of strong contrast, at most 12% of a step in temperature leaks across, wherever the edge
-  cuts a sample. That's for a sensor with no blur beyond its cells.
+- How well edges hold. test/edges.stet measures every figure of that section.
 - The colors match the scale's bar, and its numbers and the labels can be read back from the pixels.
 - The range, the hatching and the uncolored border hold on a 12-megapixel photograph.
 

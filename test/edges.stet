@@ -1,0 +1,190 @@
+// Measures how much of a step in temperature crosses an edge in the photograph, and holds it to the
+// figures that README.md gives.
+
+import damp { Grid, Lens, Picture, Point, Rig, Survey, Temperature }
+
+// The scene is this many samples wide and high, and the edge passes through the middle one.
+const samples = 9
+
+const cold = 1000
+const warm = 2000
+
+// How much brighter the warm side is, in each channel.
+const contrasts: [u8; 5] = [0, 10, 30, 60, 200]
+
+// The most that crosses, as percentages of the step. Each list has a figure for each contrast.
+data Crossing {
+  straight: [Int; 5] = [0; 5],
+  corner: [Int; 5] = [0; 5],
+
+  // Within two samples of where the view ends, a slanting edge makes a sharp corner with that end.
+  rim: [Int; 5] = [0; 5],
+
+  // For any shape and contrast, at pixels that are at least this far from the edge.
+  one_sample_away: Int = 0,
+  two_samples_away: Int = 0,
+}
+
+// The blur is the standard deviation of the heat camera's, in samples.
+data Limit { blur: F64, most: Crossing }
+
+const limits = [
+  Limit {
+    blur: 0.0,
+    most: Crossing {
+      straight: [53, 33, 16, 10, 6],
+      corner: [77, 59, 32, 33, 54],
+      rim: [75, 55, 32, 44, 75],
+      one_sample_away: 17,
+      two_samples_away: 1,
+    },
+  },
+  Limit {
+    blur: 0.7,
+    most: Crossing {
+      straight: [51, 36, 28, 26, 25],
+      corner: [75, 63, 48, 45, 58],
+      rim: [65, 53, 42, 49, 64],
+      one_sample_away: 27,
+      two_samples_away: 4,
+    },
+  },
+  Limit {
+    blur: 1.0,
+    most: Crossing {
+      straight: [51, 39, 33, 32, 31],
+      corner: [75, 65, 55, 53, 61],
+      rim: [62, 52, 44, 49, 61],
+      one_sample_away: 36,
+      two_samples_away: 9,
+    },
+  },
+]
+
+// A straight edge has the direction of its cold side. A corner is the tip of a cold square.
+type Shape = straight(left: Int, up: Int) | corner
+
+// The shape passes through `origin`, and a sample is `cell` pixels wide.
+data Patch { shape: Shape, origin: Point, cell: Int }
+
+// Returns how many pixels inside the patch a pixel's middle is, which is negative if it's outside.
+fn Patch.depth(self, x: Int, y: Int) -> F64 {
+  left = F64(@origin.x - x) - 0.5
+  above = F64(@origin.y - y) - 0.5
+  match @shape {
+    :straight(across, up) => (F64(across) * left + F64(up) * above) / F64(across).hypot(F64(up))
+    :corner => min(left, above)
+  }
+}
+
+fn Patch.has(self, x: Int, y: Int) -> Bool { @depth(x, y) > 0.0 }
+
+// Each shape, at every place where it can cut the middle sample. The cells are those of an 80 by 60
+// grid on a photograph of 640 by 480, and of 160 by 120 on 4000 by 3000.
+fn all_patches() -> List<Patch> {
+  var patches = List<Patch>()
+  for cell in [8, 25] {
+    for x in 4 * cell..5 * cell {
+      for (left, up) in [(1, 0), (1, 1), (3, -1)] {
+        patches.push(Patch { shape: :straight(left, up), origin: Point { x, y: 4 * cell }, cell })
+      }
+
+      patches.push(Patch { shape: :straight(0, 1), origin: Point { x: 0, y: x }, cell })
+      for y in 4 * cell..5 * cell {
+        patches.push(Patch { shape: :corner, origin: Point { x, y }, cell })
+      }
+    }
+  }
+
+  patches
+}
+
+// Returns how much a sample takes from each pixel of a line, from four samples before its cell to
+// four after. That's the cell itself, smeared by a Gaussian.
+fn sensitivity(cell: Int, blur: F64) -> List<F64> {
+  weights = List.filled_by(9 * cell, at => {
+    if blur == 0.0 {
+      return if at / cell == 4 { 1.0 } else { 0.0 }
+    }
+
+    List
+      .filled_by(cell, i => F64(4 * cell + i - at) / F64(cell) / blur)
+      .sum(z => (-z * z / 2.0).exp())
+  })
+
+  total = weights.sum()
+  weights.map(weight => weight / total)
+}
+
+fn thermal_image(patch: Patch, blur: F64) -> Grid {
+  cell = patch.cell
+  weights = sensitivity(cell, blur)
+  lines = List.filled_by((samples + 8) * cell, y => {
+    line =
+      List.filled_by((samples + 8) * cell, x => F64(Int(patch.has(x - 4 * cell, y - 4 * cell))))
+    List.filled_by(samples, column => weighted(weights, i => line[column * cell + i]))
+  })
+
+  Grid.new(samples, samples, List.filled_by(samples * samples, at => {
+    share = weighted(weights, i => lines[at / samples * cell + i][at % samples])
+    Temperature(
+      warm - ((F64(warm - cold) * share).round().to_int() else panic("a share is finite"))
+    )
+  }))
+}
+
+fn weighted(weights: [F64], value: fn(Int) -> F64) -> F64 {
+  var total = 0.0
+  for i, weight in weights { total += weight * value(i) }
+  total
+}
+
+fn survey_of(patch: Patch, grid: Grid, contrast: u8) -> Survey {
+  side = samples * patch.cell
+  var rgb = List<u8>()
+  for y in 0..side {
+    for x in 0..side {
+      rgb.grow_by(3, if patch.has(x, y) { 30 } else { 30 + contrast })
+    }
+  }
+
+  lens = Lens { width: 1000, height: 1000 }
+  Survey.new(Picture.new(side, side, rgb), grid, Rig { photo: lens, thermal: lens }, 1000)
+}
+
+// Warmth that crosses into the patch counts as much as cold that crosses out of it.
+fn Crossing.measure(edit self, patch: Patch, blur: F64) {
+  grid = thermal_image(patch, blur)
+  cell = patch.cell
+  side = samples * cell
+  for i, contrast in contrasts {
+    survey = survey_of(patch, grid, contrast)
+    for y in 0..side {
+      for x in 0..side {
+        estimate = survey.estimate_at(Point { x, y }) else panic("the whole photograph is in view")
+        error = if patch.has(x, y) { estimate - cold } else { warm - estimate }
+        percent = (100 * Int(error).abs()).ceil_div(warm - cold)
+        is_on_rim = min(x, y) < 2 * cell or max(x, y) >= side - 2 * cell
+        edit most = match patch.shape {
+          :corner => @corner[i]
+          :straight(left, up) if is_on_rim and left * up != 0 => @rim[i]
+          :straight(_, _) => @straight[i]
+        }
+
+        most = max(most, percent)
+        away = patch.depth(x, y).abs() / F64(cell)
+        if away >= 1.0 { @one_sample_away = max(@one_sample_away, percent) }
+        if away >= 2.0 { @two_samples_away = max(@two_samples_away, percent) }
+      }
+    }
+  }
+}
+
+// A change for the better fails too, so that README.md's figures are kept up to date.
+fn main() {
+  for limit in limits {
+    var most = Crossing {}
+    for patch in all_patches() { most.measure(patch, limit.blur) }
+    if most != limit.most { panic("with a blur of {limit.blur}, what crosses is {most}") }
+  }
+}
