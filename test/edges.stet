@@ -77,8 +77,6 @@ fn Patch.depth(self, x: Int, y: Int) -> F64 {
   }
 }
 
-fn Patch.has(self, x: Int, y: Int) -> Bool { @depth(x, y) > 0.0 }
-
 // Each shape, at every place where it can cut the middle sample. The cells are those of an 80 by 60
 // grid on a photograph of 640 by 480, and of 160 by 120 on 4000 by 3000.
 fn all_patches() -> List<Patch> {
@@ -90,7 +88,9 @@ fn all_patches() -> List<Patch> {
       }
 
       patches.push(Patch { shape: :straight(0, 1), origin: Point { x: 0, y: x }, cell })
-      for y in 4 * cell..5 * cell {
+
+      // The other corners are these ones' mirror images.
+      for y in x..5 * cell {
         patches.push(Patch { shape: :corner, origin: Point { x, y }, cell })
       }
     }
@@ -120,8 +120,10 @@ fn thermal_image(patch: Patch, blur: F64) -> Grid {
   cell = patch.cell
   weights = sensitivity(cell, blur)
   lines = List.filled_by((samples + 8) * cell, y => {
-    line =
-      List.filled_by((samples + 8) * cell, x => F64(Int(patch.has(x - 4 * cell, y - 4 * cell))))
+    line = List.filled_by(
+      (samples + 8) * cell,
+      x => F64(Int(patch.depth(x - 4 * cell, y - 4 * cell) > 0.0)),
+    )
     List.filled_by(samples, column => weighted(weights, i => line[column * cell + i]))
   })
 
@@ -139,13 +141,10 @@ fn weighted(weights: [F64], value: fn(Int) -> F64) -> F64 {
   total
 }
 
-fn survey_of(patch: Patch, grid: Grid, contrast: u8) -> Survey {
-  side = samples * patch.cell
-  var rgb = List<u8>()
-  for y in 0..side {
-    for x in 0..side {
-      rgb.grow_by(3, if patch.has(x, y) { 30 } else { 30 + contrast })
-    }
+fn survey_of(depths: [F64], side: Int, grid: Grid, contrast: u8) -> Survey {
+  var rgb = List.filled(3 * side * side, 30 + contrast)
+  for at, depth in depths {
+    if depth > 0.0 { rgb.chunk(at, 3).fill(30) }
   }
 
   lens = Lens { width: 1000, height: 1000 }
@@ -157,12 +156,16 @@ fn Crossing.measure(edit self, patch: Patch, blur: F64) {
   grid = thermal_image(patch, blur)
   cell = patch.cell
   side = samples * cell
+  depths = List.filled_by(side * side, at => patch.depth(at % side, at / side))
   for i, contrast in contrasts {
-    survey = survey_of(patch, grid, contrast)
+    survey = survey_of(depths, side, grid, contrast)
     for y in 0..side {
       for x in 0..side {
         estimate = survey.estimate_at(Point { x, y }) else panic("the whole photograph is in view")
-        error = if patch.has(x, y) { estimate - cold } else { warm - estimate }
+        depth = depths[y * side + x]
+        error = if depth > 0.0 { estimate - cold } else { warm - estimate }
+        if error == 0 { continue }
+
         percent = (100 * Int(error).abs()).ceil_div(warm - cold)
         is_on_rim = min(x, y) < 2 * cell or max(x, y) >= side - 2 * cell
         edit most = match patch.shape {
@@ -172,7 +175,7 @@ fn Crossing.measure(edit self, patch: Patch, blur: F64) {
         }
 
         most = max(most, percent)
-        away = patch.depth(x, y).abs() / F64(cell)
+        away = depth.abs() / F64(cell)
         if away >= 1.0 { @one_sample_away = max(@one_sample_away, percent) }
         if away >= 2.0 { @two_samples_away = max(@two_samples_away, percent) }
       }
