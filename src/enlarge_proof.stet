@@ -11,12 +11,17 @@ internal spec fn is_within_samples(
 ) -> Bool {
   temperatures.size == rows.positions.size and every y, row in temperatures {
     row.size == columns.positions.size and every x, temperature in row {
-      left = (columns.positions[x] + steps / 2) / steps - 2
-      top = (rows.positions[y] + steps / 2) / steps - 2
-      least((i, j) => nearest_reading(grid, left + i, top + j)) <= temperature
-        and temperature <= greatest((i, j) => nearest_reading(grid, left + i, top + j))
+      is_within_window(temperature, grid, columns.positions[x], rows.positions[y])
     }
   }
+}
+
+// Whether a temperature is within the range of the 4 by 4 samples around a position on the grid.
+internal spec fn is_within_window(temperature: Int, grid: Grid, across: Int, down: Int) -> Bool {
+  left = (across + steps / 2) / steps - 2
+  top = (down + steps / 2) / steps - 2
+  least((i, j) => nearest_reading(grid, left + i, top + j)) <= temperature
+    and temperature <= greatest((i, j) => nearest_reading(grid, left + i, top + j))
 }
 
 // Beyond the grid, that's the reading at its edge.

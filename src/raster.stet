@@ -20,7 +20,14 @@ pub data Rect { left: Int, top: Int, width: Size, height: Size }
 pub fn Rect.right(self) -> Int { @left + @width }
 pub fn Rect.bottom(self) -> Int { @top + @height }
 
+// Claims use this in place of `has`, so that a slip in the code can't change them too.
+internal spec fn Rect.covers(self, x: Int, y: Int) -> Bool {
+  @left <= x < @left + @width and @top <= y < @top + @height
+}
+
 pub fn Rect.has(self, point: Point) -> Bool {
+  claim result == @covers(point.x, point.y)
+
   @left <= point.x < @right() and @top <= point.y < @bottom()
 }
 

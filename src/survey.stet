@@ -3,7 +3,7 @@
 
 import ./alignment { Axis, Distance, Rig, steps }
 import ./colors { Scale }
-import ./enlarge { enlarge, is_within_samples }
+import ./enlarge { enlarge, is_within_samples, is_within_window }
 import ./raster { Grid, Picture, Point, Rect, Temperature }
 
 pub type Survey {
@@ -46,14 +46,23 @@ pub fn Survey.new(take photo: Picture, take grid: Grid, rig: Rig, distance: Dist
   Survey { photo, grid, columns, rows, temperatures }
 }
 
+internal spec fn Survey.is_in_view(self, x: Int, y: Int) -> Bool {
+  @columns.start <= x < @columns.start + @columns.positions.size
+    and @rows.start <= y < @rows.start + @rows.positions.size
+}
+
 // The part of the photograph that the heat camera saw.
 pub fn Survey.view(self) -> Rect {
+  claim every point: Point {
+    result.covers(point.x, point.y) == @is_in_view(point.x, point.y)
+  }
+
   Rect { left: @columns.start, top: @rows.start, width: @columns.size(), height: @rows.size() }
 }
 
 // Returns what the sensor read at a pixel of the photograph, or none beyond the thermal view.
 pub fn Survey.reading_at(self, point: Point) -> Temperature? {
-  claim (result is not none) == @view().has(point)
+  claim (result is not none) == @is_in_view(point.x, point.y)
   claim if result is some(reading) {
     column = @columns.positions[point.x - @columns.start] / steps
     row = @rows.positions[point.y - @rows.start] / steps
@@ -65,6 +74,19 @@ pub fn Survey.reading_at(self, point: Point) -> Temperature? {
 
 // Returns the enlarged temperature, which is an estimate, or none beyond the thermal view.
 pub fn Survey.estimate_at(self, point: Point) -> Temperature? {
+  claim (result is not none) == @is_in_view(point.x, point.y)
+  claim if result is some(estimate) {
+    across = @columns.positions[point.x - @columns.start]
+    down = @rows.positions[point.y - @rows.start]
+    is_within_window(estimate, @grid, across, down)
+  }
+
+  // It never shows a wall as colder, or warmer, than anything that the sensor read.
+  claim if result is some(estimate) {
+    (any reading in @grid.readings { reading <= estimate })
+      and any reading in @grid.readings { reading >= estimate }
+  }
+
   if not @view().has(point) { return none }
   @estimates_in_row(point.y)[point.x - @columns.start]
 }
