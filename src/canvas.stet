@@ -8,6 +8,27 @@ internal const white = Color { red: 255, green: 255, blue: 255 }
 
 internal data Canvas { width: Side, height: Side, zoom: Zoom, rgb: List<u8> }
 
+// Whether it's as it was before, but for the pixels that `is_free` allows to differ.
+internal spec fn Canvas.keeps(self, before: Canvas, is_free: fn(Int, Int) -> Bool) -> Bool {
+  @width == before.width
+    and @height == before.height
+    and @zoom == before.zoom
+    and @rgb.size == before.rgb.size
+    and every at, byte in @rgb {
+      is_free(at / 3 % @width, at / 3 / @width) or byte == before.rgb[at]
+    }
+}
+
+// The bytes of one of a rectangle's rows belong to pixels of that row and rectangle.
+internal proof fn row_is_inside(width: Int, area: Rect, y: Int) {
+  require 0 <= area.left, area.left + area.width <= width, 0 <= y, 1 <= width
+  claim every at in 3 * (y * width + area.left)..3 * (y * width + area.left + area.width) {
+    at / 3 / width == y and area.left <= at / 3 % width < area.left + area.width
+  } by {
+    index_splits(y, at / 3 - y * width, width)
+  }
+}
+
 // It starts black.
 internal fn Canvas.new(width: Side, height: Side, zoom: Zoom) -> Canvas {
   Canvas { width, height, zoom, rgb: List.filled(3 * width * height, 0) }
@@ -21,8 +42,13 @@ internal fn Canvas.row(self, area: Rect, y: Int) -> edit [u8] {
 }
 
 internal fn Canvas.fill(edit self, area: Rect, color: Color) {
+  claim @keeps(old self, (x, y) => area.covers(x, y))
+
   for y in area.top..area.bottom() {
+    invariant @keeps(old self, (x, line) => area.covers(x, line))
+
     edit row = @row(area, y)
+    proof row_is_inside((old self).width, area, y)
     for x in 0..area.width {
       row.chunk(x, 3).copy_from([color.red, color.green, color.blue])
     }
@@ -38,6 +64,10 @@ internal fn Canvas.write(edit self, text: Str, corner: Point) {
   require text.char_list().all(character => font.alphabet.has(character))
   require 0 <= corner.x <= @width - @width_of(text)
   require 0 <= corner.y <= @height - font.glyph_height * @zoom
+  claim @keeps(old self, (x, y) => {
+    corner.x <= x < corner.x + font.width_of(text) * @zoom
+      and corner.y <= y < corner.y + font.glyph_height * @zoom
+  })
 
   for i, character in text.char_list() {
     for y in 0..font.glyph_height {

@@ -8,6 +8,11 @@ import ./raster { Point, Rect, Temperature, Zoom }
 // The area is where the text is written on the report's picture.
 pub data Label { spot: Point, reading: Temperature, text: Text, area: Rect }
 
+// Whether its area is just the size of its text, with two dots to spare all round.
+internal spec fn Label.fits_text(self, zoom: Int) -> Bool {
+  @area.width == (max(6 * @text.char_count() - 1, 0) + 4) * zoom and @area.height == 11 * zoom
+}
+
 internal data Spot { point: Point, reading: Temperature, is_dry: Bool }
 
 // These sizes are in dots.
@@ -24,6 +29,9 @@ internal fn place(spots: [Spot], view: Rect, list_top: Int, zoom: Zoom) -> List<
   claim every i, label in result {
     label.spot == spots[i].point and label.reading == spots[i].reading
   }
+
+  claim every label in result { label.fits_text(zoom) }
+  claim every label in result { label.area.is_inside(view) or label.area.top >= list_top }
 
   var taken = spots.map(spot => around(spot.point, arm + 1, arm + 1, zoom))
   var labels = List<Label>(), next_line = list_top
@@ -75,8 +83,18 @@ fn around(point: Point, across: Size, down: Size, zoom: Zoom) -> Rect {
   }
 }
 
+// Whether a pixel is in the square of 11 by 11 dots that a spot's marker is drawn in.
+internal spec fn is_near(spot: Point, x: Int, y: Int, zoom: Int) -> Bool {
+  -5 * zoom <= x - spot.x + zoom / 2 < 6 * zoom and -5 * zoom <= y - spot.y + zoom / 2 < 6 * zoom
+}
+
 // A marker is a white cross with a black edge, and is cut off where the view ends.
 internal fn draw(edit canvas: Canvas, label: Label, view: Rect) {
+  proved require label.fits_text(canvas.zoom)
+  claim canvas.keeps(old canvas, (x, y) => {
+    label.area.covers(x, y) or (view.covers(x, y) and is_near(label.spot, x, y, canvas.zoom))
+  })
+
   zoom = canvas.zoom
   for (color, length, thickness) in [(black, arm + 1, 1), (white, arm, 0)] {
     canvas.fill(around(label.spot, length, thickness, zoom).within(view), color)

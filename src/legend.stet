@@ -22,6 +22,8 @@ const long_bar = 384
 
 // The extremes are those of the picture, which may go beyond the scale.
 internal fn draw(edit canvas: Canvas, top: Int, brush: Brush, extremes: Scale) {
+  claim canvas.keeps(old canvas, (_, y) => y >= top)
+
   zoom = canvas.zoom
   bar = Rect {
     left: padding * zoom,
@@ -47,6 +49,8 @@ internal fn draw(edit canvas: Canvas, top: Int, brush: Brush, extremes: Scale) {
 
 // The bar's lower half is hatched just as a wall of those temperatures would be.
 fn draw_bar(edit canvas: Canvas, bar: Rect, brush: Brush) {
+  claim canvas.keeps(old canvas, (x, y) => bar.covers(x, y))
+
   temperatures = List.filled_by(bar.width, x => along(brush.ramp.scale, x, bar.width - 1))
   stripes = Stripes.new(canvas.zoom, bar.width)
   for y in bar.top..bar.bottom() {
@@ -71,6 +75,8 @@ fn tick_text(scale: Scale, extremes: Scale, tick: Int, intervals: Int) -> Text {
 }
 
 fn draw_key(edit canvas: Canvas, corner: Point, brush: Brush) {
+  claim canvas.keeps(old canvas, (_, y) => y >= corner.y)
+
   zoom = canvas.zoom
   swatch = Rect {
     left: corner.x,

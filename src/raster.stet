@@ -25,6 +25,13 @@ internal spec fn Rect.covers(self, x: Int, y: Int) -> Bool {
   @left <= x < @left + @width and @top <= y < @top + @height
 }
 
+internal spec fn Rect.is_inside(self, frame: Rect) -> Bool {
+  frame.left <= @left
+    and @left + @width <= frame.left + frame.width
+    and frame.top <= @top
+    and @top + @height <= frame.top + frame.height
+}
+
 pub fn Rect.has(self, point: Point) -> Bool {
   claim result == @covers(point.x, point.y)
 
