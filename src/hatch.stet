@@ -20,12 +20,33 @@ const pattern = [black, white, clear, clear, clear, clear, clear]
 // The stripes for rows of some width. Each row starts one pixel further into them, so they slant.
 internal type Stripes { period: Size, inks: List<u8> }
 
+// The ink at some distance along the stripes, in pixels: a dot of black, one of white and five
+// clear.
+internal spec fn ink_at(along: Int, zoom: Zoom) -> Int {
+  dot = along % (7 * zoom) / zoom
+  if dot == 0 { 0 } else if dot == 1 { 255 } else { clear }
+}
+
+internal spec fn Stripes.are_for(self, zoom: Zoom) -> Bool {
+  @period == 7 * zoom and every x, ink in @inks { ink == ink_at(x, zoom) }
+}
+
 internal fn Stripes.new(zoom: Zoom, width: Size) -> Stripes {
+  claim result.are_for(zoom)
+
   period = pattern.size * zoom
   Stripes { period, inks: List.filled_by(width + period, x => pattern[x % period / zoom]) }
 }
 
-internal fn Stripes.row(self, y: Size) -> [u8] { @inks[y % @period..][..@inks.size - @period] }
+internal fn Stripes.row(self, y: Size) -> [u8] {
+  claim every zoom: Zoom {
+    if @are_for(zoom) {
+      every x, ink in result { ink == ink_at(x + y, zoom) }
+    }
+  }
+
+  @inks[y % @period..][..@inks.size - @period]
+}
 
 internal simd fn hatch(
   temperatures: [Temperature],
