@@ -32,6 +32,11 @@ internal fn Scale.around(coldest: Temperature, warmest: Temperature) -> Scale {
 
 // The color of every temperature on a scale.
 internal type Ramp { pub readonly scale: Scale, colors: List<Color> }
+  claim @scale.coldest < @scale.warmest and @colors.size == @scale.warmest - @scale.coldest + 1
+
+internal spec fn Ramp.color_for(self, temperature: Int) -> Color {
+  @colors[max(min(temperature, @scale.warmest), @scale.coldest) - @scale.coldest]
+}
 
 internal fn Ramp.new(palette: Palette, scale: Scale) -> Ramp {
   require scale.coldest < scale.warmest

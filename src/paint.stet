@@ -1,9 +1,9 @@
 // Paints the thermal view over the photograph.
 
 import ./colors { Ramp }
-import ./emboss { Depth, Embosser }
-import ./hatch { Margin, Stripes, clear, hatch }
-import ./raster { Point, Temperature, Zoom }
+import ./emboss { Depth, Embosser, relief_at }
+import ./hatch { Margin, Stripes, clear, hatch, ink_at }
+import ./raster { Temperature, Zoom }
 import ./survey { Survey }
 
 // How many rows a core takes at a time.
@@ -11,19 +11,75 @@ const band_height = 16
 
 internal data Brush { ramp: Ramp, outlines: Depth, dry: Temperature, margin: Margin, zoom: Zoom }
 
+// What one channel of a pixel of the photograph is painted as.
+internal spec fn painted(survey: Survey, brush: Brush, x: Int, y: Int, channel: Int) -> Int {
+  if not survey.is_in_view(x, y) {
+    return survey.photo.rgb.get(3 * (y * survey.photo.width + x) + channel) else 0
+  }
+
+  temperature = survey.estimate(x, y)
+  ink = ink_at(x - survey.view().left + y, brush.zoom)
+  if temperature + brush.margin < brush.dry and ink != clear { return ink }
+
+  relief = relief_at(survey.photo, x, y, brush.outlines, (brush.zoom + 1) / 2)
+  max(min(brush.ramp.color_for(temperature).channel(channel) + relief, 255), 0)
+}
+
+// Whether a byte is as it should be, if it's the one at that index of rows that are `stride` apart.
+internal spec fn is_painted(byte: Int, at: Int, stride: Int, survey: Survey, brush: Brush) -> Bool {
+  stride > 0
+    and if at % stride < 3 * survey.photo.width {
+      byte == painted(survey, brush, at % stride / 3, at / stride, at % stride % 3)
+    }
+}
+
 // Fills the start of each row of `rgb`, whose rows are `stride` bytes apart.
 internal fn paint(survey: Survey, brush: Brush, edit rgb: [u8], stride: Size) {
   require stride >= 3 * survey.photo.width, rgb.size == stride * survey.photo.height
+  claim every at, byte in rgb { is_painted(byte, at, stride, survey, brush) }
 
   view = survey.view()
   stripes = Stripes.new(brush.zoom, view.width)
   rgb.parallel_chunks(stride * band_height, (first, edit band) => {
-    var embosser = Embosser.new(brush.outlines, brush.zoom.ceil_div(2), view.left, view.width)
-    for i in 0..band.size / stride {
-      y = first / stride + i
-      paint_row(survey, brush, y, stripes.row(y), edit embosser, edit band.chunk(i, stride))
-    }
+    invariant every at in 0..min(first, rgb.size) { is_painted(rgb[at], at, stride, survey, brush) }
+
+    paint_band(survey, brush, first / stride, stripes, edit band, stride)
   })
+}
+
+fn paint_band(
+  survey: Survey,
+  brush: Brush,
+  top: Size,
+  stripes: Stripes,
+  edit band: [u8],
+  stride: Size,
+) {
+  proved require stripes.are_for(brush.zoom), stride > 0, band.size % stride == 0
+  claim every at, byte in band { is_painted(byte, top * stride + at, stride, survey, brush) }
+
+  view = survey.view()
+  var embosser = Embosser.new(brush.outlines, brush.zoom.ceil_div(2), view.left, view.width)
+  for i in 0..band.size / stride {
+    invariant is_set_up(embosser, survey, brush)
+    invariant every at in 0..i * stride {
+      at < band.size and is_painted(band[at], top * stride + at, stride, survey, brush)
+    }
+
+    y = top + i
+    paint_row(survey, brush, y, stripes.row(y), edit embosser, edit band.chunk(i, stride))
+    prove every at in i * stride..i * stride + stride {
+      is_painted(band[at], top * stride + at, stride, survey, brush)
+    } by {
+      index_splits(y, at - i * stride, stride)
+    }
+  }
+}
+
+spec fn is_set_up(embosser: Embosser, survey: Survey, brush: Brush) -> Bool {
+  embosser.depth == brush.outlines
+    and embosser.reach == (brush.zoom + 1) / 2
+    and embosser.left == survey.view().left
 }
 
 fn paint_row(
@@ -34,17 +90,11 @@ fn paint_row(
   edit embosser: Embosser,
   edit row: [u8],
 ) {
-  claim every at, byte in survey.photo.row(y) {
-    if not survey.view().has(Point { x: at / 3, y }) { row[at] == byte }
-  }
-
-  // Whatever the palette, each stripe is inked where the wall is cold enough.
-  claim if survey.view().top <= y < survey.view().bottom() {
-    every at in 0..3 * survey.view().width {
-      if survey.estimates_in_row(y)[at / 3] + brush.margin < brush.dry and inks[at / 3] != clear {
-        row[3 * survey.view().left + at] == inks[at / 3]
-      }
-    }
+  proved require is_set_up(embosser, survey, brush)
+  proved require every x, ink in inks { ink == ink_at(x + y, brush.zoom) }
+  claim is_set_up(embosser, survey, brush)
+  claim every at in 0..3 * survey.photo.width {
+    row[at] == painted(survey, brush, at / 3, y, at % 3)
   }
 
   view = survey.view()
@@ -60,6 +110,7 @@ fn paint_row(
 
 internal fn colorize(temperatures: [Temperature], ramp: Ramp, edit rgb: [u8]) {
   require rgb.size == 3 * temperatures.size
+  claim every at, byte in rgb { byte == ramp.color_for(temperatures[at / 3]).channel(at % 3) }
 
   for x, temperature in temperatures {
     color = ramp.color_of(temperature)

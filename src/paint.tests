@@ -4,7 +4,7 @@ import ./scenes {
   Scene, gray, grid_of, matched_rig, picture_of, points_of, random_scene, survey_of,
 }
 
-fn painted(survey: Survey, brush: Brush) -> Picture {
+fn picture_after(survey: Survey, brush: Brush) -> Picture {
   var rgb = List.filled(survey.photo.rgb.size, u8(0))
   paint(survey, brush, edit rgb, 3 * survey.photo.width)
   Picture.new(survey.photo.width, survey.photo.height, rgb) catch e { panic("{e}") }
@@ -16,7 +16,7 @@ test "without outlines or hatching, each pixel in view has its temperature's col
 ) {
   survey = survey_of(random_scene(seed))
   ramp = Ramp.new(palette, Scale { coldest: -100, warmest: 2000 })
-  picture = painted(survey, Brush { ramp, outlines: 0, dry: -32_768, margin: 0, zoom: 1 })
+  picture = picture_after(survey, Brush { ramp, outlines: 0, dry: -32_768, margin: 0, zoom: 1 })
   for point in points_of(picture) {
     temperature = survey.estimate_at(point) else continue
     expect picture.color_at(point.x, point.y) == ramp.color_of(temperature)
@@ -27,7 +27,7 @@ test "an outline shows on a wall that's all one temperature, and changes nothing
   photo = picture_of(8, 1, (x, _) => gray(if x < 4 { 100 } else { 130 }))
   survey = survey_of(Scene { photo, grid: grid_of(2, 1, (_, _) => 0), rig: matched_rig })
   ramp = Ramp.new(:gray, Scale { coldest: -100, warmest: 100 })
-  picture = painted(survey, Brush { ramp, outlines: 100, dry: -32_768, margin: 0, zoom: 1 })
+  picture = picture_after(survey, Brush { ramp, outlines: 100, dry: -32_768, margin: 0, zoom: 1 })
   expect List.filled_by(8, x => picture.color_at(x, 0).red)
     == [127, 127, 127, 91, 163, 127, 127, 127]
 }
@@ -44,8 +44,8 @@ test "stripes cover just what's cold enough, under any palette and scale" (
   dry = survey.grid.readings[Int(seed) % survey.grid.readings.size]
   ramp = Ramp.new(palette, Scale { coldest, warmest: 1700 })
   brush = Brush { ramp, outlines, dry, margin, zoom: 1 }
-  hatched = painted(survey, brush)
-  bare = painted(survey, Brush { ..brush, dry: -32_768 })
+  hatched = picture_after(survey, brush)
+  bare = picture_after(survey, Brush { ..brush, dry: -32_768 })
   for point in points_of(hatched) {
     is_cold = survey.estimate_at(point) is some(estimate) and Int(estimate) + margin < dry
     stripe = (point.x - view.left + point.y) % 7

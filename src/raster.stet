@@ -12,6 +12,10 @@ pub type Temperature = i16
 
 pub data Color { red: u8, green: u8, blue: u8 }
 
+internal spec fn Color.channel(self, number: Int) -> Int {
+  if number == 0 { @red } else if number == 1 { @green } else { @blue }
+}
+
 // A pixel, counted from 0 at the top left.
 pub data Point { x: Int, y: Int }
 

@@ -51,6 +51,11 @@ internal spec fn Survey.is_in_view(self, x: Int, y: Int) -> Bool {
     and @rows.start <= y < @rows.start + @rows.positions.size
 }
 
+internal spec fn Survey.estimate(self, x: Int, y: Int) -> Int {
+  row = @temperatures.get(y - @rows.start) else return 0
+  row.get(x - @columns.start) else 0
+}
+
 // The part of the photograph that the heat camera saw.
 pub fn Survey.view(self) -> Rect {
   claim every point: Point {
@@ -75,6 +80,7 @@ pub fn Survey.reading_at(self, point: Point) -> Temperature? {
 // Returns the enlarged temperature, which is an estimate, or none beyond the thermal view.
 pub fn Survey.estimate_at(self, point: Point) -> Temperature? {
   claim (result is not none) == @is_in_view(point.x, point.y)
+  claim if result is some(estimate) { estimate == @estimate(point.x, point.y) }
   claim if result is some(estimate) {
     across = @columns.positions[point.x - @columns.start]
     down = @rows.positions[point.y - @rows.start]
