@@ -17,6 +17,10 @@ internal type Reach = Int where 1 <= it <= 1 << 16
 
 // How much an outline adds to each channel of a pixel.
 internal spec fn relief_at(photo: Picture, x: Int, y: Int, depth: Int, reach: Int) -> Int {
+  // An outline never hides a color, and there's none if none was asked for.
+  claim if depth >= 0 { -96 <= result <= 96 }
+  claim if depth == 0 { result == 0 }
+
   around = brightness_at(photo, x - reach, y)
     + brightness_at(photo, x + reach, y)
     + brightness_at(photo, x, y - reach)

@@ -13,9 +13,7 @@ internal data Brush { ramp: Ramp, outlines: Depth, dry: Temperature, margin: Mar
 
 // What one channel of a pixel of the photograph is painted as.
 internal spec fn painted(survey: Survey, brush: Brush, x: Int, y: Int, channel: Int) -> Int {
-  if not survey.is_in_view(x, y) {
-    return survey.photo.rgb.get(3 * (y * survey.photo.width + x) + channel) else 0
-  }
+  if not survey.is_in_view(x, y) { return survey.photo.byte(x, y, channel) }
 
   temperature = survey.estimate(x, y)
   ink = ink_at(x - survey.view().left + y, brush.zoom)

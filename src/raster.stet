@@ -81,8 +81,14 @@ pub fn Picture.new(width: Int, height: Int, take rgb: List<u8>) -> Picture fails
   Picture { width: columns, height: rows, rgb }
 }
 
+// One channel of a pixel.
+internal spec fn Picture.byte(self, x: Int, y: Int, channel: Int) -> Int {
+  @rgb.get(3 * (y * @width + x) + channel) else 0
+}
+
 pub fn Picture.color_at(self, x: Int, y: Int) -> Color {
   require 0 <= x < @width, 0 <= y < @height
+  claim every channel in 0..3 { result.channel(channel) == @byte(x, y, channel) }
 
   at = 3 * (y * @width + x)
   Color { red: @rgb[at], green: @rgb[at + 1], blue: @rgb[at + 2] }

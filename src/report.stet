@@ -2,11 +2,11 @@
 
 import ./canvas { Canvas }
 import ./colors { Palette, Ramp, Scale }
-import ./emboss { Depth }
-import ./hatch { Margin }
-import ./labels { Label, Spot }
+import ./emboss { Depth, relief_at }
+import ./hatch { Margin, clear, ink_at }
+import ./labels { Label, Spot, is_near }
 import ./legend
-import ./paint { Brush, paint }
+import ./paint { Brush, is_painted, paint, painted }
 import ./raster { BadImage, Picture, Point, side }
 import ./survey { Survey }
 
@@ -44,6 +44,18 @@ pub BadStyle is Shown {
   }
 }
 
+// Whether a label or a marker may be drawn on a pixel.
+spec fn is_marked(labels: [Label], x: Int, y: Int, zoom: Int) -> Bool {
+  any label in labels { label.area.covers(x, y) or is_near(label.spot, x, y, zoom) }
+}
+
+// The ink on a pixel in view, which is clear if it isn't hatched. No palette or scale comes into
+// it.
+spec fn hatching_at(survey: Survey, dry_spot: Point, margin: Int, x: Int, y: Int) -> Int {
+  colder_by = survey.reading(dry_spot.x, dry_spot.y) - survey.estimate(x, y)
+  if colder_by > margin { ink_at(x - survey.view().left + y, survey.photo.zoom()) } else { clear }
+}
+
 // It fails with BadImage only if the scale and the labels make the picture too tall to be one.
 pub fn Report.draw(survey: Survey, style: Style) -> Report fails BadStyle | BadImage {
   // Every spot gets a label, which has the sensor's reading.
@@ -54,7 +66,45 @@ pub fn Report.draw(survey: Survey, style: Style) -> Report fails BadStyle | BadI
   }
 
   claim if succeeds {
-    every label in result.labels { survey.reading_at(label.spot) == label.reading }
+    every label in result.labels {
+      survey.is_in_view(label.spot.x, label.spot.y)
+        and label.reading == survey.reading(label.spot.x, label.spot.y)
+    }
+  }
+
+  claim if succeeds {
+    result.picture.width >= survey.photo.width and result.picture.height > survey.photo.height
+  }
+
+  // Beyond the thermal view, the photograph is left as it was.
+  claim if succeeds {
+    every y in 0..survey.photo.height {
+      every x in 0..survey.photo.width {
+        survey.is_in_view(x, y) or every channel in 0..3 {
+          result.picture.byte(x, y, channel) == survey.photo.byte(x, y, channel)
+        }
+      }
+    }
+  }
+
+  // In view, a pixel that's clear of the labels and markers has its hatching's ink. If it has none,
+  // it has its temperature's color on the report's scale, with any outline pressed in.
+  claim if succeeds {
+    zoom = survey.photo.zoom()
+    ramp = Ramp.new(style.palette, result.scale)
+    every y in 0..survey.photo.height {
+      every x in 0..survey.photo.width {
+        if survey.is_in_view(x, y) and not is_marked(result.labels, x, y, zoom) {
+          ink = hatching_at(survey, style.dry_spot, style.margin, x, y)
+          color = ramp.color_for(survey.estimate(x, y))
+          relief = relief_at(survey.photo, x, y, style.outlines, (zoom + 1) / 2)
+          every channel in 0..3 {
+            result.picture.byte(x, y, channel)
+              == if ink != clear { ink } else { max(min(color.channel(channel) + relief, 255), 0) }
+          }
+        }
+      }
+    }
   }
 
   spots = read_spots(survey, style)
@@ -81,8 +131,29 @@ pub fn Report.draw(survey: Survey, style: Style) -> Report fails BadStyle | BadI
   width = max(photo.width, legend.min_width * zoom)
   var canvas = Canvas.new(side(width), side(height), zoom)
   paint(survey, brush, edit canvas.rgb[..3 * width * photo.height], 3 * width)
+
+  spec bare = canvas
   legend.draw(edit canvas, photo.height, brush, extremes)
-  for label in placed { labels.draw(edit canvas, label, survey.view()) }
+  for label in placed {
+    invariant canvas.keeps(bare, (x, y) => {
+      y >= photo.height or (survey.is_in_view(x, y) and is_marked(placed, x, y, zoom))
+    })
+
+    labels.draw(edit canvas, label, survey.view())
+  }
+
+  prove every y in 0..photo.height {
+    every x in 0..photo.width {
+      every channel in 0..3 {
+        (survey.is_in_view(x, y) and is_marked(placed, x, y, zoom))
+          or (canvas.rgb.get(3 * (y * width + x) + channel) else 0)
+            == painted(survey, brush, x, y, channel)
+      }
+    }
+  } by {
+    byte_is_at(width, photo.height, x, y, channel)
+  }
+
   Report { picture: Picture.new(width, height, take canvas.rgb), scale, labels: placed }
 }
 
@@ -95,4 +166,17 @@ fn read_spots(survey: Survey, style: Style) -> List<Spot> fails BadStyle {
 
 fn read_spot(survey: Survey, point: Point, is_dry: Bool) -> Spot fails BadStyle {
   Spot { point, reading: survey.reading_at(point) else fail :out_of_view(point), is_dry }
+}
+
+// Ties the index of a pixel's byte to the ways that the canvas and `paint` take an index apart.
+proof fn byte_is_at(width: Int, height: Int, x: Int, y: Int, channel: Int) {
+  require 0 <= x < width, 0 <= y < height, 0 <= channel < 3
+
+  spec at = 3 * (y * width + x) + channel
+  claim 0 <= at < 3 * width * height
+  claim at / 3 % width == x and at / 3 / width == y
+  claim at % (3 * width) == 3 * x + channel and at / (3 * width) == y
+
+  index_splits(y, x, width)
+  index_splits(y, 3 * x + channel, 3 * width)
 }

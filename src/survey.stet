@@ -51,6 +51,13 @@ internal spec fn Survey.is_in_view(self, x: Int, y: Int) -> Bool {
     and @rows.start <= y < @rows.start + @rows.positions.size
 }
 
+// The reading of the sample whose cell holds a pixel. This and the next are 0 beyond the view.
+internal spec fn Survey.reading(self, x: Int, y: Int) -> Int {
+  across = @columns.positions.get(x - @columns.start) else return 0
+  down = @rows.positions.get(y - @rows.start) else return 0
+  @grid.readings.get(down / steps * @grid.width + across / steps) else 0
+}
+
 internal spec fn Survey.estimate(self, x: Int, y: Int) -> Int {
   row = @temperatures.get(y - @rows.start) else return 0
   row.get(x - @columns.start) else 0
@@ -68,11 +75,7 @@ pub fn Survey.view(self) -> Rect {
 // Returns what the sensor read at a pixel of the photograph, or none beyond the thermal view.
 pub fn Survey.reading_at(self, point: Point) -> Temperature? {
   claim (result is not none) == @is_in_view(point.x, point.y)
-  claim if result is some(reading) {
-    column = @columns.positions[point.x - @columns.start] / steps
-    row = @rows.positions[point.y - @rows.start] / steps
-    reading == @grid.readings[row * @grid.width + column]
-  }
+  claim if result is some(reading) { reading == @reading(point.x, point.y) }
 
   @grid.reading(try @columns.sample_under(point.x), try @rows.sample_under(point.y))
 }
