@@ -32,10 +32,19 @@ internal fn place(spots: [Spot], view: Rect, list_top: Int, zoom: Zoom) -> List<
 
   claim every label in result { label.fits_text(zoom) }
   claim every label in result { label.area.is_inside(view) or label.area.top >= list_top }
+  claim every label in result {
+    label.area.is_inside(view) or label.area.top + 11 * zoom <= list_top + 11 * zoom * spots.size
+  }
 
   var taken = spots.map(spot => around(spot.point, arm + 1, arm + 1, zoom))
   var labels = List<Label>(), next_line = list_top
-  for spot in spots {
+  for done, spot in spots {
+    invariant list_top <= next_line <= list_top + 11 * zoom * done
+    invariant every label in labels {
+      label.area.is_inside(view)
+        or (list_top <= label.area.top and label.area.top + 11 * zoom <= next_line)
+    }
+
     var text = "{if spot.is_dry { "DRY " } else { "" }}{font.celsius(spot.reading)}"
     var area = label_area(text, 0, 0, zoom)
     free = places_beside(spot.point, area, view, zoom)

@@ -7,7 +7,7 @@ import ./hatch { Margin, clear, ink_at }
 import ./labels { Label, Spot, is_near }
 import ./legend
 import ./paint { Brush, is_painted, paint, painted }
-import ./raster { BadImage, Picture, Point, side }
+import ./raster { BadImage, Picture, Point, max_side, side }
 import ./survey { Survey }
 
 pub data Style {
@@ -44,6 +44,13 @@ pub BadStyle is Shown {
   }
 }
 
+// Whether its spots are all in view, and its scale isn't empty.
+spec fn Style.suits(self, survey: Survey) -> Bool {
+  survey.is_in_view(@dry_spot.x, @dry_spot.y)
+    and (every spot in @spots { survey.is_in_view(spot.x, spot.y) })
+    and if @scale is some(scale) { scale.coldest < scale.warmest }
+}
+
 // Whether a label or a marker may be drawn on a pixel.
 spec fn is_marked(labels: [Label], x: Int, y: Int, zoom: Int) -> Bool {
   any label in labels { label.area.covers(x, y) or is_near(label.spot, x, y, zoom) }
@@ -58,6 +65,22 @@ spec fn hatching_at(survey: Survey, dry_spot: Point, margin: Int, x: Int, y: Int
 
 // It fails with BadImage only if the scale and the labels make the picture too tall to be one.
 pub fn Report.draw(survey: Survey, style: Style) -> Report fails BadStyle | BadImage {
+  // A style is refused exactly when it's bad.
+  claim (fails BadStyle(_)) == not style.suits(survey)
+  claim if fails BadImage(_) {
+    survey.photo.height + (54 + 11 * (1 + style.spots.size)) * survey.photo.zoom() > max_side
+  }
+
+  // The scale is the one that was chosen, or else holds every temperature in view.
+  claim if succeeds and style.scale is some(chosen) { result.scale == chosen }
+  claim if succeeds and style.scale is none {
+    every point: Point {
+      if survey.is_in_view(point.x, point.y) {
+        result.scale.coldest <= survey.estimate(point.x, point.y) <= result.scale.warmest
+      }
+    }
+  }
+
   // Every spot gets a label, which has the sensor's reading.
   claim if succeeds {
     result.labels.size == 1 + style.spots.size
@@ -117,7 +140,11 @@ pub fn Report.draw(survey: Survey, style: Style) -> Report fails BadStyle | BadI
   legend_bottom = photo.height + legend.height * zoom
   placed = labels.place(spots, survey.view(), legend_bottom, zoom)
   var height = legend_bottom
-  for label in placed { height = max(height, label.area.bottom()) }
+  for label in placed {
+    invariant legend_bottom <= height <= legend_bottom + 11 * zoom * spots.size
+
+    height = max(height, label.area.bottom())
+  }
 
   ramp = Ramp.new(style.palette, scale)
   brush = Brush {

@@ -13,6 +13,9 @@ pub type Survey {
   rows: Axis,
   temperatures: List<List<Temperature>>,
 }
+  claim @columns.start + @columns.positions.size <= @photo.width
+  claim @rows.start + @rows.positions.size <= @photo.height
+
   // No enlarged temperature is outside the range of the samples that produced it.
   claim is_within_samples(@temperatures, @grid, @columns, @rows)
 
