@@ -41,4 +41,8 @@ internal fn width_of(text: Str) -> Size { max(text.char_count() * advance - 1, 0
 type Celsius = Decimal(2)
 
 // Writes every digit, so that a reading is quoted exactly.
-internal fn celsius(hundredths: Int) -> Text { "{Celsius.units(hundredths)}°C" }
+internal fn celsius(hundredths: Int) -> Text {
+  claim result == fixed_point_text(hundredths, 2) + "°C"
+
+  "{Celsius.units(hundredths)}°C"
+}

@@ -13,6 +13,18 @@ internal spec fn Label.fits_text(self, zoom: Int) -> Bool {
   @area.width == (max(6 * @text.char_count() - 1, 0) + 4) * zoom and @area.height == 11 * zoom
 }
 
+// Whether its text is just its reading, after any "DRY" and before any position.
+internal fn quotes(label: Label, is_dry: Bool) -> Bool {
+  text = "{if is_dry { "DRY " } else { "" }}{font.celsius(label.reading)}"
+  label.text == text or label.text == "{text} AT {label.spot.x},{label.spot.y}"
+}
+
+internal spec fn are_apart(labels: [Label]) -> Bool {
+  every i, label in labels {
+    every j in 0..i { label.area.is_clear_of(labels[j].area) }
+  }
+}
+
 internal data Spot { point: Point, reading: Temperature, is_dry: Bool }
 
 // These sizes are in dots.
@@ -25,6 +37,7 @@ const label_height = font.glyph_height + 2 * border
 // since part of a number would read as another. One that has no such place is listed from
 // `list_top` down, with its spot's position.
 internal fn place(spots: [Spot], view: Rect, list_top: Int, zoom: Zoom) -> List<Label> {
+  require view.bottom() <= list_top
   claim result.size == spots.size
   claim every i, label in result {
     label.spot == spots[i].point and label.reading == spots[i].reading
@@ -36,9 +49,32 @@ internal fn place(spots: [Spot], view: Rect, list_top: Int, zoom: Zoom) -> List<
     label.area.is_inside(view) or label.area.top + 11 * zoom <= list_top + 11 * zoom * spots.size
   }
 
+  claim are_apart(result)
+  claim every label in result {
+    label.area.top >= list_top
+      or every spot in spots { misses_marker(label.area, spot.point, zoom) }
+  }
+
+  claim every i, label in result { quotes(label, spots[i].is_dry) }
+
   var taken = spots.map(spot => around(spot.point, arm + 1, arm + 1, zoom))
   var labels = List<Label>(), next_line = list_top
   for done, spot in spots {
+    invariant are_apart(labels)
+    invariant taken.size >= spots.size and every i, other in spots {
+      taken[i].left == other.point.x - zoom / 2 - 5 * zoom
+        and taken[i].top == other.point.y - zoom / 2 - 5 * zoom
+        and taken[i].width == 11 * zoom
+        and taken[i].height == 11 * zoom
+    }
+
+    invariant every label in labels {
+      label.area.top >= list_top
+        or every other in spots { misses_marker(label.area, other.point, zoom) }
+    }
+
+    invariant every label in labels { label.area.height == 11 * zoom }
+    invariant every label in labels { label.area.top >= list_top or taken.has(label.area) }
     invariant list_top <= next_line <= list_top + 11 * zoom * done
     invariant every label in labels {
       label.area.is_inside(view)
@@ -51,6 +87,8 @@ internal fn place(spots: [Spot], view: Rect, list_top: Int, zoom: Zoom) -> List<
       .filter(place => view.holds(place) and not taken.any(other => other.overlaps(place)))
 
     if free.first() is some(place) {
+      prove place.is_inside(view) and every other in taken { place.is_clear_of(other) }
+      prove every label in labels { place.is_clear_of(label.area) }
       area = place
       taken.push(place)
     } else {
@@ -95,6 +133,16 @@ fn around(point: Point, across: Size, down: Size, zoom: Zoom) -> Rect {
 // Whether a pixel is in the square of 11 by 11 dots that a spot's marker is drawn in.
 internal spec fn is_near(spot: Point, x: Int, y: Int, zoom: Int) -> Bool {
   -5 * zoom <= x - spot.x + zoom / 2 < 6 * zoom and -5 * zoom <= y - spot.y + zoom / 2 < 6 * zoom
+}
+
+// Whether an area has no pixel in that square.
+internal spec fn misses_marker(area: Rect, spot: Point, zoom: Int) -> Bool {
+  left = spot.x - zoom / 2 - 5 * zoom
+  top = spot.y - zoom / 2 - 5 * zoom
+  area.left + area.width <= left
+    or left + 11 * zoom <= area.left
+    or area.top + area.height <= top
+    or top + 11 * zoom <= area.top
 }
 
 // A marker is a white cross with a black edge, and is cut off where the view ends.

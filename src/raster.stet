@@ -36,6 +36,13 @@ internal spec fn Rect.is_inside(self, frame: Rect) -> Bool {
     and @top + @height <= frame.top + frame.height
 }
 
+internal spec fn Rect.is_clear_of(self, other: Rect) -> Bool {
+  @left + @width <= other.left
+    or other.left + other.width <= @left
+    or @top + @height <= other.top
+    or other.top + other.height <= @top
+}
+
 pub fn Rect.has(self, point: Point) -> Bool {
   claim result == @covers(point.x, point.y)
 

@@ -4,7 +4,7 @@ import ./canvas { Canvas }
 import ./colors { Palette, Ramp, Scale }
 import ./emboss { Depth, relief_at }
 import ./hatch { Margin, clear, ink_at }
-import ./labels { Label, Spot, is_near }
+import ./labels { Label, Spot, are_apart, is_near, misses_marker, quotes }
 import ./legend
 import ./paint { Brush, is_painted, paint, painted }
 import ./raster { BadImage, Picture, Point, max_side, side }
@@ -92,6 +92,22 @@ pub fn Report.draw(survey: Survey, style: Style) -> Report fails BadStyle | BadI
     every label in result.labels {
       survey.is_in_view(label.spot.x, label.spot.y)
         and label.reading == survey.reading(label.spot.x, label.spot.y)
+    }
+  }
+
+  claim if succeeds {
+    every i, label in result.labels { quotes(label, i == 0) }
+  }
+
+  // A label has just the room that its text needs, and nothing else is drawn there. It's either in
+  // view and clear of every marker, or below the scale.
+  claim if succeeds {
+    zoom = survey.photo.zoom()
+    are_apart(result.labels) and every label in result.labels {
+      label.fits_text(zoom)
+        and (label.area.top >= survey.photo.height + 54 * zoom
+          or (label.area.is_inside(survey.view())
+            and every other in result.labels { misses_marker(label.area, other.spot, zoom) }))
     }
   }
 
