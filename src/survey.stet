@@ -1,7 +1,7 @@
 // A photograph and a thermal grid that have been aligned, with a temperature for each pixel in
 // view.
 
-import ./alignment { Axis, Distance, Rig, steps }
+import ./alignment { Axis, Distance, Geometry, Rig, steps }
 import ./colors { Scale }
 import ./enlarge { enlarge, is_within_samples, is_within_window }
 import ./raster { Grid, Picture, Point, Rect, Temperature }
@@ -30,8 +30,27 @@ pub NoOverlap is Shown {
 // The distance is from the lenses to the wall.
 pub fn Survey.new(take photo: Picture, take grid: Grid, rig: Rig, distance: Distance) -> Survey
     fails NoOverlap {
-  spec across = rig.across(old photo.width, old grid.width, distance)
-  spec down = rig.down(old photo.height, old grid.height, distance)
+  // These are written out, so that a slip in `Rig.across` or `Rig.down` can't change the claims
+  // too.
+  spec across = Geometry {
+    pixels: old photo.width,
+    samples: old grid.width,
+    photo_extent: rig.photo.width,
+    thermal_extent: rig.thermal.width,
+    offset: rig.offset_right,
+    drift: rig.drift_right,
+    distance,
+  }
+
+  spec down = Geometry {
+    pixels: old photo.height,
+    samples: old grid.height,
+    photo_extent: rig.photo.height,
+    thermal_extent: rig.thermal.height,
+    offset: rig.offset_down,
+    drift: rig.drift_down,
+    distance,
+  }
 
   claim if succeeds { result.columns.follows(across) and result.rows.follows(down) }
   claim if succeeds {

@@ -64,3 +64,23 @@ test "a cold stain is drawn on the stain, from near or far" {
     if photo.color_at(x, 0) == gray(110) { expect estimate < 1660 } else { expect estimate > 1940 }
   }
 }
+
+test "each field of a rig moves the view its own way" {
+  // From two meters, the photograph is 4,000 by 2,000 mm of wall, and a pixel is 50 mm square. The
+  // thermal view is 2,000 by 500 mm, and its middle is 100 + 2 * 150 mm to the right of the
+  // photograph's, and 350 - 2 * 50 mm above it.
+  rig = Rig {
+    photo: Lens { width: 2000, height: 1000 },
+    thermal: Lens { width: 1000, height: 250 },
+    offset_right: 100,
+    offset_down: -350,
+    drift_right: 150,
+    drift_down: 50,
+  }
+
+  photo = picture_of(80, 40, (_, _) => gray(150))
+  survey = Survey.new(photo, grid_of(4, 2, (column, row) => 10 * row + column), rig, 2000)
+  expect survey.view() == Rect { left: 28, top: 10, width: 40, height: 10 }
+  expect survey.reading_at(Point { x: 37, y: 14 }) == 0
+  expect survey.reading_at(Point { x: 38, y: 15 }) == 11
+}
