@@ -22,6 +22,9 @@ internal fn Scale.around(coldest: Temperature, warmest: Temperature) -> Scale {
   require coldest <= warmest
   claim result.coldest <= coldest and warmest <= result.warmest and result.coldest < result.warmest
   claim coldest - result.coldest < 100 and result.warmest - warmest <= 100
+  claim result.warmest - warmest < 100 or result.warmest - result.coldest <= 100
+  claim result.coldest % 100 == 0 or result.coldest == -32_768
+  claim result.warmest % 100 == 0 or result.warmest == 32_767
 
   low = Int(coldest).floor_div(100) * 100
   high = max(Int(warmest).ceil_div(100) * 100, low + 100)

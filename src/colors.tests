@@ -1,5 +1,6 @@
 test Scale.around {
   1612, 2040       => Scale { coldest: 1600, warmest: 2100 }
+  1600, 2000       => Scale { coldest: 1600, warmest: 2000 }
   -250, -101       => Scale { coldest: -300, warmest: -100 }
   1800, 1800       => Scale { coldest: 1800, warmest: 1900 }
   -32_768, -32_768 => Scale { coldest: -32_768, warmest: -32_700 }
@@ -17,6 +18,13 @@ test "a ramp runs from a palette's first color to its last, and stays there beyo
 test "no palette gives two of 200 even steps the same color" {
   ramp = Ramp.new(each(Palette.all), Scale { coldest: -100, warmest: 99 })
   expect Set.of(ramp.colors).size == 200
+}
+
+test "in every palette but the rainbow, warmer is brighter" {
+  ramp = Ramp.new(each(Palette.iron, :ocean, :gray), Scale { coldest: 0, warmest: 24 })
+  expect ramp.colors
+    .map(color => 3 * Int(color.red) + 6 * Int(color.green) + color.blue)
+    .is_sorted()
 }
 
 test "the widest scale has a ramp" {

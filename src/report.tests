@@ -75,6 +75,7 @@ test "hatching is measured from the dry spot, whatever else is labeled" {
   spots = each([Point { x: 10, y: 50 }].list(), [Point { x: 190, y: 50 }].list())
   picture = Report.draw(sloping_wall(), Style { dry_spot, spots }).picture
   for x in 0..200 by 7 { expect (picture.color_at(x, 0) == gray(0)) == (x < 130) }
+  expect shows(picture, "BELOW 17.20°C", 60 + 40)
 }
 
 test "each palette has its own colors" {
@@ -126,6 +127,26 @@ test "an end of the scale says when the picture goes beyond it" {
   scale = Scale { coldest: 1000, warmest: 2000 }
   whole = Report.draw(sloping_wall(), Style { dry_spot, scale }).picture
   expect not shows(whole, "≤10.00°C", 87) and not shows(whole, "≥20.00°C", 87)
+}
+
+test "each end is marked by itself, from the first hundredth of a degree beyond it" {
+  photo = picture_of(200, 60, (_, _) => gray(170))
+  grid = grid_of(10, 3, (x, _) => if x < 5 { 1500 } else { 1600 })
+  survey = survey_of(Scene { photo, grid, rig: matched_rig })
+  (coldest, low): (Temperature, Text) = each((1500, "15.00°C"), (1501, "≤15.01°C"))
+  (warmest, high): (Temperature, Text) = each((1600, "16.00°C"), (1599, "≥15.99°C"))
+  picture = Report.draw(survey, Style { dry_spot, scale: Scale { coldest, warmest } }).picture
+  expect find_text(picture, low, 87) == 8
+  expect find_text(picture, high, 87) == 233 - 6 * high.char_count()
+  expect not shows(picture, "≥16.00°C", 87)
+}
+
+test "by default, a hundredth of a degree is enough to be hatched" {
+  photo = picture_of(200, 60, (_, _) => gray(170))
+  grid = grid_of(10, 3, (x, _) => if x < 5 { 1999 } else { 2000 })
+  picture =
+    Report.draw(survey_of(Scene { photo, grid, rig: matched_rig }), Style { dry_spot }).picture
+  expect picture.color_at(0, 0) == gray(0) and picture.color_at(196, 0) != gray(0)
 }
 
 test "the longest numbers fit, even below a photograph of one pixel" {
@@ -258,6 +279,18 @@ test "on a large photograph, each number of the scale is below its own color" {
     expect [-1, 0, 1].any(error => {
       ramp.color_of(Temperature(1400 + 125 * i + error)) == picture.color_at(tick, top + 8 * zoom)
     })
+  }
+
+  // The bar's lower half has the wall's stripes, at its cold end.
+  for x in 0..14 * zoom {
+    y = top + 21 * zoom
+    stripe = (x + y) / zoom % 7
+    expect picture.color_at(8 * zoom + x, y)
+      == if stripe < 2 {
+        gray(u8(255 * stripe))
+      } else {
+        picture.color_at(8 * zoom + x, top + 8 * zoom)
+      }
   }
 
   // The key is a hatched swatch, and then the limit.

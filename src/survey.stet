@@ -135,6 +135,9 @@ internal simd fn Survey.extremes(self) -> Scale {
     every temperature in row { result.coldest <= temperature <= result.warmest }
   }
 
+  claim any row in @temperatures { row.has(result.coldest) }
+  claim any row in @temperatures { row.has(result.warmest) }
+
   var coldest = @temperatures[0][0], warmest = @temperatures[0][0]
   for row in @temperatures {
     for temperature in row {
