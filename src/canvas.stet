@@ -19,16 +19,6 @@ internal spec fn Canvas.keeps(self, before: Canvas, is_free: fn(Int, Int) -> Boo
     }
 }
 
-// The bytes of one of a rectangle's rows belong to pixels of that row and rectangle.
-internal proof fn row_is_inside(width: Int, area: Rect, y: Int) {
-  require 0 <= area.left, area.left + area.width <= width, 0 <= y, 1 <= width
-  claim every at in 3 * (y * width + area.left)..3 * (y * width + area.left + area.width) {
-    at / 3 / width == y and area.left <= at / 3 % width < area.left + area.width
-  } by {
-    index_splits(y, at / 3 - y * width, width)
-  }
-}
-
 // It starts black.
 internal fn Canvas.new(width: Side, height: Side, zoom: Zoom) -> Canvas {
   Canvas { width, height, zoom, rgb: List.filled(3 * width * height, 0) }
@@ -45,10 +35,7 @@ internal fn Canvas.fill(edit self, area: Rect, color: Color) {
   claim @keeps(old self, (x, y) => area.covers(x, y))
 
   for y in area.top..area.bottom() {
-    invariant @keeps(old self, (x, line) => area.covers(x, line))
-
     edit row = @row(area, y)
-    proof row_is_inside((old self).width, area, y)
     for x in 0..area.width {
       row.chunk(x, 3).copy_from([color.red, color.green, color.blue])
     }

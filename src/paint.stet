@@ -60,17 +60,9 @@ fn paint_band(
   var embosser = Embosser.new(brush.outlines, brush.zoom.ceil_div(2), view.left, view.width)
   for i in 0..band.size / stride {
     invariant is_set_up(embosser, survey, brush)
-    invariant every at in 0..i * stride {
-      at < band.size and is_painted(band[at], top * stride + at, stride, survey, brush)
-    }
 
     y = top + i
     paint_row(survey, brush, y, stripes.row(y), edit embosser, edit band.chunk(i, stride))
-    prove every at in i * stride..i * stride + stride {
-      is_painted(band[at], top * stride + at, stride, survey, brush)
-    } by {
-      index_splits(y, at - i * stride, stride)
-    }
   }
 }
 

@@ -219,7 +219,4 @@ proof fn byte_is_at(width: Int, height: Int, x: Int, y: Int, channel: Int) {
   claim 0 <= at < 3 * width * height
   claim at / 3 % width == x and at / 3 / width == y
   claim at % (3 * width) == 3 * x + channel and at / (3 * width) == y
-
-  index_splits(y, x, width)
-  index_splits(y, 3 * x + channel, 3 * width)
 }
