@@ -20,7 +20,7 @@
    or scale changes that.
 4. Beyond the thermal view, the photograph is left as it was.
 5. A temperature is drawn where that part of the wall is in the photograph, at any distance.
-6. No more of a step in temperature crosses an edge in the photograph than README.md's table says.
+6. At the edges in README.md's table, no more of a step in temperature crosses than the table says.
    At a straight edge whose sides differ by 60 in each channel, that's 10% with a sharp sensor, and
    32% with a blur of one sample. Whatever the photograph shows, a reading has no effect on a pixel
    that's more than two samples from its middle, across or down.

@@ -105,24 +105,39 @@ Measured by demo/bench.stet, on four cores with AVX-512. One core takes about th
 
 ## What's proved
 These hold for every call that returns.
-- No enlarged temperature is outside the range of the 4 by 4 readings around it. That's proved of the
-  vector code itself.
-- On each axis, a survey has just the pixels that the heat camera saw, each at the place on the grid
-  that pinhole geometry gives. It's refused only if there are none. Turning degrees and a rig's
-  fields into each axis's numbers is only tested.
-- Every spot of a report gets a label, whose `reading` is the sensor's for the cell under that spot.
-  The label's text and its drawing are only tested.
-- The hatching step inks a stripe's pixel exactly when its enlarged temperature is colder than the
-  dry one by more than the margin, and painting a row keeps that ink under any palette. Passing it
-  the dry spot's reading, and the stripes' pattern, are only tested.
-- Painting a row leaves the photograph as it was beyond the thermal view. That the rows are put
-  together rightly, and that labels and the scale keep out of that area, are only tested.
+
+Of a survey:
+- What `estimate_at` returns is within the range of the 4 by 4 readings around that pixel, and so of
+  the whole grid. That's proved of the vector code itself. Where it falls in that range is only tested.
+- A survey has just the pixels that the heat camera saw, each at the place on the grid that pinhole
+  geometry gives for the rig and the distance. It's refused only if there are none. `reading_at` gives
+  the reading of the cell at that place. Turning degrees into a `Lens` is only tested.
+
+Of the report that `Report.draw` returns, with its scale, markers and labels all drawn:
+- Beyond the thermal view, every pixel of the photograph is as it was.
+- In view, a pixel on a stripe takes the stripe's ink exactly when its enlarged temperature is colder
+  than the dry spot's reading by more than the margin, under any palette and scale. Every other pixel
+  has the color that the chosen palette gives its temperature on the report's scale, plus its own
+  outline at the chosen depth. That changes a channel by at most 96, and by nothing at a depth of 0.
+  This leaves out each label's box, and the square of 11 by 11 dots that holds each spot's marker.
+  Working out a palette's colors, and how many pixels make a dot, are only tested.
+- Every spot gets a label, whose `reading` is the sensor's for the cell under that spot, and whose
+  `text` gives that reading to the hundredth. No label's box overlaps another, or a marker. Drawing the
+  text in its box is only tested.
+- The report's `scale` is the chosen one, or else holds every enlarged temperature. Drawing it is only
+  tested.
+- A style is refused exactly when a spot is out of view or its scale is empty. The only other refusal
+  is of a report that would be over 2^24 pixels tall with all its labels listed below it.
 
 ## What's only tested
-- The enlargement and the embossing agree with plain versions, on generated scenes.
+- The enlargement, and a report's pixels with its markers, agree with plain versions on generated
+  scenes.
 - How well edges hold. test/edges.stet measures every figure of that section.
-- The colors match the scale's bar, and its numbers and the labels can be read back from the pixels.
-- The range, the hatching and the uncolored border hold on a 12-megapixel photograph.
+- The colors match the scale's bar, and each number is below its own color.
+- The labels and the scale's numbers can be read back from the pixels, on photographs of up to 1440 by
+  1080.
+- The range, the hatching and the uncolored border hold on a 12-megapixel photograph, on several cores.
 
-Indexes and sums that the compiler can't prove safe are checked at run time. The package isn't proved
-never to panic.
+## What's checked at run time
+Indexes and sums that the compiler can't prove safe are checked on every call, and so is that each
+text fits in the picture. The package isn't proved never to panic.

@@ -99,8 +99,8 @@ pub fn Report.draw(survey: Survey, style: Style) -> Report fails BadStyle | BadI
     every i, label in result.labels { quotes(label, i == 0) }
   }
 
-  // A label has just the room that its text needs, and nothing else is drawn there. It's either in
-  // view and clear of every marker, or below the scale.
+  // A label has just the room that its text needs, and shares none of it with another. It's either
+  // in view and clear of every marker, or below the scale.
   claim if succeeds {
     zoom = survey.photo.zoom()
     are_apart(result.labels) and every label in result.labels {
