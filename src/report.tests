@@ -78,6 +78,16 @@ test "hatching is measured from the dry spot, whatever else is labeled" {
   expect shows(picture, "BELOW 17.20°C", 60 + 40)
 }
 
+test "a leak along the joint of a wall and a floor is hatched" {
+  // The joint runs through the middle of the one row of samples that reads 5 degrees colder.
+  photo = picture_of(160, 80, (_, y) => gray(if y < 60 { 200 } else { 80 }))
+  grid = grid_of(20, 10, (_, y) => if y == 7 { 1500 } else { 2000 })
+  survey = survey_of(Scene { photo, grid, rig: matched_rig })
+  style = Style { dry_spot: Point { x: 20, y: 10 }, margin: 150, outlines: 0 }
+  picture = Report.draw(survey, style).picture
+  for y in 56..64 { expect picture.color_at(70 - y, y) == gray(0) }
+}
+
 test "each palette has its own colors" {
   (palette, cold, warm): (Palette, u32, u32) = each(
     (:iron, 0x140c50, 0xfff5b4),
