@@ -22,12 +22,17 @@
 5. A temperature is drawn where that part of the wall is in the photograph, at any distance.
 6. At the edges in README.md's table, no more of a step in temperature crosses than the table says.
    At a straight edge whose sides differ by 60 in each channel, that's 10% with a sharp sensor, and
-   32% with a blur of one sample. Whatever the photograph shows, a reading has no effect on a pixel
-   that's more than two samples from its middle, across or down.
+   32% with a blur of one sample. Whatever the photograph shows, a reading is never blended into a
+   pixel that's more than two samples from its middle, across or down.
 7. Away from outlines, hatching and labels, a color means what the scale says it means.
+8. No photograph hides a patch that the sensor read. On an even wall, if a patch differs by half a
+   degree or more, a quarter of each of its cells shows at least a third of the difference that it
+   would under a blank photograph.
 
 ## Other rules
 - A pixel is in view if its middle is.
+- If a reading stands out from its neighbors, but under a quarter of its cell would show it, it's
+  drawn across any edge there. So a pipe that's thinner than a quarter of a sample gets a halo.
 - The hatching is diagonal stripes, so a cold speck that's narrower than their gap can fall between.
 - A fitted scale is the narrowest in whole degrees that holds the enlarged temperatures.
 - A temperature beyond a chosen scale gets the color of its end, which is then marked ≤ or ≥.

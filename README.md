@@ -65,9 +65,11 @@ one from outside through `Distance.of`, `Extent.of` or `Offset.of`.
 ## Limits
 - The cameras must be upright and face a flat wall squarely. Lens distortion and roll aren't
   corrected. If their aims differ a little, set the rig's `drift_right` and `drift_down`.
-- An enlarged temperature is an estimate. A patch of only a sample or two that the photograph
-  doesn't show is drawn milder than it read, and a thin feature can take the temperature of a
-  neighbor with the same color. Label a spot to get the sensor's own number.
+- An enlarged temperature is an estimate. A patch that's only a sample or two across is drawn milder
+  than it read, and a thin feature can take the temperature of a neighbor with the same color. Label
+  a spot to get the sensor's own number.
+- A cold or warm patch that has no room of its own in the photograph, such as a leak along a joint or
+  a crack, is drawn on both sides of it. If it's about a sample wide, it can look beaded.
 - Temperatures run from -327.68 to 327.67 °C, and an image's sides from 1 to 2^24.
 - Decoding and saving image files is left to the caller.
 
@@ -96,12 +98,13 @@ sample away, and 1%, 4% and 9% two samples away. Sharper corners and thin strips
 
 ## Speed
 Measured by demo/bench.stet, on four cores with AVX-512. One core takes about three times as long.
+So does `Survey.new` on a scene that's covered in edges and small patches.
 
 | Grid | Photograph | `Survey.new` | `Report.draw` |
 |-|-|-:|-:|
-| 80 × 60 | 640 × 480 | 0.5 ms | 0.3 ms |
-| 160 × 120 | 4000 × 3000 | 9 ms | 8 ms |
-| 640 × 480 | 8000 × 6000 | 52 ms | 31 ms |
+| 80 × 60 | 640 × 480 | 0.9 ms | 0.3 ms |
+| 160 × 120 | 4000 × 3000 | 14 ms | 12 ms |
+| 640 × 480 | 8000 × 6000 | 100 ms | 49 ms |
 
 ## What's proved
 These hold for every call that returns.
@@ -132,6 +135,7 @@ Of the report that `Report.draw` returns, with its scale, markers and labels all
 ## What's only tested
 - The enlargement, and a report's pixels with its markers, agree with plain versions on generated
   scenes.
+- No photograph hides a patch on an even wall, on generated scenes.
 - How well edges hold. test/edges.stet measures every figure of that section.
 - The colors match the scale's bar, and each number is below its own color.
 - The labels and the scale's numbers can be read back from the pixels, on photographs of up to 1440 by

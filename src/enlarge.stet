@@ -3,9 +3,10 @@
 //
 // A pixel's temperature is a weighted mean of the 4 by 4 samples around it. A sample weighs more
 // the nearer it is, and the more its part of the photograph looks like the pixel, so little crosses
-// a visible edge. The weights are integers and none is negative, so a mean can't overshoot.
+// a visible edge. Any sample that this hides is then blended back in. The weights are integers and
+// none is negative, so a mean can't overshoot.
 
-part enlarge_proof
+part enlarge_hidden, enlarge_proof
 
 import parallel
 import ./alignment { Axis, steps }
@@ -45,11 +46,25 @@ internal fn enlarge(
 
   samples = padded_samples(grid, guide.sample_colors(photo, columns, rows))
   across = plan_columns(columns)
-  parallel.filled_by(rows.size(), y => {
+  var temperatures = parallel.filled_by(rows.size(), y => {
     rgb = photo.row(rows.start + y)[3 * columns.start..3 * (columns.start + columns.size())]
     top = window_at(rows.positions[y])
     enlarge_row(rgb, across, samples[top..top + 4], nearness_at(rows.positions[y]))
   })
+
+  hidden = find_hidden(temperatures, grid, columns, rows)
+  temperatures.parallel_each((y, edit row) => {
+    top = window_at(rows.positions[y])
+    restore_row(
+      edit row,
+      across,
+      samples[top..top + 4],
+      hidden[top..top + 4],
+      nearness_at(rows.positions[y]),
+    )
+  })
+
+  temperatures
 }
 
 fn enlarge_row(

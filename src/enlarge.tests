@@ -12,7 +12,7 @@ fn samples_around(position: Int, samples: Int) -> List<Int> {
 }
 
 // Works out one pixel at a time, in numbers that can't wrap.
-fn plain_enlarged(scene: Scene) -> List<Int> {
+fn plain_guided(scene: Scene) -> List<Int> {
   (columns, rows) = axes_of(scene)
   colors = guide.sample_colors(scene.photo, columns, rows)
   var temperatures = List<Int>()
@@ -40,6 +40,55 @@ fn plain_likeness(a: Color, b: Color) -> Int {
   distance =
     (Int(a.red) - b.red).abs() + (Int(a.green) - b.green).abs() + (Int(a.blue) - b.blue).abs()
   max(252 - 4 * distance, 0).pow(4) / 65_536 + 256
+}
+
+// Whether a sample stands out from those around it, and yet under a quarter of its cell shows that.
+fn hides(guided: [Int], grid: Grid, columns: Axis, rows: Axis, column: Int, row: Int) -> Bool {
+  reading = Int(grid.reading(column, row))
+  around = [-1, 0, 0, 0, 0, 1].flat_map(down => [-1, 0, 0, 0, 0, 1].map(across => {
+    grid.reading((column + across).clamp(0, grid.width - 1), (row + down).clamp(0, grid.height - 1))
+  }))
+
+  pull = around.sum(other => other - reading) / around.size
+  if pull.abs() <= 5 or around.any(other => (reading - other) * pull.sign() > pull.abs()) {
+    return false
+  }
+
+  (left, right) = columns.footprint(column)
+  (top, bottom) = rows.footprint(row)
+  var showing = 0
+  for y in top..bottom {
+    for x in left..right {
+      estimate = guided[(y - rows.start) * columns.size() + x - columns.start]
+      showing += Int((estimate - reading) * pull.sign() <= pull.abs() * 5 / 4)
+    }
+  }
+
+  4 * showing < (right - left) * (bottom - top)
+}
+
+fn plain_enlarged(scene: Scene) -> List<Int> {
+  (columns, rows) = axes_of(scene)
+  grid = scene.grid
+  guided = plain_guided(scene)
+  hidden = List.filled_by(grid.readings.size, at => {
+    hides(guided, grid, columns, rows, at % grid.width, at / grid.width)
+  })
+
+  List.filled_by(guided.size, at => {
+    across = columns.positions[at % columns.size()]
+    down = rows.positions[at / columns.size()]
+    var change = 0
+    for j, row in samples_around(down, grid.height) {
+      for i, column in samples_around(across, grid.width) {
+        if not hidden[row * grid.width + column] { continue }
+        near = Int(splines[(across + 128) % 256][i]) * splines[(down + 128) % 256][j]
+        change += near * (grid.reading(column, row) - guided[at])
+      }
+    }
+
+    guided[at] + (change + 32_768).floor_div(65_536)
+  })
 }
 
 test "the vector code agrees with the plain version" (seed: u32) {
@@ -108,6 +157,27 @@ test "a cold patch stays inside an edge, wherever that cuts a sample" {
   for at, temperature in wall_with_edge(edge, each(true, false), cold, warm) {
     if at < edge { expect temperature <= 1560 } else { expect temperature >= 1940 }
   }
+}
+
+test "a narrow patch stays inside its edges" {
+  // One is a pipe that's half a sample wide, and the others run along a wall, just above its floor.
+  (start, end, paint, below): (Int, Int, u8, u8) =
+    each((27, 33, 80, 200), (18, 36, 200, 80), (24, 42, 200, 80))
+
+  photo =
+    picture_of(1, 72, (_, y) => gray(if y < start { 200 } else if y < end { paint } else { below }))
+  grid = grid_of(1, 6, (_, y) => 2000 - 40 * max(min(end, 12 * y + 12) - max(start, 12 * y), 0))
+  line = enlarged(Scene { photo, grid, rig: matched_rig })
+  expect line[start..end].all(temperature => temperature < 1850)
+  expect line[end..].all(temperature => temperature > 1970)
+}
+
+test "an edge still holds a patch if the cameras are out by half a sample" {
+  edge = each(24..36)
+  photo = picture_of(72, 1, (x, _) => gray(if x < edge { 80 } else { 200 }))
+  grid = grid_of(6, 1, (x, _) => 2000 - 500 * (edge - 6 - 12 * x).clamp(0, 12) / 12)
+  line = enlarged(Scene { photo, grid, rig: matched_rig })
+  expect line[edge..].all(temperature => temperature > 1970)
 }
 
 test "where the photograph shows no edge, the temperature changes smoothly" {

@@ -36,6 +36,12 @@ spec fn is_between(sum: Int, weight: Int, low: Int, high: Int) -> Bool {
   low * weight <= sum <= high * weight
 }
 
+spec fn is_row_within(row: [Temperature], positions: [Size], samples: [List<Sample>]) -> Bool {
+  row.size == positions.size and every x, position in positions {
+    coldest(samples, window_at(position)) <= row[x] <= warmest(samples, window_at(position))
+  }
+}
+
 spec fn coldest(samples: [List<Sample>], window: Int) -> Int {
   least((i, j) => reading_in(samples, window + i, j))
 }
@@ -89,6 +95,11 @@ proof fn stays_between(sum: Int, so_far: Int, reading: Int, weight: Int, low: In
   require 0 <= so_far, 0 <= weight, so_far + weight < 65_536
   claim is_between(sum + weight * reading, so_far + weight, low, high)
   claim -(1 << 31) <= sum + weight * reading < 1 << 31
+}
+
+proof fn line_stays_between(sum: Int, so_far: Int, line: Int, weight: Int, low: Int, high: Int) {
+  require is_between(sum, 256 * so_far, low, high), is_between(line, 256, low, high), 0 <= weight
+  claim is_between(sum + weight * line, 256 * (so_far + weight), low, high)
 }
 
 // Whether the blocks cover the first `count` pixels in order, each with its own window.

@@ -85,3 +85,6 @@ test "no photograph can hide a patch" (seed: u32) { expect shows_patch(seed) }
 
 // This scene fails if every sample is weighed by its color.
 expect shows_patch(7)
+
+// These fail if a hidden sample gets the full weight of a matching color, and so drowns a neighbor.
+expect shows_patch(821) and shows_patch(2383)
