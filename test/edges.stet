@@ -77,13 +77,22 @@ fn Patch.depth(self, x: Int, y: Int) -> F64 {
   }
 }
 
+// Of some two dozen that were tried, these give all the worst figures. Edges that are nearly
+// upright or nearly diagonal let more across than those that are exactly so.
+const directions = [(1, 0), (30, 1), (3, -1), (8, 7), (1, 1), (-1, -1)]
+
 // Each shape, at every place where it can cut the middle sample. The cells are those of an 80 by 60
 // grid on a photograph of 640 by 480, and of 160 by 120 on 4000 by 3000.
 fn all_patches() -> List<Patch> {
   var patches = List<Patch>()
   for cell in [8, 25] {
+    // An upright edge also cuts the outermost sample.
+    for x in 1..cell {
+      patches.push(Patch { shape: :straight(1, 0), origin: Point { x, y: 0 }, cell })
+    }
+
     for x in 4 * cell..5 * cell {
-      for (left, up) in [(1, 0), (1, 1), (3, -1)] {
+      for (left, up) in directions {
         patches.push(Patch { shape: :straight(left, up), origin: Point { x, y: 4 * cell }, cell })
       }
 
