@@ -3,8 +3,9 @@
 ## Open questions about the spec
 - **Is it enough that edges hold cold patches only in part?** The spec says that a patch is kept
   inside the edges that it follows. With a faint edge or a blurry sensor, a third of the step can
-  cross a straight edge, and more at a corner (rule 6). With the default margin, hatching spills with
-  it. Doing better would take another method of enlarging, so the limits are stated and kept.
+  cross a straight edge, more at a corner, and nearly all of it in the view's outermost samples
+  (rule 6). With the default margin, hatching spills with it. Doing better would take another method
+  of enlarging, so the limits are stated and kept.
 - **Does "uncolored" mean gray?** Beyond the thermal view, the photograph's own pixels are kept as
   they are. A caller who wants gray there can pass a gray photograph.
 - **How much colder than the dry spot counts?** By default any amount does, as the spec says. Sensor
@@ -20,10 +21,10 @@
    or scale changes that.
 4. Beyond the thermal view, the photograph is left as it was.
 5. A temperature is drawn where that part of the wall is in the photograph, at any distance.
-6. At the edges in README.md's table, no more of a step in temperature crosses than the table says.
-   At a straight edge whose sides differ by 60 in each channel, that's 10% with a sharp sensor, and
-   32% with a blur of one sample. Whatever the photograph shows, a reading is never blended into a
-   pixel that's more than two samples from its middle, across or down.
+6. At the edges that README.md measures, no more of a step in temperature crosses than it says. At a
+   straight edge whose sides differ by 60 in each channel, two samples or more inside the view, that's
+   11% with a sharp sensor, and 32% with a blur of one sample. Whatever the photograph shows, a reading
+   is never blended into a pixel that's more than two samples from its middle, across or down.
 7. Away from outlines, hatching and labels, a color means what the scale says it means.
 8. No photograph hides a patch that the sensor read. On an even wall, if a patch differs by half a
    degree or more, a quarter of each of its cells shows at least a third of the difference that it

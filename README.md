@@ -76,22 +76,27 @@ one from outside through `Distance.of`, `Extent.of` or `Offset.of`.
 ## How well edges hold
 An edge in the photograph cuts down how much of a step in temperature crosses it, but doesn't stop
 it all. These are the worst errors on either side of an edge, as percentages of the step, wherever
-the edge cuts a sample. They're measured on made-up scenes, with 8 and with 25 pixels to a sample.
+the edge cuts a sample. They're measured on made-up scenes, with 8 and with 25 pixels to a sample,
+and at the worst of some two dozen angles.
 
 The columns are how much the two sides differ in each channel, so 0 is an edge that can't be seen.
 The blur is the standard deviation of a Gaussian, in samples, on top of each cell's own averaging.
 
 | Edge | Sensor's blur | 0 | 10 | 30 | 60 | 200 |
 |-|-|-:|-:|-:|-:|-:|
-| Straight | None | 53 | 33 | 16 | 10 | 6 |
-| | 0.7 | 51 | 36 | 28 | 26 | 25 |
-| | 1 | 51 | 39 | 33 | 32 | 31 |
+| Straight | None | 54 | 33 | 17 | 11 | 6 |
+| | 0.7 | 51 | 37 | 29 | 26 | 25 |
+| | 1 | 51 | 40 | 34 | 32 | 31 |
 | The corner of a square patch | None | 77 | 59 | 32 | 33 | 54 |
 | | 0.7 | 75 | 63 | 48 | 45 | 58 |
 | | 1 | 75 | 65 | 55 | 53 | 61 |
-| Slanting, within two samples of the view's end | None | 75 | 55 | 32 | 44 | 75 |
-| | 0.7 | 65 | 53 | 42 | 49 | 64 |
-| | 1 | 62 | 52 | 44 | 49 | 61 |
+| Slanting, within two samples of the view's end | None | 76 | 58 | 33 | 51 | 76 |
+| | 0.7 | 65 | 53 | 42 | 52 | 64 |
+| | 1 | 62 | 52 | 44 | 52 | 61 |
+
+An edge that runs along the view's outermost samples doesn't hold at all. No sample saw only the strip
+beyond it, so that strip can be wrong by nearly the whole step: 97%, 74% and 68% for the three blurs.
+Keep what matters two samples inside the view.
 
 The worst errors are right at the edge. For the three blurs, they're at most 17%, 27% and 36% one
 sample away, and 1%, 4% and 9% two samples away. Sharper corners and thin strips aren't measured.

@@ -3,7 +3,7 @@
 
 import damp { Grid, Lens, Picture, Point, Rig, Survey, Temperature }
 
-// The scene is this many samples wide and high, and the edge passes through the middle one.
+// The scene is this many samples wide and high, and most edges pass through the middle one.
 const samples = 9
 
 const cold = 1000
@@ -20,6 +20,9 @@ data Crossing {
   // Within two samples of where the view ends, a slanting edge makes a sharp corner with that end.
   rim: [Int; 5] = [0; 5],
 
+  // For an upright edge in the outermost sample, at any contrast. Its outer side has no sample.
+  outermost: Int = 0,
+
   // For any shape and contrast, at pixels that are at least this far from the edge.
   one_sample_away: Int = 0,
   two_samples_away: Int = 0,
@@ -32,9 +35,10 @@ const limits = [
   Limit {
     blur: 0.0,
     most: Crossing {
-      straight: [53, 33, 16, 10, 6],
+      straight: [54, 33, 17, 11, 6],
       corner: [77, 59, 32, 33, 54],
-      rim: [75, 55, 32, 44, 75],
+      rim: [76, 58, 33, 51, 76],
+      outermost: 97,
       one_sample_away: 17,
       two_samples_away: 1,
     },
@@ -42,9 +46,10 @@ const limits = [
   Limit {
     blur: 0.7,
     most: Crossing {
-      straight: [51, 36, 28, 26, 25],
+      straight: [51, 37, 29, 26, 25],
       corner: [75, 63, 48, 45, 58],
-      rim: [65, 53, 42, 49, 64],
+      rim: [65, 53, 42, 52, 64],
+      outermost: 74,
       one_sample_away: 27,
       two_samples_away: 4,
     },
@@ -52,9 +57,10 @@ const limits = [
   Limit {
     blur: 1.0,
     most: Crossing {
-      straight: [51, 39, 33, 32, 31],
+      straight: [51, 40, 34, 32, 31],
       corner: [75, 65, 55, 53, 61],
-      rim: [62, 52, 44, 49, 61],
+      rim: [62, 52, 44, 52, 61],
+      outermost: 68,
       one_sample_away: 36,
       two_samples_away: 9,
     },
@@ -179,6 +185,7 @@ fn Crossing.measure(edit self, patch: Patch, blur: F64) {
         is_on_rim = min(x, y) < 2 * cell or max(x, y) >= side - 2 * cell
         edit most = match patch.shape {
           :corner => @corner[i]
+          :straight(_, 0) if patch.origin.x < cell => @outermost
           :straight(left, up) if is_on_rim and left * up != 0 => @rim[i]
           :straight(_, _) => @straight[i]
         }
