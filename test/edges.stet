@@ -2,6 +2,7 @@
 // figures that README.md gives.
 
 import damp { Grid, Lens, Picture, Point, Rig, Survey, Temperature }
+import parallel
 
 // The scene is this many samples wide and high, and most edges pass through the middle one.
 const samples = 9
@@ -201,9 +202,14 @@ fn Crossing.measure(edit self, patch: Patch, blur: F64) {
 
 // A change for the better fails too, so that README.md's figures are kept up to date.
 fn main() {
-  for limit in limits {
+  crossings = parallel.map(limits, limit => {
     var most = Crossing {}
     for patch in all_patches() { most.measure(patch, limit.blur) }
+    most
+  })
+
+  for i, limit in limits {
+    most = crossings[i]
     if most != limit.most { panic("with a blur of {limit.blur}, what crosses is {most}") }
   }
 }
