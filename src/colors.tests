@@ -27,6 +27,18 @@ test "in every palette but the rainbow, warmer is brighter" {
     .is_sorted()
 }
 
+test "the rainbow's hue goes steadily from blue to red" {
+  colors = Ramp.new(:rainbow, Scale { coldest: 0, warmest: 24 }).colors
+  expect colors.reversed().map(hue).is_sorted()
+}
+
+// As an angle, from red at 0 through green to blue.
+fn hue(color: Color) -> Int {
+  (red, green, blue) = (F64(color.red), F64(color.green), F64(color.blue))
+  degrees = (3.0.sqrt() * (green - blue)).atan2(2.0 * red - green - blue).to_degrees()
+  (degrees.round().to_int() else panic("an angle is finite")).floor_mod(360)
+}
+
 test "the widest scale has a ramp" {
   ramp = Ramp.new(:gray, Scale { coldest: -32_768, warmest: 32_767 })
   expect ramp.color_of(0) == Color { red: 127, green: 127, blue: 127 }

@@ -126,6 +126,14 @@ test "the scale's numbers and the hatching's limit are written below the photogr
   expect shows(picture, "BELOW 15.70°C", 60 + 40)
 }
 
+test "a number on the scale is rounded to the nearest hundredth" {
+  photo = picture_of(400, 60, (_, _) => gray(170))
+  survey = survey_of(Scene { photo, grid: grid_of(1, 1, (_, _) => 1500), rig: matched_rig })
+  scale = Scale { coldest: 1500, warmest: 1601 }
+  picture = Report.draw(survey, Style { dry_spot, scale }).picture
+  expect shows(picture, "15.25°C", 87) and shows(picture, "15.76°C", 87)
+}
+
 test "an end of the scale says when the picture goes beyond it" {
   cut = Report.draw(sloping_wall(), Style {
     dry_spot,
@@ -199,6 +207,27 @@ test "a label quotes the sensor, where the enlarged temperature is warmer" {
 
   labels = Report.draw(survey, Style { dry_spot, spots: [spot] }).labels
   expect labels.map(label => label.text) == ["DRY 20.00°C", "-3.05°C"]
+}
+
+test "a label's box is black right to its rim" {
+  report = Report.draw(sloping_wall(), Style { dry_spot })
+  area = report.labels[0].area
+  for point in points_of(report.picture).filter(point => area.has(point)) {
+    if point.x == area.left
+        or point.x == area.right() - 1
+        or point.y == area.top
+        or point.y == area.bottom() - 1 {
+      expect report.picture.color_at(point.x, point.y) == gray(0)
+    }
+  }
+}
+
+test "a label that's listed below lines up with the scale" {
+  photo = picture_of(20, 20, (_, _) => gray(170))
+  survey = survey_of(Scene { photo, grid: grid_of(1, 1, (_, _) => 1500), rig: matched_rig })
+  picture = Report.draw(survey, Style { dry_spot: corner_of(survey) }).picture
+  expect find_text(picture, "DRY 15.00°C AT 0,0", 20 + 56) == 8
+  expect find_text(picture, "15.00°C", 20 + 27) == 8
 }
 
 test "any spot beyond the thermal view is refused" {
