@@ -9,10 +9,16 @@
 - **Does "uncolored" mean gray?** Beyond the thermal view, the photograph's own pixels are kept as
   they are. A caller who wants gray there can pass a gray photograph.
 - **How much colder than the dry spot counts?** By default any amount does, as the spec says. Sensor
-  noise then hatches parts of a dry wall too, so the caller can set a margin.
+  noise then hatches a dry wall too: in the demo's room, from 0% to 98% of it, depending on which dry
+  pixel is chosen. The caller can set a margin, but should one be the default, or be required?
 - **Is hatching decided by readings or by enlarged temperatures?** By enlarged ones, compared with
   the dry spot's reading, so that hatching follows edges as the colors do. A lone cold sample on a
-  blank wall keeps under half of its difference, so with a margin it may go unhatched.
+  blank wall keeps under half of its difference, so with a margin it may go unhatched. Its label
+  can also be colder than the fitted scale, which holds only the enlarged temperatures.
+- **Must every cold area get some ink?** A streak that runs with the stripes and is narrower than their
+  gap can be unhatched all along. Crossed stripes would catch it, and would cover more of the colors.
+- **Is an edge of color alone a visible outline?** Outlines follow brightness, so red beside an equally
+  bright green has none, though temperatures do follow that edge.
 
 ## What must always hold
 1. An enlarged temperature is never colder or warmer than all the samples that produced it.
@@ -34,7 +40,6 @@
 - A pixel is in view if its middle is.
 - If a reading stands out from its neighbors, but under a quarter of its cell would show it, it's
   drawn across any edge there. So a pipe that's thinner than a quarter of a sample gets a halo.
-- The hatching is diagonal stripes, so a cold speck that's narrower than their gap can fall between.
 - A fitted scale is the narrowest in whole degrees that holds the enlarged temperatures.
 - A temperature beyond a chosen scale gets the color of its end, which is then marked ≤ or ≥.
 - A label is never cut off or covered. If it has no room beside its spot and within the thermal view,

@@ -70,6 +70,9 @@ one from outside through `Distance.of`, `Extent.of` or `Offset.of`.
   a spot to get the sensor's own number.
 - A cold or warm patch that has no room of its own in the photograph, such as a leak along a joint or
   a crack, is drawn on both sides of it. If it's about a sample wide, it can look beaded.
+- The hatching is diagonal stripes, so a cold speck, or a thin streak that runs with them, can fall
+  between two. It still gets its color.
+- Outlines follow brightness, so an edge between two colors that are about as bright has none.
 - Temperatures run from -327.68 to 327.67 °C, and an image's sides from 1 to 2^24.
 - Decoding and saving image files is left to the caller.
 
@@ -116,7 +119,8 @@ These hold for every call that returns.
 
 Of a survey:
 - What `estimate_at` returns is within the range of the 4 by 4 readings around that pixel, and so of
-  the whole grid. That's proved of the vector code itself. Where it falls in that range is only tested.
+  the whole grid. That's proved of the vector code itself. Where it falls in that range is only tested,
+  so nothing proves that a patch shows or that an edge holds.
 - A survey has just the pixels that the heat camera saw, each at the place on the grid that pinhole
   geometry gives for the rig and the distance. It's refused only if there are none. `reading_at` gives
   the reading of the cell at that place. Turning degrees into a `Lens` is only tested.
@@ -128,7 +132,7 @@ Of the report that `Report.draw` returns, with its scale, markers and labels all
   has the color that the chosen palette gives its temperature on the report's scale, plus its own
   outline at the chosen depth. That changes a channel by at most 96, and by nothing at a depth of 0.
   This leaves out each label's box, and the square of 11 by 11 dots that holds each spot's marker.
-  Working out a palette's colors, and how many pixels make a dot, are only tested.
+  A dot is a pixel, or several on a large photograph. How many, and a palette's colors, are only tested.
 - Every spot gets a label, whose `reading` is the sensor's for the cell under that spot, and whose
   `text` gives that reading to the hundredth. No label's box overlaps another, or a marker. Drawing the
   text in its box is only tested.
