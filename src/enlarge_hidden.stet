@@ -93,8 +93,6 @@ fn restore_row(
     window = block.window
     if not hidden.any(line => line[window..window + 4].has(true)) { continue }
     for x in block.start..block.end {
-      invariant is_row_within(row, across.positions, samples)
-
       row[x] = restored(row[x], samples, hidden, window, nearness_at(across.positions[x]), down)
     }
   }

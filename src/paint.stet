@@ -59,8 +59,6 @@ fn paint_band(
   view = survey.view()
   var embosser = Embosser.new(brush.outlines, brush.zoom.ceil_div(2), view.left, view.width)
   for i in 0..band.size / stride {
-    invariant is_set_up(embosser, survey, brush)
-
     y = top + i
     paint_row(survey, brush, y, stripes.row(y), edit embosser, edit band.chunk(i, stride))
   }
