@@ -34,7 +34,8 @@
 7. Away from outlines, hatching and labels, a color means what the scale says it means.
 8. No photograph hides a patch that the sensor read. On an even wall, if a patch differs by half a
    degree or more, a quarter of each of its cells shows at least a third of the difference that it
-   would under a blank photograph.
+   would under a blank photograph. That's for cells that are wholly in the photograph, and at least
+   two pixels wide.
 
 ## Other rules
 - A pixel is in view if its middle is.
