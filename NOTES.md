@@ -1,31 +1,20 @@
 # Notes
 
 ## Open questions about the spec
-- **Is it enough that edges hold cold patches only in part?** The spec says that a patch is kept
-  inside the edges that it follows. With a faint edge or a blurry sensor, a third of the step can
-  cross a straight edge, more at a corner, and nearly all of it in the view's outermost samples
-  (rule 6). With the default margin, hatching spills with it. Doing better would take another method
-  of enlarging, so the limits are stated and kept.
-- **Does "uncolored" mean gray?** Beyond the thermal view, the photograph's own pixels are kept as
-  they are. A caller who wants gray there can pass a gray photograph.
 - **How much colder than the dry spot counts?** By default any amount does, as the spec says. Sensor
   noise then hatches a dry wall too: in the demo's room, from 0% to 98% of it, depending on which dry
   pixel is chosen. The caller can set a margin, but should one be the default, or be required?
-- **Is hatching decided by readings or by enlarged temperatures?** By enlarged ones, compared with
-  the dry spot's reading, so that hatching follows edges as the colors do. A lone cold sample on a
-  blank wall keeps under half of its difference, so with a margin it may go unhatched. Its label
-  can also be colder than the fitted scale, which holds only the enlarged temperatures.
 - **Must every cold area get some ink?** A streak that runs with the stripes and is narrower than their
   gap can be unhatched all along. Crossed stripes would catch it, and would cover more of the colors.
-- **Is an edge of color alone a visible outline?** Outlines follow brightness, so red beside an equally
-  bright green has none, though temperatures do follow that edge.
 
 ## What must always hold
 1. An enlarged temperature is never colder or warmer than all the samples that produced it.
 2. A spot label quotes what the sensor read at that spot, and never an enlarged temperature.
-3. An area is hatched exactly when it's colder than the dry spot by more than the margin. No palette
-   or scale changes that.
-4. Beyond the thermal view, the photograph is left as it was.
+3. An area is hatched exactly when it's damp, which means that it's in view and its enlarged
+   temperature is colder than the dry spot's reading by more than the margin. No palette or scale
+   changes that.
+4. Beyond the thermal view, the photograph is left as it was. "Uncolored" means its own pixels, and
+   not gray.
 5. A temperature is drawn where that part of the wall is in the photograph, at any distance.
 6. At the edges that README.md measures, no more of a step in temperature crosses than it says. At a
    straight edge whose sides differ by 60 in each channel, two samples or more inside the view, that's
@@ -38,6 +27,10 @@
    two pixels wide.
 
 ## Other rules
+- Edges hold a patch only in part. As far as README.md says is enough.
+- A lone cold sample on a blank wall keeps under half of its difference, so it may go unhatched
+  though its reading is beyond the margin.
+- Outlines follow brightness, though temperatures follow an edge of color alone too.
 - A pixel is in view if its middle is.
 - If a reading stands out from its neighbors, but under a quarter of its cell would show it, it's
   drawn across any edge there. So a pipe that's thinner than a quarter of a sample gets a halo.
