@@ -1,9 +1,6 @@
 # Notes
 
 ## Open questions about the spec
-- **How much colder than the dry spot counts?** By default any amount does, as the spec says. Sensor
-  noise then hatches a dry wall too: in the demo's room, from 0% to 98% of it, depending on which dry
-  pixel is chosen. The caller can set a margin, but should one be the default, or be required?
 - **Must every cold area get some ink?** A streak that runs with the stripes and is narrower than their
   gap can be unhatched all along. Crossed stripes would catch it, and would cover more of the colors.
 

@@ -52,11 +52,18 @@ photograph that has either.
 | `Style` field | Default | What it sets |
 |-|-|-|
 | `dry_spot` | | A pixel where the wall is known to be dry |
-| `margin` | 0 | How much colder than that spot's reading a wall may be and not be hatched, in hundredths of a degree. Set it above your sensor's noise |
+| `margin` | | How much colder than that spot's reading a wall may be and not be hatched, in hundredths of a degree |
 | `spots` | None | Other pixels to label |
 | `palette` | `:iron` | Or `:rainbow`, `:ocean` or `:gray` |
 | `scale` | Fitted | The temperatures at the palette's two ends |
 | `outlines` | 100 | How deep the embossing is, from 0 to 400 percent |
+
+The margin is required, since the right one depends on your camera. To choose it, take a thermal image
+of a wall that you know is dry, and subtract its coldest reading from its warmest. Use at least that
+much, since the dry spot may happen to have the warmest. If the wall reads from 19.90 to 20.10 °C, a
+margin of 20 leaves it clear wherever the dry spot is. Add to that for a room whose dry walls differ,
+but a leak that's no colder than the margin isn't hatched. A margin of 0 hatches anything that's
+colder at all, including noise.
 
 A call fails if an image's size doesn't match its data, an angle is impossible, the two views don't
 overlap, a spot is beyond the thermal view or a scale is empty. Lengths have ranged types, so pass

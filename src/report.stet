@@ -14,8 +14,9 @@ pub data Style {
   // A pixel of the photograph where the wall is known to be dry.
   dry_spot: Point,
 
-  // What's colder than the dry spot's reading by more than this is hatched.
-  margin: Margin = 0,
+  // What's colder than the dry spot's reading by more than this is hatched. It has to cover the
+  // camera's noise, so no default would be right.
+  margin: Margin,
 
   // Other pixels to label with their readings.
   spots: List<Point> = [],

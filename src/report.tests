@@ -11,7 +11,7 @@ fn corner_of(survey: Survey) -> Point { Point { x: survey.view().left, y: survey
 
 test "beyond the thermal view, the photograph is left as it was" (seed: u32, palette: Palette) {
   survey = survey_of(random_scene(seed))
-  picture = Report.draw(survey, Style { dry_spot: corner_of(survey), palette }).picture
+  picture = Report.draw(survey, Style { dry_spot: corner_of(survey), margin: 0, palette }).picture
   for point in points_of(survey.photo) {
     if survey.reading_at(point) is none {
       expect picture.color_at(point.x, point.y) == survey.photo.color_at(point.x, point.y)
@@ -55,8 +55,12 @@ test "an outline is drawn on its edge, wherever the thermal view begins" {
   rig = Rig { ..matched_rig, offset_right: each(0, 250), offset_down: each(0, 250) }
   survey = survey_of(Scene { photo, grid: grid_of(2, 2, (_, _) => 0), rig })
   scale = Scale { coldest: -100, warmest: 100 }
-  picture =
-    Report.draw(survey, Style { dry_spot: Point { x: 79, y: 39 }, palette: :gray, scale }).picture
+  picture = Report.draw(survey, Style {
+    dry_spot: Point { x: 79, y: 39 },
+    margin: 0,
+    palette: :gray,
+    scale,
+  }).picture
 
   expect List.filled_by(4, i => picture.color_at(48 + i, 15).red) == [127, 91, 163, 127]
   expect List.filled_by(4, i => picture.color_at(30, 18 + i).red) == [127, 91, 163, 127]
@@ -73,7 +77,7 @@ const dry_spot = Point { x: 130, y: 30 }
 
 test "hatching is measured from the dry spot, whatever else is labeled" {
   spots = each([Point { x: 10, y: 50 }].list(), [Point { x: 190, y: 50 }].list())
-  picture = Report.draw(sloping_wall(), Style { dry_spot, spots }).picture
+  picture = Report.draw(sloping_wall(), Style { dry_spot, margin: 0, spots }).picture
   for x in 0..200 by 7 { expect (picture.color_at(x, 0) == gray(0)) == (x < 130) }
   expect shows(picture, "BELOW 17.20°C", 60 + 40)
 }
@@ -97,25 +101,30 @@ test "each palette has its own colors" {
   )
 
   scale = Scale { coldest: 1500, warmest: 1800 }
-  picture = Report.draw(sloping_wall(), Style { dry_spot, palette, scale }).picture
+  picture = Report.draw(sloping_wall(), Style { dry_spot, margin: 0, palette, scale }).picture
   expect picture.row(0)[3 * 2..3 * 3] == cold.be_bytes()[1..]
   expect picture.row(0)[3 * 199..3 * 200] == warm.be_bytes()[1..]
 }
 
 test "the scale is fitted to the picture, unless one is given" {
   survey = sloping_wall()
-  expect Report.draw(survey, Style { dry_spot }).scale == Scale { coldest: 1400, warmest: 1900 }
+  expect Report.draw(survey, Style { dry_spot, margin: 0 }).scale
+    == Scale { coldest: 1400, warmest: 1900 }
   scale = Scale { coldest: 1500, warmest: 1600 }
-  expect Report.draw(survey, Style { dry_spot, scale }).scale == scale
+  expect Report.draw(survey, Style { dry_spot, margin: 0, scale }).scale == scale
 }
 
 test "a scale that's empty or backward is refused" {
   scale = Scale { coldest: 1500, warmest: each(1500, 1499) }
-  expect Report.draw(sloping_wall(), Style { dry_spot, scale }) fails BadStyle.empty_scale
+  expect Report.draw(sloping_wall(), Style {
+    dry_spot,
+    margin: 0,
+    scale,
+  }) fails BadStyle.empty_scale
 }
 
 test "a dry spot beyond the thermal view is refused" {
-  style = Style { dry_spot: Point { x: 200, y: 30 } }
+  style = Style { dry_spot: Point { x: 200, y: 30 }, margin: 0 }
   expect Report.draw(sloping_wall(), style) fails BadStyle.out_of_view(Point { x: 200, y: 30 })
 }
 
@@ -130,20 +139,21 @@ test "a number on the scale is rounded to the nearest hundredth" {
   photo = picture_of(400, 60, (_, _) => gray(170))
   survey = survey_of(Scene { photo, grid: grid_of(1, 1, (_, _) => 1500), rig: matched_rig })
   scale = Scale { coldest: 1500, warmest: 1601 }
-  picture = Report.draw(survey, Style { dry_spot, scale }).picture
+  picture = Report.draw(survey, Style { dry_spot, margin: 0, scale }).picture
   expect shows(picture, "15.25°C", 87) and shows(picture, "15.76°C", 87)
 }
 
 test "an end of the scale says when the picture goes beyond it" {
   cut = Report.draw(sloping_wall(), Style {
     dry_spot,
+    margin: 0,
     scale: Scale { coldest: 1500, warmest: 1600 },
   })
 
   expect shows(cut.picture, "≤15.00°C", 87) and shows(cut.picture, "≥16.00°C", 87)
 
   scale = Scale { coldest: 1000, warmest: 2000 }
-  whole = Report.draw(sloping_wall(), Style { dry_spot, scale }).picture
+  whole = Report.draw(sloping_wall(), Style { dry_spot, margin: 0, scale }).picture
   expect not shows(whole, "≤10.00°C", 87) and not shows(whole, "≥20.00°C", 87)
 }
 
@@ -153,17 +163,21 @@ test "each end is marked by itself, from the first hundredth of a degree beyond 
   survey = survey_of(Scene { photo, grid, rig: matched_rig })
   (coldest, low): (Temperature, Text) = each((1500, "15.00°C"), (1501, "≤15.01°C"))
   (warmest, high): (Temperature, Text) = each((1600, "16.00°C"), (1599, "≥15.99°C"))
-  picture = Report.draw(survey, Style { dry_spot, scale: Scale { coldest, warmest } }).picture
+  picture =
+    Report.draw(survey, Style { dry_spot, margin: 0, scale: Scale { coldest, warmest } }).picture
   expect find_text(picture, low, 87) == 8
   expect find_text(picture, high, 87) == 233 - 6 * high.char_count()
   expect not shows(picture, "≥16.00°C", 87)
 }
 
-test "by default, a hundredth of a degree is enough to be hatched" {
+test "with a margin of 0, a hundredth of a degree is enough to be hatched" {
   photo = picture_of(200, 60, (_, _) => gray(170))
   grid = grid_of(10, 3, (x, _) => if x < 5 { 1999 } else { 2000 })
-  picture =
-    Report.draw(survey_of(Scene { photo, grid, rig: matched_rig }), Style { dry_spot }).picture
+  picture = Report.draw(survey_of(Scene { photo, grid, rig: matched_rig }), Style {
+    dry_spot,
+    margin: 0,
+  }).picture
+
   expect picture.color_at(0, 0) == gray(0) and picture.color_at(196, 0) != gray(0)
 }
 
@@ -205,12 +219,12 @@ test "a label quotes the sensor, where the enlarged temperature is warmer" {
   spot = Point { x: 59, y: 20 }
   expect survey.estimate_at(spot) is some(estimate) and estimate > 1000
 
-  labels = Report.draw(survey, Style { dry_spot, spots: [spot] }).labels
+  labels = Report.draw(survey, Style { dry_spot, margin: 0, spots: [spot] }).labels
   expect labels.map(label => label.text) == ["DRY 20.00°C", "-3.05°C"]
 }
 
 test "a label's box is black right to its rim" {
-  report = Report.draw(sloping_wall(), Style { dry_spot })
+  report = Report.draw(sloping_wall(), Style { dry_spot, margin: 0 })
   area = report.labels[0].area
   for point in points_of(report.picture).filter(point => area.has(point)) {
     if point.x == area.left
@@ -225,13 +239,13 @@ test "a label's box is black right to its rim" {
 test "a label that's listed below lines up with the scale" {
   photo = picture_of(20, 20, (_, _) => gray(170))
   survey = survey_of(Scene { photo, grid: grid_of(1, 1, (_, _) => 1500), rig: matched_rig })
-  picture = Report.draw(survey, Style { dry_spot: corner_of(survey) }).picture
+  picture = Report.draw(survey, Style { dry_spot: corner_of(survey), margin: 0 }).picture
   expect find_text(picture, "DRY 15.00°C AT 0,0", 20 + 56) == 8
   expect find_text(picture, "15.00°C", 20 + 27) == 8
 }
 
 test "any spot beyond the thermal view is refused" {
-  style = Style { dry_spot, spots: [dry_spot, Point { x: 5, y: -1 }] }
+  style = Style { dry_spot, margin: 0, spots: [dry_spot, Point { x: 5, y: -1 }] }
   expect Report.draw(sloping_wall(), style) fails BadStyle.out_of_view(Point { x: 5, y: -1 })
 }
 
@@ -244,7 +258,7 @@ test "however spots crowd, each reading can be read whole, and none is drawn bey
   rig = Rig { photo: square_lens, thermal: Lens { width: 750, height: 750 } }
   survey = survey_of(Scene { photo, grid, rig })
   spots = picks.map(((x, y)) => Point { x: 20 + Int(x) % 120, y: 10 + Int(y) % 60 })
-  report = Report.draw(survey, Style { dry_spot, spots })
+  report = Report.draw(survey, Style { dry_spot, margin: 0, spots })
 
   expect report.labels.map(label => label.spot) == [dry_spot].list() + spots
   for label in report.labels {
@@ -272,6 +286,7 @@ test "on a large photograph, the stripes, outlines, markers and labels all grow"
   survey = large_wall(zoom, 50)
   style = Style {
     dry_spot: Point { x: 340 * zoom, y: 180 * zoom },
+    margin: 0,
     spots: [Point { x: 110 * zoom, y: 172 * zoom }, Point { x: 112 * zoom, y: 186 * zoom }],
   }
 

@@ -74,6 +74,11 @@ pub fn survey_of(scene: Scene) -> Survey {
   Survey.new(scene.photo, scene.grid, scene.rig, 1000) catch e { panic("{e}") }
 }
 
+// A blank wall, which the two cameras see just the same part of.
+pub fn blank_wall(width: Int, height: Int, grid: Grid) -> Survey {
+  survey_of(Scene { photo: picture_of(width, height, (_, _) => gray(128)), grid, rig: matched_rig })
+}
+
 pub fn points_of(picture: Picture) -> List<Point> {
   List.filled_by(picture.width * picture.height, i => {
     Point { x: i % picture.width, y: i / picture.width }

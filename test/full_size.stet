@@ -20,7 +20,10 @@ fn check_too_tall() {
   photo = Picture.new(1, 1 << 24, List.filled(3 << 24, 0))
   rig = Rig { photo: room.rig.photo, thermal: room.rig.photo }
   survey = Survey.new(photo, Grid.new(1, 1, [0]), rig, 1000)
-  _ = Report.draw(survey, Style { dry_spot: Point { x: 0, y: 0 } }) catch BadImage(_) { return }
+  _ = Report.draw(survey, Style { dry_spot: Point { x: 0, y: 0 }, margin: 0 }) catch BadImage(_) {
+    return
+  }
+
   panic("a report that's too tall was drawn")
 }
 
