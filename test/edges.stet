@@ -21,6 +21,10 @@ data Crossing {
   // Within two samples of where the view ends, a slanting edge makes a sharp corner with that end.
   rim: [Int; 5] = [0; 5],
 
+  // Those two again, for just the simple directions.
+  simple_straight: [Int; 5] = [0; 5],
+  simple_rim: [Int; 5] = [0; 5],
+
   // For an upright edge in the outermost sample, at any contrast. Its outer side has no sample.
   outermost: Int = 0,
 
@@ -39,6 +43,8 @@ const limits = [
       straight: [54, 33, 17, 11, 6],
       corner: [77, 59, 32, 33, 54],
       rim: [76, 58, 33, 51, 76],
+      simple_straight: [53, 33, 16, 10, 6],
+      simple_rim: [75, 55, 32, 44, 75],
       outermost: 97,
       one_sample_away: 17,
       two_samples_away: 1,
@@ -50,6 +56,8 @@ const limits = [
       straight: [51, 37, 29, 26, 25],
       corner: [75, 63, 48, 45, 58],
       rim: [65, 53, 42, 52, 64],
+      simple_straight: [51, 36, 28, 26, 25],
+      simple_rim: [65, 53, 42, 49, 64],
       outermost: 74,
       one_sample_away: 27,
       two_samples_away: 4,
@@ -61,6 +69,8 @@ const limits = [
       straight: [51, 40, 34, 32, 31],
       corner: [75, 65, 55, 53, 61],
       rim: [62, 52, 44, 52, 61],
+      simple_straight: [51, 39, 33, 32, 31],
+      simple_rim: [62, 52, 44, 49, 61],
       outermost: 68,
       one_sample_away: 36,
       two_samples_away: 9,
@@ -87,6 +97,9 @@ fn Patch.depth(self, x: Int, y: Int) -> F64 {
 // Of some two dozen that were tried, these give all the worst figures. Edges that are nearly
 // upright or nearly diagonal let more across than those that are exactly so.
 const directions = [(1, 0), (30, 1), (3, -1), (8, 7), (1, 1), (-1, -1)]
+
+// These hold better than the worst. Without figures of their own, they could slip unnoticed.
+const simple_directions = [(1, 0), (0, 1), (1, 1), (3, -1)]
 
 // Each shape, at every place where it can cut the middle sample. The cells are those of an 80 by 60
 // grid on a photograph of 640 by 480, and of 160 by 120 on 4000 by 3000.
@@ -173,6 +186,7 @@ fn Crossing.measure(edit self, patch: Patch, blur: F64) {
   cell = patch.cell
   side = samples * cell
   depths = List.filled_by(side * side, at => patch.depth(at % side, at / side))
+  is_simple = patch.shape is :straight(left, up) and simple_directions.has((left, up))
   for i, contrast in contrasts {
     survey = survey_of(depths, side, grid, contrast)
     for y in 0..side {
@@ -184,21 +198,28 @@ fn Crossing.measure(edit self, patch: Patch, blur: F64) {
 
         percent = (100 * Int(error).abs()).ceil_div(warm - cold)
         is_on_rim = min(x, y) < 2 * cell or max(x, y) >= side - 2 * cell
-        edit most = match patch.shape {
-          :corner => @corner[i]
-          :straight(_, 0) if patch.origin.x < cell => @outermost
-          :straight(left, up) if is_on_rim and left * up != 0 => @rim[i]
-          :straight(_, _) => @straight[i]
+        match patch.shape {
+          :corner => raise(edit @corner[i], percent)
+          :straight(_, 0) if patch.origin.x < cell => raise(edit @outermost, percent)
+          :straight(left, up) if is_on_rim and left * up != 0 => {
+            raise(edit @rim[i], percent)
+            if is_simple { raise(edit @simple_rim[i], percent) }
+          }
+          :straight(_, _) => {
+            raise(edit @straight[i], percent)
+            if is_simple { raise(edit @simple_straight[i], percent) }
+          }
         }
 
-        most = max(most, percent)
         away = depth.abs() / F64(cell)
-        if away >= 1.0 { @one_sample_away = max(@one_sample_away, percent) }
-        if away >= 2.0 { @two_samples_away = max(@two_samples_away, percent) }
+        if away >= 1.0 { raise(edit @one_sample_away, percent) }
+        if away >= 2.0 { raise(edit @two_samples_away, percent) }
       }
     }
   }
 }
+
+fn raise(edit most: Int, percent: Int) { most = max(most, percent) }
 
 // A change for the better fails too, so that README.md's figures are kept up to date.
 fn main() {
