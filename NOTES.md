@@ -18,7 +18,8 @@
    11% with a sharp sensor, and 32% with a blur of one sample. Upright and level edges, and the two
    simple slopes in test/edges.stet, are held to that script's tighter figures, such as 10% in place
    of that 11%. Whatever the photograph shows, a reading is never blended into a pixel that's more
-   than two samples from its middle, across or down.
+   than two samples from its middle, across or down. Where a sample is at least a pixel wide and high,
+   changing one reading changes no enlarged temperature more than four samples from its middle.
 7. Away from outlines, hatching and labels, a color means what the scale says it means.
 8. No photograph hides a patch that the sensor read. On an even wall, if a patch differs by half a
    degree or more, a quarter of each of its cells shows at least a third of the difference that it

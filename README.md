@@ -152,6 +152,8 @@ Of the report that `Report.draw` returns, with its scale, markers and labels all
 - The enlargement, and a report's pixels with its markers, agree with plain versions on generated
   scenes.
 - No photograph hides a patch on an even wall, on generated scenes.
+- Changing one reading changes no enlarged temperature more than four samples from its middle, across
+  or down, on generated scenes where a sample is at least a pixel wide and high.
 - How well edges hold. test/edges.stet measures every figure of that section.
 - The colors match the scale's bar, and each number is below its own color.
 - The labels and the scale's numbers can be read back from the pixels, on photographs of up to 1440 by
