@@ -1,10 +1,14 @@
 // Checks the scale that a report gets when none is chosen.
 
+import random
 import ./alignment { Lens, Rig }
 import ./colors { Scale }
 import ./raster { Point }
 import ./report { Report, Style }
-import ./scenes { Scene, blank_wall, gray, grid_of, picture_of, shows, square_lens, survey_of }
+import ./scenes {
+  Scene, blank_wall, gray, grid_of, picture_of, points_of, random_scene, shows, square_lens,
+  survey_of,
+}
 import ./survey { Survey }
 
 const style = Style { dry_spot: Point { x: 600, y: 400 }, margin: 150 }
@@ -42,4 +46,27 @@ test "a chosen scale's ends are marked for the colors that are drawn, and not fo
   picture = Report.draw(wall_with_lone(each(1700, 2300)), Style { ..style, scale }).picture
   expect shows(picture, "18.00°C", 480 + 27) and not shows(picture, "≤18.00°C", 480 + 27)
   expect shows(picture, "22.00°C", 480 + 27) and not shows(picture, "≥22.00°C", 480 + 27)
+}
+
+// The grid may go beyond the photograph, or be so fine that some samples are under no pixel.
+test "a fitted scale is the narrowest that holds what's drawn and read at each pixel" (seed: u32) {
+  var rng = random.new(seed)
+  scene = random_scene(seed)
+
+  // Each outlier is likely to be the only sample that reaches its degree.
+  grid = grid_of(1 + rng.below(30), 1 + rng.below(30), (_, _) => {
+    if rng.below(20) == 0 { rng.below(8000) - 4000 } else { 0 }
+  })
+
+  survey = survey_of(Scene { ..scene, grid })
+  in_view = points_of(survey.photo).filter(point => survey.view().has(point))
+  shown = in_view.filter_map(point => survey.estimate_at(point))
+    + in_view.filter_map(point => survey.reading_at(point))
+
+  scale = Report.draw(survey, Style { ..style, dry_spot: in_view[rng.below(in_view.size)] }).scale
+  expect scale.coldest % 100 == 0 and scale.warmest % 100 == 0
+  expect shown.all(temperature => scale.coldest <= temperature <= scale.warmest)
+  expect shown.any(temperature => temperature < scale.coldest + 100)
+  expect shown.any(temperature => temperature > scale.warmest - 100)
+    or (scale.warmest == scale.coldest + 100 and shown.all(other => other == scale.coldest))
 }

@@ -72,13 +72,21 @@ pub fn Report.draw(survey: Survey, style: Style) -> Report fails BadStyle | BadI
     survey.photo.height + (54 + 11 * (1 + style.spots.size)) * survey.photo.zoom() > max_side
   }
 
-  // The scale is the one that was chosen, or else holds every temperature in view.
+  // The scale is the one that was chosen, or else holds every temperature and reading in view.
   claim if succeeds and style.scale is some(chosen) { result.scale == chosen }
   claim if succeeds and style.scale is none {
     every point: Point {
       if survey.is_in_view(point.x, point.y) {
         result.scale.coldest <= survey.estimate(point.x, point.y) <= result.scale.warmest
+          and result.scale.coldest <= survey.reading(point.x, point.y) <= result.scale.warmest
       }
+    }
+  }
+
+  // No label contradicts a fitted scale.
+  claim if succeeds and style.scale is none {
+    every label in result.labels {
+      result.scale.coldest <= label.reading <= result.scale.warmest
     }
   }
 
