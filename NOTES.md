@@ -25,6 +25,7 @@
    degree or more, a quarter of each of its cells shows at least a third of the difference that it
    would under a blank photograph. That's for cells that are wholly in the photograph, and at least
    two pixels wide.
+9. No label's reading is outside a fitted scale.
 
 ## Other rules
 - Edges hold a patch only in part. As far as README.md says is enough.
@@ -34,8 +35,9 @@
 - A pixel is in view if its middle is.
 - If a reading stands out from its neighbors, but under a quarter of its cell would show it, it's
   drawn across any edge there. So a pipe that's thinner than a quarter of a sample gets a halo.
-- A fitted scale is the narrowest in whole degrees that holds the enlarged temperatures.
-- A temperature beyond a chosen scale gets the color of its end, which is then marked ≤ or ≥.
+- A fitted scale is the narrowest in whole degrees that holds every enlarged temperature and the
+  reading under every pixel in view, whichever spots are labeled.
+- An enlarged temperature beyond a chosen scale gets the color of its end, which is then marked ≤ or ≥.
 - A label is never cut off or covered. If it has no room beside its spot and within the thermal view,
   it gets a line below the scale, with the spot's position.
 - The report has the photograph at its top left, at its own size. One that's under 240 pixels wide is

@@ -55,7 +55,7 @@ photograph that has either.
 | `margin` | | How much colder than that spot's reading a wall may be and not be hatched, in hundredths of a degree |
 | `spots` | None | Other pixels to label |
 | `palette` | `:iron` | Or `:rainbow`, `:ocean` or `:gray` |
-| `scale` | Fitted | The temperatures at the palette's two ends |
+| `scale` | Fitted | The temperatures at the palette's two ends. A fitted scale holds every enlarged temperature and reading in view |
 | `outlines` | 100 | How deep the embossing is, from 0 to 400 percent |
 
 The margin is required, since the right one depends on your camera. To choose it, take a thermal image
@@ -143,8 +143,9 @@ Of the report that `Report.draw` returns, with its scale, markers and labels all
 - Every spot gets a label, whose `reading` is the sensor's for the cell under that spot, and whose
   `text` gives that reading to the hundredth. No label's box overlaps another, or a marker. Drawing the
   text in its box is only tested.
-- The report's `scale` is the chosen one, or else holds every enlarged temperature. Drawing it is only
-  tested.
+- The report's `scale` is the chosen one, or else holds every enlarged temperature, the reading under
+  every pixel in view, and so every label's reading. That it's the narrowest such scale, and drawing
+  it, are only tested.
 - A style is refused exactly when a spot is out of view or its scale is empty. The only other refusal
   is of a report that would be over 2^24 pixels tall with all its labels listed below it.
 

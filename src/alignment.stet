@@ -178,6 +178,22 @@ internal fn Axis.sample_under(self, pixel: Int) -> Size? {
   if @covers(pixel) { @positions[pixel - @start] / steps } else { none }
 }
 
+// Returns the samples that are under some pixel. That leaves out those beyond the photograph, and
+// any that are so small that they fall between two pixels' middles.
+internal fn Axis.samples_in_view(self) -> List<Size> {
+  claim every position in @positions { result.has(position / steps) }
+  claim every sample in result {
+    any position in @positions { position / steps == sample }
+  }
+
+  var samples = List<Size>()
+  for position in @positions {
+    if samples.last() != position / steps { samples.push(position / steps) }
+  }
+
+  samples
+}
+
 // Returns the start and end of the pixels in a sample's cell. If it has none, because it's smaller
 // than a pixel or beyond the photograph, that's the next pixel in view, or else the last.
 internal fn Axis.footprint(self, sample: Int) -> (Size, Size) {

@@ -24,7 +24,7 @@ pub data Style {
   palette: Palette = :iron,
 
   // Set this to compare several pictures, or to keep a radiator from using up the palette.
-  // Otherwise the scale is fitted to the picture.
+  // Otherwise the scale is fitted to the enlarged temperatures and the readings in view.
   scale: Scale? = none,
 
   outlines: Depth = 100,
@@ -157,7 +157,7 @@ pub fn Report.draw(survey: Survey, style: Style) -> Report fails BadStyle | BadI
 
   spots = read_spots(survey, style)
   extremes = survey.extremes()
-  scale = style.scale else Scale.around(extremes.coldest, extremes.warmest)
+  scale = style.scale else fit_scale(extremes, survey.extreme_readings())
   if scale.coldest >= scale.warmest { fail BadStyle.empty_scale }
 
   photo = survey.photo
@@ -207,6 +207,11 @@ pub fn Report.draw(survey: Survey, style: Style) -> Report fails BadStyle | BadI
   }
 
   Report { picture: Picture.new(width, height, take canvas.rgb), scale, labels: placed }
+}
+
+// A small patch is drawn milder than it read, and its label has to be on the scale too.
+fn fit_scale(drawn: Scale, readings: Scale) -> Scale {
+  Scale.around(min(drawn.coldest, readings.coldest), max(drawn.warmest, readings.warmest))
 }
 
 // The dry spot comes first.

@@ -148,3 +148,32 @@ internal simd fn Survey.extremes(self) -> Scale {
 
   Scale { coldest, warmest }
 }
+
+// Returns the coldest and the warmest of the readings that are under a pixel in view.
+internal fn Survey.extreme_readings(self) -> Scale {
+  claim every point: Point {
+    if @is_in_view(point.x, point.y) {
+      result.coldest <= @reading(point.x, point.y) <= result.warmest
+    }
+  }
+
+  extremes_among(@grid, @columns.samples_in_view(), @rows.samples_in_view())
+}
+
+fn extremes_among(grid: Grid, columns: [Size], rows: [Size]) -> Scale {
+  claim every row in rows {
+    every column in columns {
+      result.coldest <= (grid.readings.get(row * grid.width + column) else 0) <= result.warmest
+    }
+  }
+
+  var coldest = Temperature.max_value(), warmest = Temperature.min_value()
+  for row in rows {
+    for column in columns {
+      coldest = min(coldest, grid.reading(column, row))
+      warmest = max(warmest, grid.reading(column, row))
+    }
+  }
+
+  Scale { coldest, warmest }
+}
