@@ -1,6 +1,7 @@
 // Checks which pixels of a finished report get the hatching's ink.
 
 import random
+import ./colors { Scale }
 import ./raster { Point }
 import ./report { Report, Style }
 import ./scenes { blank_wall, gray, grid_of, points_of }
@@ -53,4 +54,45 @@ test "a lone cold sample isn't hatched if it's drawn within the margin" {
   survey = blank_wall(640, 480, grid)
   expect survey.extremes().coldest == 1868
   expect inked_points(survey, Style { dry_spot, margin: 150 }) == []
+}
+
+test "a streak that lies between two stripes gets a border" {
+  grid = grid_of(160, 120, (x, y) => if x + y == 121 and 20 <= y < 100 { 1600 } else { 2000 })
+  survey = blank_wall(640, 480, grid)
+  damp = points_of(survey.photo).filter(point => survey.estimate_at(point) is some(t) and t < 1850)
+  inked = inked_points(survey, Style { dry_spot, margin: 150 })
+  expect damp.size == 1584 and inked.size == 638 and inked.all(point => damp.has(point))
+}
+
+// The left quarter is damp, with a margin of two degrees.
+fn wall_with_damp_side(width: Int, height: Int) -> Survey {
+  blank_wall(width, height, grid_of(80, 60, (x, _) => if x < 20 { 1600 } else { 2000 }))
+}
+
+test "a border is one dot wide, and there's none where the view ends" {
+  (width, height, zoom) = each((640, 480, 1), (960, 720, 2))
+  survey = wall_with_damp_side(width, height)
+  style = Style { dry_spot, margin: 200 }
+  end = width / 4
+  expect inked_points(survey, style) == points_of(survey.photo).filter(point => {
+    point.x < end and (point.x >= end - zoom or (point.x + point.y) / zoom % 7 < 2)
+  })
+}
+
+test "no palette or scale changes which pixels are inked, or their ink" {
+  survey = wall_with_damp_side(640, 480)
+  usual = Style { dry_spot, margin: 200 }
+  other = each(
+    Style { ..usual, palette: :rainbow },
+    Style { ..usual, palette: :ocean },
+    Style { ..usual, palette: :gray },
+    Style { ..usual, scale: Scale { coldest: 0, warmest: 1000 } },
+  )
+
+  inked = inked_points(survey, usual)
+  expect inked_points(survey, other) == inked
+
+  (before, after) = (Report.draw(survey, usual).picture, Report.draw(survey, other).picture)
+  expect inked.all(point => after.color_at(point.x, point.y) == before.color_at(point.x, point.y))
+  expect Set.of(List.filled_by(480, y => after.color_at(159, y))) == Set.of([gray(0), gray(255)])
 }
