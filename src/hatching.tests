@@ -4,7 +4,7 @@ import random
 import ./colors { Scale }
 import ./raster { Point }
 import ./report { Report, Style }
-import ./scenes { blank_wall, gray, grid_of, points_of }
+import ./scenes { blank_wall, gray, grid_of, points_of, random_scene, survey_of }
 import ./survey { Survey }
 
 const dry_spot = Point { x: 600, y: 400 }
@@ -95,4 +95,32 @@ test "no palette or scale changes which pixels are inked, or their ink" {
   (before, after) = (Report.draw(survey, usual).picture, Report.draw(survey, other).picture)
   expect inked.all(point => after.color_at(point.x, point.y) == before.color_at(point.x, point.y))
   expect Set.of(List.filled_by(480, y => after.color_at(159, y))) == Set.of([gray(0), gray(255)])
+}
+
+// Takes a pixel out of the set, with all that are joined to it side by side, and returns them.
+fn take_area(edit pixels: Set<Point>, start: Point) -> List<Point> {
+  var area = List<Point>(), waiting = [start].list()
+  while waiting.pop() is some(point) {
+    if not pixels.swap_remove(point) { continue }
+    area.push(point)
+    for (x, y) in [(-1, 0), (1, 0), (0, -1), (0, 1)] {
+      waiting.push(Point { x: point.x + x, y: point.y + y })
+    }
+  }
+
+  area
+}
+
+test "every damp area gets ink, whatever its shape, unless it fills the view" (seed: u32) {
+  survey = survey_of(random_scene(seed))
+  in_view = points_of(survey.photo).filter(point => survey.view().has(point))
+  spot = in_view[Int(seed) % in_view.size]
+  report = Report.draw(survey, Style { dry_spot: spot, margin: 0, outlines: 0 })
+  dry = report.labels[0].reading
+  var damp = Set.of(in_view.filter(point => survey.estimate_at(point) is some(t) and t < dry))
+  for start in in_view {
+    area = take_area(edit damp, start)
+    if area.is_empty() or area.size == in_view.size { continue }
+    expect area.any(point => is_inked(report, point) or is_by_label(report, point, 1))
+  }
 }

@@ -57,6 +57,18 @@ spec fn is_marked(labels: [Label], x: Int, y: Int, zoom: Int) -> Bool {
   any label in labels { label.area.covers(x, y) or is_near(label.spot, x, y, zoom) }
 }
 
+spec fn is_damp_at(survey: Survey, style: Style, x: Int, y: Int) -> Bool {
+  survey.is_in_view(x, y)
+    and survey.reading(style.dry_spot.x, style.dry_spot.y) - survey.estimate(x, y) > style.margin
+}
+
+spec fn touches_dry_wall(survey: Survey, style: Style, x: Int, y: Int) -> Bool {
+  (survey.is_in_view(x - 1, y) and not is_damp_at(survey, style, x - 1, y))
+    or (survey.is_in_view(x + 1, y) and not is_damp_at(survey, style, x + 1, y))
+    or (survey.is_in_view(x, y - 1) and not is_damp_at(survey, style, x, y - 1))
+    or (survey.is_in_view(x, y + 1) and not is_damp_at(survey, style, x, y + 1))
+}
+
 // The ink on a pixel in view, which is clear if it isn't hatched. No palette or scale comes into
 // it.
 spec fn hatching_at(survey: Survey, dry_spot: Point, margin: Int, x: Int, y: Int) -> Int {
@@ -150,6 +162,20 @@ pub fn Report.draw(survey: Survey, style: Style) -> Report fails BadStyle | BadI
             result.picture.byte(x, y, channel)
               == if ink != clear { ink } else { max(min(color.channel(channel) + relief, 255), 0) }
           }
+        }
+      }
+    }
+  }
+
+  // No damp area passes for dry, whatever its shape: where it meets dry wall, it's black or white.
+  claim if succeeds {
+    every y in 0..survey.photo.height {
+      every x in 0..survey.photo.width {
+        if is_damp_at(survey, style, x, y)
+            and touches_dry_wall(survey, style, x, y)
+            and not is_marked(result.labels, x, y, survey.photo.zoom()) {
+          (every channel in 0..3 { result.picture.byte(x, y, channel) == 0 })
+            or every channel in 0..3 { result.picture.byte(x, y, channel) == 255 }
         }
       }
     }
