@@ -1,15 +1,15 @@
 # Notes
 
 ## Open questions about the spec
-- **Must every cold area get some ink?** A streak that runs with the stripes and is narrower than their
-  gap can be unhatched all along. Crossed stripes would catch it, and would cover more of the colors.
+None.
 
 ## What must always hold
 1. An enlarged temperature is never colder or warmer than all the samples that produced it.
 2. A spot label quotes what the sensor read at that spot, and never an enlarged temperature.
-3. An area is hatched exactly when it's damp, which means that it's in view and its enlarged
-   temperature is colder than the dry spot's reading by more than the margin. No palette or scale
-   changes that.
+3. A pixel is damp if it's in view and its enlarged temperature is colder than the dry spot's reading
+   by more than the margin. Away from markers and labels, a pixel of the photograph gets the
+   hatching's ink exactly when it's damp and lies on a stripe or a border. No palette or scale changes
+   which pixels those are, or their ink.
 4. Beyond the thermal view, the photograph is left as it was. "Uncolored" means its own pixels, and
    not gray.
 5. A temperature is drawn where that part of the wall is in the photograph, at any distance.
@@ -28,6 +28,10 @@
 9. No label's reading is outside a fitted scale.
 
 ## Other rules
+- A damp pixel is on the border if, within one dot straight to its left, right, above or below, there's
+  a pixel in view that isn't damp. So there's no border where the view ends.
+- A border is pure black and pure white, and any eight dots in a straight line have both. Where it
+  meets a stripe, it has its own ink and not the stripe's. The scale's bar and its key have no border.
 - Edges hold a patch only in part. As far as README.md says is enough.
 - A lone cold sample on a blank wall keeps under half of its difference, so it may go unhatched
   though its reading is beyond the margin.
@@ -42,4 +46,4 @@
   it gets a line below the scale, with the spot's position.
 - The report has the photograph at its top left, at its own size. One that's under 240 pixels wide is
   padded with black, to fit the scale.
-- Text, stripes and outlines grow with the photograph.
+- Text, stripes, borders and outlines grow with the photograph.

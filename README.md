@@ -3,7 +3,7 @@
 A Stet package that lays a coarse thermal image over an ordinary photograph, so that a leak assessor
 can see which part of which wall is cold. It corrects for the offset between the two lenses, enlarges
 the temperatures along the photograph's edges, embosses its outlines into the colors, hatches what's
-colder than a dry spot, and adds spot labels and a scale.
+colder than a dry spot, with a dashed border around it, and adds spot labels and a scale.
 
 ## Try it
 From this folder:
@@ -77,8 +77,8 @@ one from outside through `Distance.of`, `Extent.of` or `Offset.of`.
   a spot to get the sensor's own number.
 - A cold or warm patch that has no room of its own in the photograph, such as a leak along a joint or
   a crack, is drawn on both sides of it. If it's about a sample wide, it can look beaded.
-- The hatching is diagonal stripes, so a cold speck, or a thin streak that runs with them, can fall
-  between two. It still gets its color.
+- A damp area has no border where the thermal view ends, since the damp may go on there. A speck of
+  just a few dots gets ink, but that may be all black or all white.
 - Outlines follow brightness, so an edge between two colors that are about as bright has none.
 - Temperatures run from -327.68 to 327.67 °C, and an image's sides from 1 to 2^24.
 - Decoding and saving image files is left to the caller.
@@ -117,9 +117,9 @@ So does `Survey.new` on a scene that's covered in edges and small patches.
 
 | Grid | Photograph | `Survey.new` | `Report.draw` |
 |-|-|-:|-:|
-| 80 × 60 | 640 × 480 | 0.9 ms | 0.3 ms |
-| 160 × 120 | 4000 × 3000 | 14 ms | 12 ms |
-| 640 × 480 | 8000 × 6000 | 100 ms | 49 ms |
+| 80 × 60 | 640 × 480 | 0.5 ms | 0.3 ms |
+| 160 × 120 | 4000 × 3000 | 9 ms | 9 ms |
+| 640 × 480 | 8000 × 6000 | 53 ms | 38 ms |
 
 ## What's proved
 These hold for every call that returns.
@@ -134,12 +134,16 @@ Of a survey:
 
 Of the report that `Report.draw` returns, with its scale, markers and labels all drawn:
 - Beyond the thermal view, every pixel of the photograph is as it was.
-- In view, a pixel on a stripe takes the stripe's ink exactly when its enlarged temperature is colder
-  than the dry spot's reading by more than the margin, under any palette and scale. Every other pixel
-  has the color that the chosen palette gives its temperature on the report's scale, plus its own
-  outline at the chosen depth. That changes a channel by at most 96, and by nothing at a depth of 0.
-  This leaves out each label's box, and the square of 11 by 11 dots that holds each spot's marker.
-  A dot is a pixel, or several on a large photograph. How many, and a palette's colors, are only tested.
+- In view, a pixel is damp if its enlarged temperature is colder than the dry spot's reading by more
+  than the margin. It takes the hatching's ink exactly when it's damp and lies on a stripe or a border,
+  and no palette or scale changes that ink. The border is every damp pixel that has a dry one in view
+  within a dot straight to its left, right, above or below. So wherever damp wall meets dry, it's pure
+  black or pure white. That a border has both, whichever way it runs, is only tested.
+- Every other pixel in view has the color that the chosen palette gives its temperature on the report's
+  scale, plus its own outline at the chosen depth. That changes a channel by at most 96, and by nothing
+  at a depth of 0. This point and the one above leave out each label's box, and the square of 11 by 11
+  dots that holds each spot's marker. A dot is a pixel, or several on a large photograph. How many, and
+  a palette's colors, are only tested.
 - Every spot gets a label, whose `reading` is the sensor's for the cell under that spot, and whose
   `text` gives that reading to the hundredth. No label's box overlaps another, or a marker. Drawing the
   text in its box is only tested.
@@ -156,10 +160,12 @@ Of the report that `Report.draw` returns, with its scale, markers and labels all
 - Changing one reading changes no enlarged temperature more than four samples from its middle, across
   or down, on generated scenes where a sample is at least a pixel wide and high.
 - How well edges hold. test/edges.stet measures every figure of that section.
+- A margin that covers a dry wall's spread leaves it clear, and a program with no margin doesn't build.
 - The colors match the scale's bar, and each number is below its own color.
 - The labels and the scale's numbers can be read back from the pixels, on photographs of up to 1440 by
   1080.
-- The range, the hatching and the uncolored border hold on a 12-megapixel photograph, on several cores.
+- The range, the stripes, the borders and the uncolored surround hold on a 12-megapixel photograph, on
+  several cores.
 
 ## What's checked at run time
 Indexes and sums that the compiler can't prove safe are checked on every call, and so is that each

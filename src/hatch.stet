@@ -10,8 +10,12 @@ internal inline fn is_damp(temperature: Temperature, dry: Temperature, margin: M
   i32(dry) - temperature > i32(margin)
 }
 
-const black: u8 = 0
-const white: u8 = 255
+internal simd fn has_damp(temperatures: [Temperature], dry: Temperature, margin: Margin) -> Bool {
+  temperatures.any(temperature => is_damp(temperature, dry, margin))
+}
+
+internal const black: u8 = 0
+internal const white: u8 = 255
 internal const clear: u8 = 1
 
 // One repeat of the pattern, in dots.

@@ -2,6 +2,7 @@
 
 import random
 import ./colors { Scale }
+import ./hatch { Margin }
 import ./raster { Point }
 import ./report { Report, Style }
 import ./scenes { blank_wall, gray, grid_of, points_of, random_scene, survey_of }
@@ -20,6 +21,14 @@ fn is_by_label(report: Report, point: Point, zoom: Int) -> Bool {
     away = max((point.x - label.spot.x).abs(), (point.y - label.spot.y).abs())
     label.area.has(point) or away < 6 * zoom
   })
+}
+
+fn is_colder(survey: Survey, point: Point, limit: Int) -> Bool {
+  survey.estimate_at(point) is some(estimate) and estimate < limit
+}
+
+fn beside(point: Point) -> List<Point> {
+  [(-1, 0), (1, 0), (0, -1), (0, 1)].map(((x, y)) => Point { x: point.x + x, y: point.y + y })
 }
 
 fn inked_points(survey: Survey, style: Style) -> List<Point> {
@@ -59,7 +68,7 @@ test "a lone cold sample isn't hatched if it's drawn within the margin" {
 test "a streak that lies between two stripes gets a border" {
   grid = grid_of(160, 120, (x, y) => if x + y == 121 and 20 <= y < 100 { 1600 } else { 2000 })
   survey = blank_wall(640, 480, grid)
-  damp = points_of(survey.photo).filter(point => survey.estimate_at(point) is some(t) and t < 1850)
+  damp = points_of(survey.photo).filter(point => is_colder(survey, point, 1850))
   inked = inked_points(survey, Style { dry_spot, margin: 150 })
   expect damp.size == 1584 and inked.size == 638 and inked.all(point => damp.has(point))
 }
@@ -103,9 +112,7 @@ fn take_area(edit pixels: Set<Point>, start: Point) -> List<Point> {
   while waiting.pop() is some(point) {
     if not pixels.swap_remove(point) { continue }
     area.push(point)
-    for (x, y) in [(-1, 0), (1, 0), (0, -1), (0, 1)] {
-      waiting.push(Point { x: point.x + x, y: point.y + y })
-    }
+    waiting.append(beside(point))
   }
 
   area
@@ -117,10 +124,41 @@ test "every damp area gets ink, whatever its shape, unless it fills the view" (s
   spot = in_view[Int(seed) % in_view.size]
   report = Report.draw(survey, Style { dry_spot: spot, margin: 0, outlines: 0 })
   dry = report.labels[0].reading
-  var damp = Set.of(in_view.filter(point => survey.estimate_at(point) is some(t) and t < dry))
+  var damp = Set.of(in_view.filter(point => is_colder(survey, point, dry)))
   for start in in_view {
     area = take_area(edit damp, start)
     if area.is_empty() or area.size == in_view.size { continue }
     expect area.any(point => is_inked(report, point) or is_by_label(report, point, 1))
+  }
+}
+
+test "a border has dashes of both inks, whichever way it runs, and even along a stripe" {
+  (right, down) =
+    each((1, 0), (0, 1), (1, 1), (-1, -1), (1, -1), (2, 1), (1, -2), (3, 2), (-2, 3), (9, 1))
+
+  // The wall warms steadily toward the dry spot. Each margin moves the border by a pixel.
+  slope = 100 / max(right.abs(), down.abs())
+  grid = grid_of(100, 100, (x, y) => slope * (right * (x - 50) + down * (y - 50)))
+  survey = blank_wall(100, 100, grid)
+
+  // In a corner, its label is clear of the middle.
+  spot = Point { x: if right < 0 { 5 } else { 95 }, y: if down < 0 { 5 } else { 95 } }
+  dry = survey.reading_at(spot) else panic("that's in view")
+  limit = 100 * each(-3..4) + 5
+  report = Report.draw(survey, Style { dry_spot: spot, margin: Margin(dry - limit) })
+  border = points_of(survey.photo).filter(point => {
+    is_central = 30 <= point.x < 70 and 30 <= point.y < 70
+    is_central
+      and is_colder(survey, point, limit)
+      and beside(point).any(other => not is_colder(survey, other, limit))
+  })
+
+  inks = border
+    .sorted_by(point => right * point.y - down * point.x)
+    .map(point => report.picture.color_at(point.x, point.y))
+
+  expect inks.size >= 30
+  for at in 0..=inks.size - 8 {
+    expect Set.of(inks[at..at + 8]) == Set.of([gray(0), gray(255)])
   }
 }

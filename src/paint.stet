@@ -1,8 +1,9 @@
 // Paints the thermal view over the photograph.
 
+import ./border { Dashes, dash_at, is_near_dry }
 import ./colors { Ramp }
 import ./emboss { Depth, Embosser, relief_at }
-import ./hatch { Margin, Stripes, clear, hatch, ink_at }
+import ./hatch { Margin, Stripes, clear, has_damp, hatch, ink_at }
 import ./raster { Temperature, Zoom }
 import ./survey { Survey }
 
@@ -16,7 +17,12 @@ internal spec fn painted(survey: Survey, brush: Brush, x: Int, y: Int, channel: 
   if not survey.is_in_view(x, y) { return survey.photo.byte(x, y, channel) }
 
   temperature = survey.estimate(x, y)
-  ink = ink_at(x - survey.view().left + y, brush.zoom)
+  ink = if is_near_dry(survey, brush.dry - brush.margin, x, y, brush.zoom) {
+    dash_at(x - survey.view().left, y, brush.zoom)
+  } else {
+    ink_at(x - survey.view().left + y, brush.zoom)
+  }
+
   if temperature + brush.margin < brush.dry and ink != clear { return ink }
 
   relief = relief_at(survey.photo, x, y, brush.outlines, (brush.zoom + 1) / 2)
@@ -38,10 +44,11 @@ internal fn paint(survey: Survey, brush: Brush, edit rgb: [u8], stride: Size) {
 
   view = survey.view()
   stripes = Stripes.new(brush.zoom, view.width)
+  dashes = Dashes.new(brush.zoom, view.width)
   rgb.parallel_chunks(stride * band_height, (first, edit band) => {
     invariant every at in 0..min(first, rgb.size) { is_painted(rgb[at], at, stride, survey, brush) }
 
-    paint_band(survey, brush, first / stride, stripes, edit band, stride)
+    paint_band(survey, brush, first / stride, stripes, dashes, edit band, stride)
   })
 }
 
@@ -50,17 +57,19 @@ fn paint_band(
   brush: Brush,
   top: Size,
   stripes: Stripes,
+  dashes: Dashes,
   edit band: [u8],
   stride: Size,
 ) {
-  proved require stripes.are_for(brush.zoom), stride > 0, band.size % stride == 0
+  proved require stripes.are_for(brush.zoom), dashes.zoom == brush.zoom
+  proved require stride > 0, band.size % stride == 0
   claim every at, byte in band { is_painted(byte, top * stride + at, stride, survey, brush) }
 
   view = survey.view()
   var embosser = Embosser.new(brush.outlines, brush.zoom.ceil_div(2), view.left, view.width)
   for i in 0..band.size / stride {
     y = top + i
-    paint_row(survey, brush, y, stripes.row(y), edit embosser, edit band.chunk(i, stride))
+    paint_row(survey, brush, y, stripes.row(y), dashes, edit embosser, edit band.chunk(i, stride))
   }
 }
 
@@ -73,13 +82,14 @@ spec fn is_set_up(embosser: Embosser, survey: Survey, brush: Brush) -> Bool {
 fn paint_row(
   survey: Survey,
   brush: Brush,
-  y: Int,
-  inks: [u8],
+  y: Size,
+  stripes: [u8],
+  dashes: Dashes,
   edit embosser: Embosser,
   edit row: [u8],
 ) {
-  proved require is_set_up(embosser, survey, brush)
-  proved require every x, ink in inks { ink == ink_at(x + y, brush.zoom) }
+  proved require is_set_up(embosser, survey, brush), dashes.zoom == brush.zoom
+  proved require every x, ink in stripes { ink == ink_at(x + y, brush.zoom) }
   claim is_set_up(embosser, survey, brush)
   claim every at in 0..3 * survey.photo.width {
     row[at] == painted(survey, brush, at / 3, y, at % 3)
@@ -93,6 +103,10 @@ fn paint_row(
   temperatures = survey.estimates_in_row(y)
   colorize(temperatures, brush.ramp, edit in_view)
   embosser.press(survey.photo, y, edit in_view)
+
+  // Finding a border is costly on a large photograph, and most rows have nothing to hatch.
+  if not has_damp(temperatures, brush.dry, brush.margin) { return }
+  inks = dashes.over(stripes, survey, y, brush.dry, brush.margin)
   hatch(temperatures, brush.dry, brush.margin, inks, edit in_view)
 }
 

@@ -1,4 +1,5 @@
 import ./colors { Palette, Scale }
+import ./plain
 import ./raster { Picture }
 import ./scenes {
   Scene, gray, grid_of, matched_rig, picture_of, points_of, random_scene, survey_of,
@@ -32,7 +33,7 @@ test "an outline shows on a wall that's all one temperature, and changes nothing
     == [127, 127, 127, 91, 163, 127, 127, 127]
 }
 
-test "stripes cover just what's cold enough, under any palette and scale" (
+test "stripes and borders cover just what's cold enough, under any palette and scale" (
   seed: u32,
   palette: Palette,
   outlines: Depth,
@@ -40,20 +41,14 @@ test "stripes cover just what's cold enough, under any palette and scale" (
   margin: u8,
 ) {
   survey = survey_of(random_scene(seed))
-  view = survey.view()
   dry = survey.grid.readings[Int(seed) % survey.grid.readings.size]
   ramp = Ramp.new(palette, Scale { coldest, warmest: 1700 })
-  brush = Brush { ramp, outlines, dry, margin, zoom: 1 }
+  zoom = each(1, 2, 5)
+  brush = Brush { ramp, outlines, dry, margin, zoom }
   hatched = picture_after(survey, brush)
   bare = picture_after(survey, Brush { ..brush, dry: -32_768 })
   for point in points_of(hatched) {
-    is_cold = survey.estimate_at(point) is some(estimate) and Int(estimate) + margin < dry
-    stripe = (point.x - view.left + point.y) % 7
-    expect hatched.color_at(point.x, point.y)
-      == if is_cold and stripe < 2 {
-        gray(u8(255 * stripe))
-      } else {
-        bare.color_at(point.x, point.y)
-      }
+    ink = plain.ink(survey, Int(dry) - margin, zoom, point)
+    expect hatched.color_at(point.x, point.y) == (ink else bare.color_at(point.x, point.y))
   }
 }

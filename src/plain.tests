@@ -28,6 +28,27 @@ fn marker(spot: Point, point: Point, zoom: Int) -> Color? {
   none
 }
 
+// The color that a border has at each dot.
+const dashes = ["BBWW", "BBWW", "BWWB", "WWBB", "WWBB", "BWWB"]
+
+// The hatching on a pixel, if what's colder than the limit is damp.
+pub fn ink(survey: Survey, limit: Int, zoom: Int, point: Point) -> Color? {
+  if (try survey.estimate_at(point)) >= limit { return none }
+
+  across = point.x - survey.view().left
+  for step in 1..=zoom {
+    for (x, y) in [(-step, 0), (step, 0), (0, -step), (0, step)] {
+      other = survey.estimate_at(Point { x: point.x + x, y: point.y + y }) else continue
+      if other >= limit {
+        return gray(if dashes[point.y / zoom % 6][across / zoom % 4] == 'B' { 0 } else { 255 })
+      }
+    }
+  }
+
+  stripe = (across + point.y) / zoom % 7
+  if stripe < 2 { gray(u8(255 * stripe)) } else { none }
+}
+
 // The color of a pixel of the photograph in a report, unless a label is written there.
 pub fn pixel(survey: Survey, style: Style, ramp: Ramp, zoom: Int, point: Point) -> Color {
   estimate = survey.estimate_at(point) else return survey.photo.color_at(point.x, point.y)
@@ -38,8 +59,7 @@ pub fn pixel(survey: Survey, style: Style, ramp: Ramp, zoom: Int, point: Point) 
   if marker(style.dry_spot, point, zoom) is some(color) { return color }
 
   dry = survey.reading_at(style.dry_spot) else panic("the dry spot is in view")
-  stripe = (point.x - survey.view().left + point.y) / zoom % 7
-  if Int(dry) - estimate > style.margin and stripe < 2 { return gray(u8(255 * stripe)) }
+  if ink(survey, Int(dry) - style.margin, zoom, point) is some(color) { return color }
 
   color = ramp.color_of(estimate)
   change = relief(survey.photo, point.x, point.y, style.outlines, (zoom + 1) / 2)

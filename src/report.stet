@@ -1,5 +1,6 @@
 // Draws a survey as the picture that goes in an assessor's report.
 
+import ./border { dash_at, is_near_dry }
 import ./canvas { Canvas }
 import ./colors { Palette, Ramp, Scale }
 import ./emboss { Depth, relief_at }
@@ -72,8 +73,16 @@ spec fn touches_dry_wall(survey: Survey, style: Style, x: Int, y: Int) -> Bool {
 // The ink on a pixel in view, which is clear if it isn't hatched. No palette or scale comes into
 // it.
 spec fn hatching_at(survey: Survey, dry_spot: Point, margin: Int, x: Int, y: Int) -> Int {
-  colder_by = survey.reading(dry_spot.x, dry_spot.y) - survey.estimate(x, y)
-  if colder_by > margin { ink_at(x - survey.view().left + y, survey.photo.zoom()) } else { clear }
+  limit = survey.reading(dry_spot.x, dry_spot.y) - margin
+  if survey.estimate(x, y) >= limit { return clear }
+
+  zoom = survey.photo.zoom()
+  across = x - survey.view().left
+  if is_near_dry(survey, limit, x, y, zoom) {
+    dash_at(across, y, zoom)
+  } else {
+    ink_at(across + y, zoom)
+  }
 }
 
 // It fails with BadImage only if the scale and the labels make the picture too tall to be one.

@@ -200,7 +200,7 @@ test "a wall has the color that the bar has at its temperature" {
     Report.draw(survey, Style { dry_spot, margin: 50, palette: each(Palette.all), scale }).picture
   for x in 0..200 {
     temperature = survey.estimate_at(Point { x, y: 0 }) else panic("that's in view")
-    if temperature < 1670 and x % 7 < 2 { continue }
+    if plain.ink(survey, 1670, 1, Point { x, y: 0 }) is not none { continue }
     expect picture.color_at(x, 0)
       == picture.color_at(8 + (Int(temperature) - 1500).clamp(0, 223), 68)
   }

@@ -51,7 +51,8 @@ fn check(survey: Survey, palette: Palette) {
       // No palette has black or white, and at this size the stripes are 16 pixels in each 56.
       is_hatched = color == black or color == white
       is_on_stripe = (x - survey.view().left + y) % 56 < 16
-      if is_hatched != (is_on_stripe and dry - estimate > margin) {
+      is_damp = dry - estimate > margin
+      if is_hatched != (is_damp and (is_on_stripe or is_near_dry(survey, dry, x, y))) {
         panic("{x},{y} is hatched wrongly in {palette.name}")
       }
 
@@ -60,4 +61,15 @@ fn check(survey: Survey, palette: Palette) {
   }
 
   if hatched < 100_000 { panic("the room's leaks weren't hatched") }
+}
+
+// At this size, a dot is 8 pixels.
+fn is_near_dry(survey: Survey, dry: Int, x: Int, y: Int) -> Bool {
+  for step in -8..=8 {
+    for point in [Point { x: x + step, y }, Point { x, y: y + step }] {
+      if survey.estimate_at(point) is some(estimate) and dry - estimate <= margin { return true }
+    }
+  }
+
+  false
 }
