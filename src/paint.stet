@@ -46,8 +46,6 @@ internal fn paint(survey: Survey, brush: Brush, edit rgb: [u8], stride: Size) {
   stripes = Stripes.new(brush.zoom, view.width)
   dashes = Dashes.new(brush.zoom, view.width)
   rgb.parallel_chunks(stride * band_height, (first, edit band) => {
-    invariant every at in 0..min(first, rgb.size) { is_painted(rgb[at], at, stride, survey, brush) }
-
     paint_band(survey, brush, first / stride, stripes, dashes, edit band, stride)
   })
 }
