@@ -114,7 +114,7 @@ sample away, and 1%, 4% and 9% two samples away. Sharper corners and thin strips
 ## Speed
 Measured by demo/bench.stet, on four cores with AVX-512. One core takes about three times as long.
 So does `Survey.new` on a scene that's covered in edges and small patches. Borders cost more as
-the dots grow, so at the largest size `Report.draw` takes a third longer if every row has some damp.
+the dots grow, so if every row has some damp, the table's last drawing takes about 50 ms.
 
 | Grid | Photograph | `Survey.new` | `Report.draw` |
 |-|-|-:|-:|
