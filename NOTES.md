@@ -1,13 +1,14 @@
 # Notes
 
 ## Open questions about the spec
-None.
+- Should a schedule's MORE line have a ≥ when an unlisted patch is cut off? The ticket gives one only
+  to a patch's own area and to the total, so MORE has none. The total has it in that case.
 
 ## What must always hold
 1. An enlarged temperature is never colder or warmer than all the samples that produced it.
 2. A spot label quotes what the sensor read at that spot, and never an enlarged temperature.
 3. A pixel is damp if it's in view and its enlarged temperature is colder than the dry spot's reading
-   by more than the margin. Away from markers and labels, a pixel of the photograph gets the
+   by more than the margin. Away from markers, labels and frames, a pixel of the photograph gets the
    hatching's ink exactly when it's damp and lies on a stripe or a border. No palette or scale changes
    which pixels those are, or their ink.
 4. Beyond the thermal view, the photograph is left as it was. "Uncolored" means its own pixels, and
@@ -20,12 +21,17 @@ None.
    of that 11%. Whatever the photograph shows, a reading is never blended into a pixel that's more
    than two samples from its middle, across or down. Where a sample is at least a pixel wide and high,
    changing one reading changes no enlarged temperature more than four samples from its middle.
-7. Away from outlines, hatching and labels, a color means what the scale says it means.
+7. Away from outlines, hatching, labels and frames, a color means what the scale says it means.
 8. No photograph hides a patch that the sensor read. On an even wall, if a patch differs by half a
    degree or more, a quarter of each of its cells shows at least a third of the difference that it
    would under a blank photograph. That's for cells that are wholly in the photograph, and at least
    two pixels wide.
 9. No label's reading is outside a fitted scale.
+10. A schedule counts every damp pixel exactly once, in a listed patch, in an unlisted one or as left
+    out, and counts no other pixel. No palette, scale, outline or label changes a figure.
+11. A patch's temperature is what the sensor read at its spot, which is in the patch, and no reading
+    under the patch is colder.
+12. Leaving a rectangle out changes what's counted, and never the colors, hatching or scale.
 
 ## Other rules
 - A damp pixel is on the border if, within one dot straight to its left, right, above or below, there's
@@ -46,4 +52,12 @@ None.
   it gets a line below the scale, with the spot's position.
 - The report has the photograph at its top left, at its own size. One that's under 240 pixels wide is
   padded with black, to fit the scale.
-- Text, stripes, borders and outlines grow with the photograph.
+- Text, stripes, borders, frames and outlines grow with the photograph.
+- Of a patch's pixels with its coldest reading, its spot has the coldest enlarged temperature, then is
+  topmost, then leftmost.
+- Among patches of one size, the one whose first pixel is topmost, then leftmost, comes first.
+- A patch's label keeps all the rules for labels, so its marker may move one of the caller's.
+- A frame takes its rectangle's own outermost two dots, black outside white, wherever those are in
+  view. Where frames cross, black wins, so their order doesn't matter. Markers and labels go on top.
+- A schedule's line that's too long for the picture is broken at a space, and goes on below, indented.
+  The caller gets it whole.
