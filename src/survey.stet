@@ -5,10 +5,12 @@ import ./alignment { Axis, Distance, Geometry, Rig, steps }
 import ./colors { Scale }
 import ./enlarge { enlarge, is_within_samples, is_within_window }
 import ./raster { Grid, Picture, Point, Rect, Temperature }
+import ./ruler { Ruler }
 
 pub type Survey {
   pub readonly photo: Picture,
   pub readonly grid: Grid,
+  internal ruler: Ruler,
   columns: Axis,
   rows: Axis,
   temperatures: List<List<Temperature>>,
@@ -65,7 +67,8 @@ pub fn Survey.new(take photo: Picture, take grid: Grid, rig: Rig, distance: Dist
   columns = Axis.of(rig.across(photo.width, grid.width, distance)) else fail NoOverlap {}
   rows = Axis.of(rig.down(photo.height, grid.height, distance)) else fail NoOverlap {}
   temperatures = enlarge(photo, grid, columns, rows)
-  Survey { photo, grid, columns, rows, temperatures }
+  ruler = Ruler { columns: photo.width, rows: photo.height, lens: rig.photo, distance }
+  Survey { photo, grid, ruler, columns, rows, temperatures }
 }
 
 internal spec fn Survey.is_in_view(self, x: Int, y: Int) -> Bool {
