@@ -66,6 +66,12 @@ internal fn Rect.within(self, frame: Rect) -> Rect {
   Rect { left, top, width, height: max(min(@bottom(), frame.bottom()) - top, 0) }
 }
 
+// The same, but none if that's empty. It also takes a caller's rectangle that's so far off that its
+// far edges would overflow.
+internal fn Rect.part_in(self, frame: Rect) -> Rect? {
+  if @width > 0 and @height > 0 and @overlaps(frame) { @within(frame) } else { none }
+}
+
 pub type BadImage = side_out_of_range(Int) | wrong_length(expected: Int, found: Int)
 
 pub BadImage is Shown {
