@@ -9,6 +9,8 @@ import ./src/hatch
 import ./src/labels
 import ./src/raster
 import ./src/report
+import ./src/ruler
+import ./src/schedule
 import ./src/survey
 
 pub type Survey = survey.Survey
@@ -22,6 +24,12 @@ pub type Palette = colors.Palette
 pub type Scale = colors.Scale
 pub type Depth = emboss.Depth
 pub type Margin = hatch.Margin
+
+pub type ScheduleRequest = schedule.ScheduleRequest
+pub type Schedule = schedule.Schedule
+pub type Patch = schedule.Patch
+pub type Amount = schedule.Amount
+pub type SquareMeters = ruler.SquareMeters
 
 pub type Picture = raster.Picture
 pub type Grid = raster.Grid

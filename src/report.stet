@@ -9,6 +9,7 @@ import ./labels { Label, Spot, are_apart, is_near, misses_marker, quotes }
 import ./legend
 import ./paint { Brush, is_painted, paint, painted }
 import ./raster { BadImage, Picture, Point, max_side, side }
+import ./schedule { Schedule, ScheduleRequest }
 import ./survey { Survey }
 
 pub data Style {
@@ -29,11 +30,14 @@ pub data Style {
   scale: Scale? = none,
 
   outlines: Depth = 100,
+
+  // Set this to have the damp patches counted and measured.
+  schedule: ScheduleRequest? = none,
 }
 
 // The picture has the photograph at its top left, and the scale below that. The first label is
 // the dry spot's, and the rest are in the order that they were asked for.
-pub data Report { picture: Picture, scale: Scale, labels: List<Label> }
+pub data Report { picture: Picture, scale: Scale, labels: List<Label>, schedule: Schedule? = none }
 
 pub type BadStyle = out_of_view(Point) | empty_scale
 
@@ -195,6 +199,9 @@ pub fn Report.draw(survey: Survey, style: Style) -> Report fails BadStyle | BadI
   scale = style.scale else fit_scale(extremes, survey.extreme_readings())
   if scale.coldest >= scale.warmest { fail BadStyle.empty_scale }
 
+  dry = spots[0].reading
+  schedule = style.schedule.map(request => Schedule.of(survey, dry, style.margin, request))
+
   photo = survey.photo
   zoom = photo.zoom()
   legend_bottom = photo.height + legend.height * zoom
@@ -207,13 +214,7 @@ pub fn Report.draw(survey: Survey, style: Style) -> Report fails BadStyle | BadI
   }
 
   ramp = Ramp.new(style.palette, scale)
-  brush = Brush {
-    ramp,
-    outlines: style.outlines,
-    dry: spots[0].reading,
-    margin: style.margin,
-    zoom,
-  }
+  brush = Brush { ramp, outlines: style.outlines, dry, margin: style.margin, zoom }
 
   width = max(photo.width, legend.min_width * zoom)
   var canvas = Canvas.new(side(width), side(height), zoom)
@@ -241,7 +242,7 @@ pub fn Report.draw(survey: Survey, style: Style) -> Report fails BadStyle | BadI
     byte_is_at(width, photo.height, x, y, channel)
   }
 
-  Report { picture: Picture.new(width, height, take canvas.rgb), scale, labels: placed }
+  Report { picture: Picture.new(width, height, take canvas.rgb), scale, labels: placed, schedule }
 }
 
 // A small patch is drawn milder than it read, and its label has to be on the scale too.

@@ -1,0 +1,145 @@
+// Lists the damp patches of a survey, with their sizes on the wall.
+
+import ./alignment { Millimeters }
+import ./hatch { Margin }
+import ./raster { Point, Rect, Temperature }
+import ./regions { Mask, Region, Run }
+import ./ruler { Ruler, SquareMeters }
+import ./survey { Survey }
+
+const max_listed = 20
+
+pub data ScheduleRequest {
+  // The smallest area that's worth listing, in square centimeters.
+  smallest_area: Size,
+
+  // Parts of the photograph that aren't to be counted as a patch, such as a cold window.
+  left_out: List<Rect> = [],
+}
+
+// All the damp pixels, not left out, that join by sides or corners.
+pub data Patch {
+  pixels: Size,
+
+  // The smallest rectangle of the photograph that holds it.
+  bounds: Rect,
+
+  // Its area on the wall, and the size of its bounds there. They're all rounded up.
+  area: SquareMeters,
+  width: Millimeters,
+  height: Millimeters,
+
+  // The coldest that the sensor read under it, and where.
+  reading: Temperature,
+  spot: Point,
+
+  // Whether the damp may go on, beyond the view or into a rectangle that's left out.
+  is_cut_off: Bool,
+}
+
+// Some damp pixels, and their area on the wall, which is rounded up just once.
+pub data Amount { pixels: Size, area: SquareMeters }
+
+pub data Schedule {
+  // The patches that are listed, largest first.
+  patches: List<Patch>,
+
+  // How many others there are, and their sum.
+  unlisted_count: Size,
+  unlisted: Amount,
+
+  // These cover every patch, listed or not.
+  total: Amount,
+  is_cut_off: Bool,
+
+  left_out: Amount,
+}
+
+internal fn Schedule.of(
+  survey: Survey,
+  dry: Temperature,
+  margin: Margin,
+  request: ScheduleRequest,
+) -> Schedule {
+  ruler = survey.ruler
+  var mask = Mask.new(survey, dry, margin, request.left_out)
+  left_out = mask.left_out_pixels()
+
+  var listed = List<Region>(), found = 0, unlisted = 0, is_cut_off = false
+  while mask.take_next() is some(region) {
+    found += 1
+    is_cut_off = is_cut_off or region.is_cut_off
+
+    // Among equals, the one that was found first stays ahead.
+    listed.insert(listed.partition_point(other => other.pixels >= region.pixels), region)
+    last = listed[listed.size - 1].pixels
+    if listed.size > max_listed or not ruler.reaches(last, request.smallest_area) {
+      listed.truncate(listed.size - 1)
+      unlisted += last
+    }
+  }
+
+  Schedule {
+    patches: listed.map(region => measure(survey, region)),
+    unlisted_count: found - listed.size,
+    unlisted: amount(ruler, unlisted),
+    total: amount(ruler, listed.sum(region => region.pixels) + unlisted),
+    is_cut_off,
+    left_out: amount(ruler, left_out),
+  }
+}
+
+fn amount(ruler: Ruler, pixels: Size) -> Amount { Amount { pixels, area: ruler.area_of(pixels) } }
+
+fn measure(survey: Survey, region: Region) -> Patch {
+  bounds = bounds_of(region.runs)
+  coldest = coldest_of(survey, region.runs)
+  Patch {
+    pixels: region.pixels,
+    bounds,
+    area: survey.ruler.area_of(region.pixels),
+    width: survey.ruler.width_of(bounds.width),
+    height: survey.ruler.height_of(bounds.height),
+    reading: coldest.reading,
+    spot: Point { x: coldest.x, y: coldest.y },
+    is_cut_off: region.is_cut_off,
+  }
+}
+
+fn bounds_of(runs: [Run]) -> Rect {
+  var left = runs[0].left, right = runs[0].right, top = runs[0].y, bottom = runs[0].y + 1
+  for run in runs {
+    left = min(left, run.left)
+    right = max(right, run.right)
+    top = min(top, run.y)
+    bottom = max(bottom, run.y + 1)
+  }
+
+  Rect { left, top, width: right - left, height: bottom - top }
+}
+
+// A pixel that could be a patch's spot. The least is chosen, and the fields are compared in order.
+data Candidate { reading: Temperature, estimate: Temperature, y: Int, x: Int }
+
+Candidate is Ordered
+
+fn coldest_of(survey: Survey, runs: [Run]) -> Candidate {
+  var coldest = candidate_at(survey, runs[0].left, runs[0].y)
+  for run in runs {
+    for x in run.left..run.right {
+      candidate = candidate_at(survey, x, run.y)
+      if candidate < coldest { coldest = candidate }
+    }
+  }
+
+  coldest
+}
+
+fn candidate_at(survey: Survey, x: Int, y: Int) -> Candidate {
+  Candidate {
+    reading: survey.reading_at(Point { x, y }) else panic("a damp pixel is in view"),
+    estimate: survey.estimate_at(Point { x, y }) else panic("a damp pixel is in view"),
+    y,
+    x,
+  }
+}

@@ -1,0 +1,84 @@
+import ./report { Report }
+import ./walls {
+  all_dry, cold_strip, rect, schedule_of, scheduled, twenty_five_blocks, two_blocks, unscheduled,
+  wall_of,
+}
+
+test "there's no schedule unless a style asks for one" {
+  expect Report.draw(wall_of(cold_strip()), unscheduled).schedule is none
+}
+
+test "a strip down the view's edge is one patch, which is cut off" {
+  schedule = schedule_of(scheduled(wall_of(cold_strip())))
+  expect schedule.patches == [
+    Patch {
+      pixels: 76_800,
+      bounds: rect(0, 0, 160, 480),
+      area: 1.92,
+      width: 800,
+      height: 2400,
+      reading: 1600,
+      spot: Point { x: 0, y: 0 },
+      is_cut_off: true,
+    },
+  ]
+
+  expect schedule.total == Amount { pixels: 76_800, area: 1.92 } and schedule.is_cut_off
+}
+
+test "a finer photograph has more pixels, of the same wall" {
+  patch = schedule_of(scheduled(wall_of(cold_strip(), width: 960))).patches[0]
+  expect patch.pixels == 172_800 and patch.area == 1.92 and patch.width == 800
+}
+
+test "the larger patch comes first, and each has its spot where it's coldest" {
+  schedule = schedule_of(scheduled(wall_of(two_blocks()), smallest_area: each(0, 386)))
+  expect schedule.patches.map(patch => (patch.pixels, patch.bounds, patch.spot, patch.reading)) == [
+    (12_744, rect(320, 240, 160, 80), Point { x: 363, y: 283 }, 1500),
+    (1544, rect(80, 80, 40, 40), Point { x: 90, y: 90 }, 1600),
+  ]
+
+  expect schedule.unlisted_count == 0 and not schedule.is_cut_off
+}
+
+test "a patch that's too small is only counted and summed" {
+  schedule = schedule_of(scheduled(wall_of(two_blocks()), smallest_area: 387))
+  expect schedule.patches.size == 1 and schedule.unlisted_count == 1
+  expect schedule.unlisted == Amount { pixels: 1544, area: 0.039 }
+  expect schedule.total == Amount { pixels: 14_288, area: 0.358 }
+}
+
+test "leaving out a patch's coldest part moves its spot, and not the scale" {
+  report = scheduled(wall_of(two_blocks()), [rect(352, 272, 24, 24)])
+  patch = schedule_of(report).patches[0]
+  expect patch.pixels == 12_168 and patch.spot == Point { x: 358, y: 271 } and patch.is_cut_off
+  expect schedule_of(report).left_out == Amount { pixels: 576, area: 0.015 }
+  expect report.scale.coldest == 1500 and report.scale.warmest == 2000
+}
+
+test "rectangles may overlap and reach beyond the photograph" {
+  left_out = [rect(-50, 100, 300, 100), rect(0, 150, 80, 50)]
+  schedule = schedule_of(scheduled(wall_of(cold_strip()), left_out))
+  expect schedule.left_out.pixels == 16_000
+  expect schedule.patches.map(patch => patch.bounds)
+    == [rect(0, 200, 160, 280), rect(0, 0, 160, 100)]
+}
+
+test "two pieces that meet at a corner are one patch" {
+  left_out = [rect(0, 0, 80, 240), rect(80, 240, 80, 240)]
+  patches = schedule_of(scheduled(wall_of(cold_strip()), left_out)).patches
+  expect patches.map(patch => (patch.pixels, patch.spot)) == [(38_400, Point { x: 80, y: 0 })]
+}
+
+test "twenty patches are listed at most, and equal ones go in reading order" {
+  schedule = schedule_of(scheduled(wall_of(twenty_five_blocks())))
+  expect schedule.patches.all(patch => patch.pixels == 520)
+  expect schedule.patches.map(patch => patch.spot)
+    == List.filled_by(20, i => Point { x: 50 + 80 * (i % 5), y: 50 + 80 * (i / 5) })
+  expect schedule.unlisted_count == 5 and schedule.unlisted.pixels == 2600
+}
+
+test "a dry wall has no patches" {
+  schedule = schedule_of(scheduled(wall_of(all_dry())))
+  expect schedule.patches.is_empty() and schedule.total == Amount { pixels: 0, area: 0 }
+}

@@ -1,0 +1,49 @@
+// The walls that the tests of schedules share. On each, a pixel is 5 mm square.
+
+import ./alignment { Distance, Lens, Rig }
+import ./raster { Grid, Point, Rect }
+import ./report { Report, Style }
+import ./scenes { gray, grid_of, picture_of }
+import ./schedule { Schedule, ScheduleRequest }
+import ./survey { Survey }
+
+const lens = Lens { width: 1280, height: 960 }
+
+pub fn wall_of(grid: Grid, width: Int = 640, distance: Distance = 2500) -> Survey {
+  photo = picture_of(width, width * 3 / 4, (_, _) => gray(128))
+  Survey.new(photo, grid, Rig { photo: lens, thermal: lens }, distance)
+}
+
+pub fn cold_strip() -> Grid {
+  grid_of(80, 60, (x, _) => if x < 20 { 1600 } else { 2000 })
+}
+
+pub fn two_blocks() -> Grid {
+  grid_of(80, 60, (x, y) => {
+    if x == 45 and y == 35 { return 1500 }
+    if (10 <= x <= 14 and 10 <= y <= 14) or (40 <= x <= 59 and 30 <= y <= 39) { 1600 } else { 2000 }
+  })
+}
+
+pub fn twenty_five_blocks() -> Grid {
+  grid_of(80, 60, (x, y) => {
+    if x < 50 and y < 50 and 5 <= x % 10 < 8 and 5 <= y % 10 < 8 { 1600 } else { 2000 }
+  })
+}
+
+pub fn all_dry() -> Grid { grid_of(80, 60, (_, _) => 2000) }
+
+pub fn rect(left: Int, top: Int, width: Size, height: Size) -> Rect {
+  Rect { left, top, width, height }
+}
+
+pub const unscheduled = Style { dry_spot: Point { x: 600, y: 400 }, margin: 200 }
+
+pub fn scheduled(survey: Survey, left_out: [Rect] = [], smallest_area: Size = 0) -> Report {
+  Report.draw(survey, Style {
+    ..unscheduled,
+    schedule: ScheduleRequest { smallest_area, left_out },
+  })
+}
+
+pub fn schedule_of(report: Report) -> Schedule { report.schedule else panic("one was asked for") }
