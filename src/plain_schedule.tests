@@ -1,0 +1,169 @@
+// A slow, plain version of the schedule, written from the ticket's words, and the tests against it.
+
+import random
+import ./alignment { Distance, Lens, Millimeters, Rig }
+import ./colors { Palette, Scale }
+import ./emboss { Depth }
+import ./raster { Point, Rect }
+import ./report { Report, Style }
+import ./ruler { SquareMeters }
+import ./scenes { Scene, gray, grid_of, picture_of, points_of, random_scene }
+import ./schedule { Amount, Patch, Schedule, ScheduleRequest }
+import ./survey { Survey }
+import ./walls { rect, schedule_of }
+
+pub data Job { survey: Survey, lens: Lens, distance: Distance, style: Style }
+
+// Its cold samples are scattered, and have few readings, so there are many patches and many ties.
+fn speckled_scene(edit rng: random.Rng) -> Scene {
+  (columns, rows, grain, rarity) =
+    (10 + rng.below(30), 10 + rng.below(20), 1 + rng.below(2), 2 + rng.below(20))
+  Scene {
+    photo: picture_of(columns * grain + 3, rows * grain, (_, _) => gray(u8(200 * rng.below(2)))),
+    grid: grid_of(columns, rows, (_, _) => if rng.below(rarity) == 0 {
+      1000 + rng.below(2)
+    } else {
+      2000
+    }),
+    rig: Rig {
+      photo: Lens { width: 1100, height: 730.5 },
+      thermal: Lens { width: 1000, height: 730.5 },
+    },
+  }
+}
+
+pub fn random_job(seed: u32) -> Job {
+  var rng = random.new(seed)
+  scene = if rng.below(3) == 0 { random_scene(seed) } else { speckled_scene(edit rng) }
+  distance: Distance = Millimeters.units(100_000 + rng.below(200_000))
+  survey = Survey.new(scene.photo, scene.grid, scene.rig, distance) catch e { panic("{e}") }
+
+  (view, width, height) = (survey.view(), survey.photo.width, survey.photo.height)
+  left_out = List.filled_by(rng.below(4), _ => {
+    rect(rng.below(width + 8) - 6, rng.below(height + 8) - 6, rng.below(14), rng.below(14))
+  })
+
+  style = Style {
+    dry_spot: Point { x: view.left + rng.below(view.width), y: view.top + rng.below(view.height) },
+    margin: [u16(0), 1, 200][rng.below(3)],
+    schedule: ScheduleRequest { smallest_area: rng.below(2) * rng.below(500), left_out },
+  }
+
+  Job { survey, lens: scene.rig.photo, distance, style }
+}
+
+fn around(point: Point) -> List<Point> {
+  List.filled_by(9, i => Point { x: point.x + i % 3 - 1, y: point.y + i / 3 - 1 })
+}
+
+// Each has its pixels in reading order, as `points` does.
+fn joined(points: [Point]) -> List<List<Point>> {
+  var patches = List<List<Point>>(), rest = Set.of(points)
+  for first in points {
+    var patch = List<Point>(), waiting = [first].list()
+    while waiting.pop() is some(point) {
+      if not rest.swap_remove(point) { continue }
+      patch.push(point)
+      waiting.append(around(point))
+    }
+
+    if not patch.is_empty() { patches.push(patch.sorted_by(point => (point.y, point.x))) }
+  }
+
+  patches
+}
+
+// A pixel's width and height on the wall, each as a fraction of millimeters.
+fn pixel_size(job: Job) -> ((i128, i128), (i128, i128)) {
+  (
+    (job.lens.width.units * job.distance.units, 100 * 100 * 1000 * job.survey.photo.width),
+    (job.lens.height.units * job.distance.units, 100 * 100 * 1000 * job.survey.photo.height),
+  )
+}
+
+fn rounded_up(over: i128, under: i128) -> Int { Int(over / under) + Int(over % under != 0) }
+
+fn amount(job: Job, pixels: Size) -> Amount {
+  (across, down) = pixel_size(job)
+  thousandths = rounded_up(across.0 * down.0 * pixels, across.1 * down.1 * 1000)
+  Amount { pixels, area: SquareMeters.units(thousandths) }
+}
+
+fn measure(job: Job, points: [Point], left_out: Set<Point>) -> Patch {
+  (survey, view) = (job.survey, job.survey.view())
+  (xs, ys) = (points.map(point => point.x).sorted(), points.map(point => point.y).sorted())
+  bounds = rect(xs[0], ys[0], xs[xs.size - 1] - xs[0] + 1, ys[ys.size - 1] - ys[0] + 1)
+  reading = points.filter_map(point => survey.reading_at(point)).sorted()[0]
+  coldest = points.filter(point => survey.reading_at(point) == reading)
+  estimate = coldest.filter_map(point => survey.estimate_at(point)).sorted()[0]
+  (across, down) = pixel_size(job)
+  Patch {
+    pixels: points.size,
+    bounds,
+    area: amount(job, points.size).area,
+    width: Millimeters(rounded_up(across.0 * bounds.width, across.1)),
+    height: Millimeters(rounded_up(down.0 * bounds.height, down.1)),
+    reading,
+    spot: coldest.filter(point => survey.estimate_at(point) == estimate)[0],
+    is_cut_off: points.any(point => {
+      [view.left, view.right() - 1].has(point.x)
+        or [view.top, view.bottom() - 1].has(point.y)
+        or left_out.has_any(Set.of(around(point)))
+    }),
+  }
+}
+
+fn plain_schedule(job: Job) -> Schedule {
+  request = job.style.schedule else panic("a job asks for a schedule")
+  dry = job.survey.reading_at(job.style.dry_spot) else panic("the dry spot is in view")
+  damp = points_of(job.survey.photo).filter(point => {
+    job.survey.estimate_at(point) is some(estimate) and Int(dry) - estimate > job.style.margin
+  })
+
+  left_out = Set.of(damp.filter(point => request.left_out.any(area => area.has(point))))
+  all = joined(damp.filter(point => not left_out.has(point)))
+    .sorted_by(points => (-points.size, points[0].y, points[0].x))
+    .map(points => measure(job, points, left_out))
+
+  (across, down) = pixel_size(job)
+  large = all.count(patch => {
+    across.0 * down.0 * patch.pixels >= across.1 * down.1 * 100 * request.smallest_area
+  })
+
+  rest = all[min(large, 20)..]
+  Schedule {
+    patches: all[..min(large, 20)],
+    unlisted_count: rest.size,
+    unlisted: amount(job, rest.sum(patch => patch.pixels)),
+    total: amount(job, all.sum(patch => patch.pixels)),
+    is_cut_off: all.any(patch => patch.is_cut_off),
+    left_out: amount(job, left_out.size),
+  }
+}
+
+test "a schedule has the figures that the plain version has" (seed: u32) {
+  job = random_job(seed)
+  expect schedule_of(Report.draw(job.survey, job.style)) == plain_schedule(job)
+}
+
+test "the generated scenes have crowds, ties, small patches and damp that's left out" {
+  schedules = List.filled_by(40, seed => plain_schedule(random_job(u32(seed))))
+  expect schedules.any(it => it.patches.size == 20 and it.unlisted_count > 0)
+  expect schedules.any(it => 0 < it.patches.size < 20 and it.unlisted_count > 0)
+  expect schedules.any(it => it.patches.size > 1 and it.patches[0].pixels == it.patches[1].pixels)
+  expect schedules.any(
+    it => it.left_out.pixels > 0 and it.patches.any(patch => not patch.is_cut_off)
+  )
+}
+
+test "no palette, scale, outline or label changes a figure" (
+  seed: u32,
+  palette: Palette,
+  outlines: Depth,
+) {
+  job = random_job(seed)
+  usual = schedule_of(Report.draw(job.survey, job.style))
+  spots = usual.patches.map(patch => patch.spot)
+  other = Style { ..job.style, palette, outlines, spots, scale: Scale { coldest: 0, warmest: 1 } }
+  expect schedule_of(Report.draw(job.survey, other)) == usual
+}
