@@ -77,3 +77,15 @@ test "the words look like themselves" {
     "####..#...#...#.........#...#...#.........####..#####.#####.#####.#...#",
   ]
 }
+
+test "the characters of a schedule look like themselves" {
+  expect written("P") == [
+    "####.",
+    "#...#",
+    "#...#",
+    "####.",
+    "#....",
+    "#....",
+    "#....",
+  ]
+}

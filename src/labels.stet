@@ -13,9 +13,15 @@ internal spec fn Label.fits_text(self, zoom: Int) -> Bool {
   @area.width == (max(6 * @text.char_count() - 1, 0) + 4) * zoom and @area.height == 11 * zoom
 }
 
-// Whether its text is just its reading, after any "DRY" and before any position.
-internal fn quotes(label: Label, is_dry: Bool) -> Bool {
-  text = "{if is_dry { "DRY " } else { "" }}{font.celsius(label.reading)}"
+// Whether its text is just its reading, after any "DRY" or patch's number and before any position.
+internal fn quotes(label: Label, role: Role) -> Bool {
+  reading = font.celsius(label.reading)
+  text = match role {
+    :dry => "DRY {reading}"
+    :chosen => reading
+    :patch(number) => "P{number} {reading}"
+  }
+
   label.text == text or label.text == "{text} AT {label.spot.x},{label.spot.y}"
 }
 
@@ -25,7 +31,16 @@ internal spec fn are_apart(labels: [Label]) -> Bool {
   }
 }
 
-internal data Spot { point: Point, reading: Temperature, is_dry: Bool }
+// Why a spot is labeled. Patches are numbered from 1.
+internal type Role = dry | chosen | patch(Int)
+
+table prefix(role: Role) -> Text {
+  :dry           => "DRY "
+  :chosen        => ""
+  :patch(number) => "P{number} "
+}
+
+internal data Spot { point: Point, reading: Temperature, role: Role }
 
 // These sizes are in dots.
 const arm = 4
@@ -55,7 +70,7 @@ internal fn place(spots: [Spot], view: Rect, list_top: Int, zoom: Zoom) -> List<
       or every spot in spots { misses_marker(label.area, spot.point, zoom) }
   }
 
-  claim every i, label in result { quotes(label, spots[i].is_dry) }
+  claim every i, label in result { quotes(label, spots[i].role) }
 
   var taken = spots.map(spot => around(spot.point, arm + 1, arm + 1, zoom))
   var labels = List<Label>(), next_line = list_top
@@ -81,7 +96,7 @@ internal fn place(spots: [Spot], view: Rect, list_top: Int, zoom: Zoom) -> List<
         or (list_top <= label.area.top and label.area.top + 11 * zoom <= next_line)
     }
 
-    var text = "{if spot.is_dry { "DRY " } else { "" }}{font.celsius(spot.reading)}"
+    var text = "{prefix(spot.role)}{font.celsius(spot.reading)}"
     var area = label_area(text, 0, 0, zoom)
     free = places_beside(spot.point, area, view, zoom)
       .filter(place => view.holds(place) and not taken.any(other => other.overlaps(place)))

@@ -5,11 +5,11 @@ import ./canvas { Canvas }
 import ./colors { Palette, Ramp, Scale }
 import ./emboss { Depth, relief_at }
 import ./hatch { Margin, clear, ink_at }
-import ./labels { Label, Spot, are_apart, is_near, misses_marker, quotes }
+import ./labels { Label, Role, Spot, are_apart, is_near, misses_marker, quotes }
 import ./legend
 import ./paint { Brush, is_painted, paint, painted }
 import ./raster { BadImage, Picture, Point, max_side, side }
-import ./schedule { Schedule, ScheduleRequest }
+import ./schedule { Patch, Schedule, ScheduleRequest }
 import ./survey { Survey }
 
 pub data Style {
@@ -36,7 +36,7 @@ pub data Style {
 }
 
 // The picture has the photograph at its top left, and the scale below that. The first label is
-// the dry spot's, and the rest are in the order that they were asked for.
+// the dry spot's, then come those that were asked for, in order, and then the listed patches'.
 pub data Report { picture: Picture, scale: Scale, labels: List<Label>, schedule: Schedule? = none }
 
 pub type BadStyle = out_of_view(Point) | empty_scale
@@ -55,6 +55,10 @@ spec fn Style.suits(self, survey: Survey) -> Bool {
   survey.is_in_view(@dry_spot.x, @dry_spot.y)
     and (every spot in @spots { survey.is_in_view(spot.x, spot.y) })
     and if @scale is some(scale) { scale.coldest < scale.warmest }
+}
+
+spec fn Report.patches(self) -> [Patch] {
+  if @schedule is some(schedule) { schedule.patches } else { [] }
 }
 
 // Whether a label or a marker may be drawn on a pixel.
@@ -94,7 +98,8 @@ pub fn Report.draw(survey: Survey, style: Style) -> Report fails BadStyle | BadI
   // A style is refused exactly when it's bad.
   claim (fails BadStyle(_)) == not style.suits(survey)
   claim if fails BadImage(_) {
-    survey.photo.height + (54 + 11 * (1 + style.spots.size)) * survey.photo.zoom() > max_side
+    lines = 1 + style.spots.size + if style.schedule is none { 0 } else { 20 }
+    survey.photo.height + (54 + 11 * lines) * survey.photo.zoom() > max_side
   }
 
   // The scale is the one that was chosen, or else holds every temperature and reading in view.
@@ -115,11 +120,14 @@ pub fn Report.draw(survey: Survey, style: Style) -> Report fails BadStyle | BadI
     }
   }
 
-  // Every spot gets a label, which has the sensor's reading.
+  // Every spot and listed patch gets a label, which has the sensor's reading.
   claim if succeeds {
-    result.labels.size == 1 + style.spots.size
+    result.labels.size == 1 + style.spots.size + result.patches().size
       and result.labels[0].spot == style.dry_spot
-      and every i, spot in style.spots { result.labels[i + 1].spot == spot }
+      and (every i, spot in style.spots { result.labels[i + 1].spot == spot })
+      and every i, patch in result.patches() {
+        result.labels[1 + style.spots.size + i].spot == patch.spot
+      }
   }
 
   claim if succeeds {
@@ -130,7 +138,10 @@ pub fn Report.draw(survey: Survey, style: Style) -> Report fails BadStyle | BadI
   }
 
   claim if succeeds {
-    every i, label in result.labels { quotes(label, i == 0) }
+    every i, label in result.labels {
+      number = i - style.spots.size
+      quotes(label, if i == 0 { :dry } else if number <= 0 { :chosen } else { :patch(number) })
+    }
   }
 
   // A label has just the room that its text needs, and shares none of it with another. It's either
@@ -194,13 +205,14 @@ pub fn Report.draw(survey: Survey, style: Style) -> Report fails BadStyle | BadI
     }
   }
 
-  spots = read_spots(survey, style)
+  var spots = read_spots(survey, style)
   extremes = survey.extremes()
   scale = style.scale else fit_scale(extremes, survey.extreme_readings())
   if scale.coldest >= scale.warmest { fail BadStyle.empty_scale }
 
   dry = spots[0].reading
   schedule = style.schedule.map(request => Schedule.of(survey, dry, style.margin, request))
+  if schedule is some(found) { spots.append(spots_of(found.patches)) }
 
   photo = survey.photo
   zoom = photo.zoom()
@@ -252,13 +264,19 @@ fn fit_scale(drawn: Scale, readings: Scale) -> Scale {
 
 // The dry spot comes first.
 fn read_spots(survey: Survey, style: Style) -> List<Spot> fails BadStyle {
-  var spots = [read_spot(survey, style.dry_spot, true)].list()
-  for point in style.spots { spots.push(read_spot(survey, point, false)) }
+  var spots = [read_spot(survey, style.dry_spot, :dry)].list()
+  for point in style.spots { spots.push(read_spot(survey, point, :chosen)) }
   spots
 }
 
-fn read_spot(survey: Survey, point: Point, is_dry: Bool) -> Spot fails BadStyle {
-  Spot { point, reading: survey.reading_at(point) else fail :out_of_view(point), is_dry }
+fn read_spot(survey: Survey, point: Point, role: Role) -> Spot fails BadStyle {
+  Spot { point, reading: survey.reading_at(point) else fail :out_of_view(point), role }
+}
+
+fn spots_of(patches: [Patch]) -> List<Spot> {
+  List.filled_by(patches.size, i => {
+    Spot { point: patches[i].spot, reading: patches[i].reading, role: :patch(i + 1) }
+  })
 }
 
 // Ties the index of a pixel's byte to the ways that the canvas and `paint` take an index apart.

@@ -1,0 +1,75 @@
+// What a schedule adds to a report's picture.
+
+import ./colors { Ramp }
+import ./plain
+import ./plain_schedule { random_job }
+import ./raster { Point }
+import ./report { Report, Style }
+import ./scenes { gray, points_of, shows_at }
+import ./schedule { ScheduleRequest }
+import ./walls { all_dry, schedule_of, scheduled, two_blocks, unscheduled, wall_of }
+
+fn label_texts(report: Report) -> List<Text> { report.labels.map(label => label.text) }
+
+test "each listed patch gets a marker and a label" {
+  report = scheduled(wall_of(two_blocks()), smallest_area: each(0, 386))
+  expect label_texts(report) == ["DRY 20.00°C", "P1 15.00°C", "P2 16.00°C"]
+  for step in -4..=4 { expect report.picture.color_at(90 + step, 90) == gray(255) }
+}
+
+test "a patch that isn't listed has no marker or label, and is still hatched" {
+  survey = wall_of(two_blocks())
+  report = scheduled(survey, smallest_area: 387)
+  expect label_texts(report) == ["DRY 20.00°C", "P1 15.00°C"]
+
+  usual = Report.draw(survey, unscheduled).picture
+  for y in 70..130 { expect report.picture.row(y) == usual.row(y) }
+}
+
+test "the patches' labels follow the caller's, and may move one" {
+  survey = wall_of(two_blocks())
+  style = Style { ..unscheduled, spots: [Point { x: 60, y: 90 }] }
+  report = Report.draw(survey, Style { ..style, schedule: ScheduleRequest { smallest_area: 0 } })
+  expect label_texts(report) == ["DRY 20.00°C", "20.00°C", "P1 15.00°C", "P2 16.00°C"]
+  expect Report.draw(survey, style).labels[1].area.left > 60 and report.labels[1].area.right() < 60
+}
+
+test "on a dry wall, the photograph's part of the report is as it is with no schedule" {
+  survey = wall_of(all_dry())
+  size = 3 * 640 * 480
+  expect scheduled(survey).picture.rgb[..size]
+    == Report.draw(survey, unscheduled).picture.rgb[..size]
+}
+
+test "however patches crowd, each label can be read whole" (seed: u32) {
+  job = random_job(seed)
+  report = Report.draw(job.survey, job.style)
+  patches = schedule_of(report).patches
+  expect report.labels.size == 1 + patches.size
+  for i, patch in patches {
+    label = report.labels[i + 1]
+    expect label.spot == patch.spot and job.survey.reading_at(patch.spot) == label.reading
+    expect label.text.starts_with("P{i + 1} {(F64(patch.reading) / 100.0).to_fixed(2)}°C")
+  }
+
+  for label in report.labels {
+    expect shows_at(report.picture, label.text, Point {
+      x: label.area.left + 2,
+      y: label.area.top + 2,
+    })
+  }
+}
+
+test "every pixel of the photograph is drawn as the plain version draws it" (seed: u32) {
+  job = random_job(seed)
+  report = Report.draw(job.survey, job.style)
+  expect report.scale == Report.draw(job.survey, Style { ..job.style, schedule: none }).scale
+
+  marked = Style { ..job.style, spots: schedule_of(report).patches.map(patch => patch.spot) }
+  ramp = Ramp.new(:iron, report.scale)
+  for point in points_of(job.survey.photo) {
+    if report.labels.any(label => label.area.has(point)) { continue }
+    expect report.picture.color_at(point.x, point.y)
+      == plain.pixel(job.survey, marked, ramp, 1, point)
+  }
+}
