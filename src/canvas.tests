@@ -79,13 +79,13 @@ test "the words look like themselves" {
 }
 
 test "the characters of a schedule look like themselves" {
-  expect written("P") == [
-    "####.",
-    "#...#",
-    "#...#",
-    "####.",
-    "#....",
-    "#....",
-    "#....",
+  expect written("PFMUm²×") == [
+    "####..#####.#...#.#...#........##........",
+    "#...#.#.....##.##.#...#..........#..#...#",
+    "#...#.#.....#.#.#.#...#.##.#....#....#.#.",
+    "####..####..#.#.#.#...#.#.#.#..#......#..",
+    "#.....#.....#...#.#...#.#.#.#..###...#.#.",
+    "#.....#.....#...#.#...#.#.#.#.......#...#",
+    "#.....#.....#...#..###..#.#.#............",
   ]
 }

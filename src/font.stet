@@ -6,7 +6,7 @@ internal const glyph_height = 7
 // From the start of one character to the start of the next.
 internal const advance = 6
 
-internal const alphabet: List<Char> = "0123456789-.,°≤≥ ABCDELORTWYP".char_list()
+internal const alphabet: List<Char> = "0123456789-.,°≤≥ ABCDELORTWYPFMUm²×".char_list()
 
 const glyphs_per_line = 14
 
@@ -27,13 +27,13 @@ const sheet = [
   "..... ..... ..... #...# #...# #...# #...# #.... #.... #...# #..#. ..#.. ##.## ..#..",
   "##### ##### ..... #...# ####. .###. ####. ##### ##### ##### #...# ..#.. #...# ..#..",
 
-  "####.",
-  "#...#",
-  "#...#",
-  "####.",
-  "#....",
-  "#....",
-  "#....",
+  "####. ##### #...# #...# ..... .##.. .....",
+  "#...# #.... ##.## #...# ..... ...#. #...#",
+  "#...# #.... #.#.# #...# ##.#. ..#.. .#.#.",
+  "####. ####. #.#.# #...# #.#.# .#... ..#..",
+  "#.... #.... #...# #...# #.#.# .###. .#.#.",
+  "#.... #.... #...# #...# #.#.# ..... #...#",
+  "#.... #.... #...# .###. #.#.# ..... .....",
 ]
 
 internal fn has_dot(character: Char, x: Int, y: Int) -> Bool {

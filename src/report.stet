@@ -7,8 +7,9 @@ import ./emboss { Depth, relief_at }
 import ./hatch { Margin, clear, ink_at }
 import ./labels { Label, Role, Spot, are_apart, is_near, misses_marker, quotes }
 import ./legend
+import ./listing
 import ./paint { Brush, is_painted, paint, painted }
-import ./raster { BadImage, Picture, Point, max_side, side }
+import ./raster { BadImage, Picture, Point, Side, max_side, side }
 import ./schedule { Patch, Schedule, ScheduleRequest }
 import ./survey { Survey }
 
@@ -35,8 +36,9 @@ pub data Style {
   schedule: ScheduleRequest? = none,
 }
 
-// The picture has the photograph at its top left, and the scale below that. The first label is
-// the dry spot's, then come those that were asked for, in order, and then the listed patches'.
+// The picture has the photograph at its top left, the scale below that, and any schedule at the
+// bottom. The first label is the dry spot's, then come those that were asked for, in order, and
+// then the listed patches'.
 pub data Report { picture: Picture, scale: Scale, labels: List<Label>, schedule: Schedule? = none }
 
 pub type BadStyle = out_of_view(Point) | empty_scale
@@ -59,6 +61,14 @@ spec fn Style.suits(self, survey: Survey) -> Bool {
 
 spec fn Report.patches(self) -> [Patch] {
   if @schedule is some(schedule) { schedule.patches } else { [] }
+}
+
+// How many rows of text a schedule adds, if every patch's label is listed below the scale.
+spec fn schedule_height(survey: Survey, style: Style) -> Int {
+  request = style.schedule else return 0
+  dry = survey.reading_at(style.dry_spot) else return 0
+  schedule = Schedule.of(survey, dry, style.margin, request)
+  schedule.patches.size + rows_of(schedule, survey.photo).size
 }
 
 // Whether a label or a marker may be drawn on a pixel.
@@ -93,12 +103,13 @@ spec fn hatching_at(survey: Survey, dry_spot: Point, margin: Int, x: Int, y: Int
   }
 }
 
-// It fails with BadImage only if the scale and the labels make the picture too tall to be one.
+// It fails with BadImage only if the scale, the labels and a schedule's lines make the picture too
+// tall to be one.
 pub fn Report.draw(survey: Survey, style: Style) -> Report fails BadStyle | BadImage {
   // A style is refused exactly when it's bad.
   claim (fails BadStyle(_)) == not style.suits(survey)
   claim if fails BadImage(_) {
-    lines = 1 + style.spots.size + if style.schedule is none { 0 } else { 20 }
+    lines = 1 + style.spots.size + schedule_height(survey, style)
     survey.photo.height + (54 + 11 * lines) * survey.photo.zoom() > max_side
   }
 
@@ -218,22 +229,26 @@ pub fn Report.draw(survey: Survey, style: Style) -> Report fails BadStyle | BadI
   zoom = photo.zoom()
   legend_bottom = photo.height + legend.height * zoom
   placed = labels.place(spots, survey.view(), legend_bottom, zoom)
-  var height = legend_bottom
+  var labels_bottom = legend_bottom
   for label in placed {
-    invariant legend_bottom <= height <= legend_bottom + 11 * zoom * spots.size
+    invariant legend_bottom <= labels_bottom <= legend_bottom + 11 * zoom * spots.size
 
-    height = max(height, label.area.bottom())
+    labels_bottom = max(labels_bottom, label.area.bottom())
   }
+
+  rows = if schedule is some(found) { rows_of(found, photo) } else { [] }
+  height = labels_bottom + rows.size * listing.row_height * zoom
 
   ramp = Ramp.new(style.palette, scale)
   brush = Brush { ramp, outlines: style.outlines, dry, margin: style.margin, zoom }
 
-  width = max(photo.width, legend.min_width * zoom)
-  var canvas = Canvas.new(side(width), side(height), zoom)
+  width = width_for(photo)
+  var canvas = Canvas.new(width, side(height), zoom)
   paint(survey, brush, edit canvas.rgb[..3 * width * photo.height], 3 * width)
 
   spec bare = canvas
   legend.draw(edit canvas, photo.height, brush, extremes)
+  listing.draw(edit canvas, labels_bottom, rows)
   for label in placed {
     invariant canvas.keeps(bare, (x, y) => {
       y >= photo.height or (survey.is_in_view(x, y) and is_marked(placed, x, y, zoom))
@@ -255,6 +270,12 @@ pub fn Report.draw(survey: Survey, style: Style) -> Report fails BadStyle | BadI
   }
 
   Report { picture: Picture.new(width, height, take canvas.rgb), scale, labels: placed, schedule }
+}
+
+fn width_for(photo: Picture) -> Side { max(photo.width, legend.min_width * photo.zoom()) }
+
+fn rows_of(schedule: Schedule, photo: Picture) -> List<Text> {
+  listing.wrap(schedule.lines(), width_for(photo), photo.zoom())
 }
 
 // A small patch is drawn milder than it read, and its label has to be on the scale too.

@@ -1,6 +1,7 @@
 // Lists the damp patches of a survey, with their sizes on the wall.
 
 import ./alignment { Millimeters }
+import ./font { celsius }
 import ./hatch { Margin }
 import ./raster { Point, Rect, Temperature }
 import ./regions { Mask, Region, Run }
@@ -87,6 +88,27 @@ internal fn Schedule.of(
     is_cut_off,
     left_out: amount(ruler, left_out),
   }
+}
+
+// The lines at the bottom of the report, each whole, even if the picture has to break it.
+pub fn Schedule.lines(self) -> List<Text> {
+  var lines = List<Text>()
+  for i, patch in @patches {
+    size = "{patch.width.to_int(:up)}×{patch.height.to_int(:up)}mm"
+    lines.push("P{i + 1} {area_text(patch.area, patch.is_cut_off)} {size} {celsius(patch.reading)}")
+  }
+
+  if @unlisted_count > 0 {
+    lines.push("{@unlisted_count} MORE {area_text(@unlisted.area)}")
+  }
+
+  lines.push("TOTAL {area_text(@total.area, @is_cut_off)}")
+  if @left_out.pixels > 0 { lines.push("LEFT OUT {area_text(@left_out.area)}") }
+  lines
+}
+
+fn area_text(area: SquareMeters, is_cut_off: Bool = false) -> Text {
+  "{if is_cut_off { "≥" } else { "" }}{area}m²"
 }
 
 fn amount(ruler: Ruler, pixels: Size) -> Amount { Amount { pixels, area: ruler.area_of(pixels) } }

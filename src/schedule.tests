@@ -24,11 +24,19 @@ test "a strip down the view's edge is one patch, which is cut off" {
   ]
 
   expect schedule.total == Amount { pixels: 76_800, area: 1.92 } and schedule.is_cut_off
+  expect schedule.lines() == ["P1 ≥1.920m² 800×2400mm 16.00°C", "TOTAL ≥1.920m²"]
 }
 
 test "a finer photograph has more pixels, of the same wall" {
-  patch = schedule_of(scheduled(wall_of(cold_strip(), width: 960))).patches[0]
+  schedule = schedule_of(scheduled(wall_of(cold_strip(), width: 960)))
+  patch = schedule.patches[0]
   expect patch.pixels == 172_800 and patch.area == 1.92 and patch.width == 800
+  expect schedule.lines() == ["P1 ≥1.920m² 800×2400mm 16.00°C", "TOTAL ≥1.920m²"]
+}
+
+test "a nearer wall has smaller sizes, which are rounded up" {
+  schedule = schedule_of(scheduled(wall_of(cold_strip(), distance: 1801)))
+  expect schedule.lines()[0] == "P1 ≥0.997m² 577×1729mm 16.00°C"
 }
 
 test "the larger patch comes first, and each has its spot where it's coldest" {
@@ -39,6 +47,8 @@ test "the larger patch comes first, and each has its spot where it's coldest" {
   ]
 
   expect schedule.unlisted_count == 0 and not schedule.is_cut_off
+  expect schedule.lines()
+    == ["P1 0.319m² 800×400mm 15.00°C", "P2 0.039m² 200×200mm 16.00°C", "TOTAL 0.358m²"]
 }
 
 test "a patch that's too small is only counted and summed" {
@@ -46,6 +56,12 @@ test "a patch that's too small is only counted and summed" {
   expect schedule.patches.size == 1 and schedule.unlisted_count == 1
   expect schedule.unlisted == Amount { pixels: 1544, area: 0.039 }
   expect schedule.total == Amount { pixels: 14_288, area: 0.358 }
+  expect schedule.lines() == ["P1 0.319m² 800×400mm 15.00°C", "1 MORE 0.039m²", "TOTAL 0.358m²"]
+}
+
+test "the total says that a patch is cut off, even one that isn't listed" {
+  schedule = schedule_of(scheduled(wall_of(cold_strip()), smallest_area: 19_201))
+  expect schedule.lines() == ["1 MORE 1.920m²", "TOTAL ≥1.920m²"]
 }
 
 test "leaving out a patch's coldest part moves its spot, and not the scale" {
@@ -54,6 +70,12 @@ test "leaving out a patch's coldest part moves its spot, and not the scale" {
   expect patch.pixels == 12_168 and patch.spot == Point { x: 358, y: 271 } and patch.is_cut_off
   expect schedule_of(report).left_out == Amount { pixels: 576, area: 0.015 }
   expect report.scale.coldest == 1500 and report.scale.warmest == 2000
+  expect schedule_of(report).lines() == [
+    "P1 ≥0.305m² 800×400mm 16.00°C",
+    "P2 0.039m² 200×200mm 16.00°C",
+    "TOTAL ≥0.343m²",
+    "LEFT OUT 0.015m²",
+  ]
 }
 
 test "rectangles may overlap and reach beyond the photograph" {
@@ -62,12 +84,20 @@ test "rectangles may overlap and reach beyond the photograph" {
   expect schedule.left_out.pixels == 16_000
   expect schedule.patches.map(patch => patch.bounds)
     == [rect(0, 200, 160, 280), rect(0, 0, 160, 100)]
+  expect schedule.lines() == [
+    "P1 ≥1.120m² 800×1400mm 16.00°C",
+    "P2 ≥0.400m² 800×500mm 16.00°C",
+    "TOTAL ≥1.520m²",
+    "LEFT OUT 0.400m²",
+  ]
 }
 
 test "two pieces that meet at a corner are one patch" {
   left_out = [rect(0, 0, 80, 240), rect(80, 240, 80, 240)]
-  patches = schedule_of(scheduled(wall_of(cold_strip()), left_out)).patches
-  expect patches.map(patch => (patch.pixels, patch.spot)) == [(38_400, Point { x: 80, y: 0 })]
+  schedule = schedule_of(scheduled(wall_of(cold_strip()), left_out))
+  expect schedule.patches.map(patch => (patch.pixels, patch.spot))
+    == [(38_400, Point { x: 80, y: 0 })]
+  expect schedule.lines()[0] == "P1 ≥0.960m² 800×2400mm 16.00°C"
 }
 
 test "twenty patches are listed at most, and equal ones go in reading order" {
@@ -76,9 +106,12 @@ test "twenty patches are listed at most, and equal ones go in reading order" {
   expect schedule.patches.map(patch => patch.spot)
     == List.filled_by(20, i => Point { x: 50 + 80 * (i % 5), y: 50 + 80 * (i / 5) })
   expect schedule.unlisted_count == 5 and schedule.unlisted.pixels == 2600
+  expect schedule.lines()[..20] == List.filled_by(20, i => "P{i + 1} 0.013m² 120×120mm 16.00°C")
+  expect schedule.lines()[20..] == ["5 MORE 0.065m²", "TOTAL 0.325m²"]
 }
 
 test "a dry wall has no patches" {
   schedule = schedule_of(scheduled(wall_of(all_dry())))
   expect schedule.patches.is_empty() and schedule.total == Amount { pixels: 0, area: 0 }
+  expect schedule.lines() == ["TOTAL 0.000m²"]
 }

@@ -1,13 +1,15 @@
 // What a schedule adds to a report's picture.
 
+import ./alignment { Lens, Rig }
 import ./colors { Ramp }
 import ./plain
 import ./plain_schedule { random_job }
 import ./raster { Point }
 import ./report { Report, Style }
-import ./scenes { gray, points_of, shows_at }
+import ./scenes { gray, grid_of, picture_of, points_of, shows_at }
 import ./schedule { ScheduleRequest }
-import ./walls { all_dry, schedule_of, scheduled, two_blocks, unscheduled, wall_of }
+import ./survey { Survey }
+import ./walls { all_dry, rect, schedule_of, scheduled, two_blocks, unscheduled, wall_of }
 
 fn label_texts(report: Report) -> List<Text> { report.labels.map(label => label.text) }
 
@@ -58,6 +60,51 @@ test "however patches crowd, each label can be read whole" (seed: u32) {
       y: label.area.top + 2,
     })
   }
+}
+
+// Whether the picture ends with those rows of text.
+fn ends_with(report: Report, rows: [Text], zoom: Int = 1) -> Bool {
+  top = report.picture.height - 11 * zoom * rows.size
+  List.filled_by(rows.size, i => i).all(i => {
+    shows_at(report.picture, rows[i], Point { x: 8 * zoom, y: top + (11 * i + 2) * zoom }, zoom)
+  })
+}
+
+test "the lines are written below the scale, and grow with the photograph" {
+  (width, zoom) = each((640, 1), (960, 2))
+  survey = wall_of(two_blocks(), width)
+  report = scheduled(survey, [rect(0, 0, 100, 200)])
+  lines = schedule_of(report).lines()
+  expect ends_with(report, lines, zoom)
+  expect report.picture.height == survey.photo.height + (54 + 11 * lines.size) * zoom
+}
+
+test "a line that's too long goes on below, after the labels that are listed" {
+  lens = Lens { width: 100_000, height: 100_000 }
+  grid = grid_of(2, 1, (x, _) => if x == 0 { -32_768 } else { 32_767 })
+  photo = picture_of(2, 1, (x, _) => gray(u8(255 * x)))
+  survey = Survey.new(photo, grid, Rig { photo: lens, thermal: lens }, 1_000_000)
+  style = Style {
+    dry_spot: Point { x: 1, y: 0 },
+    margin: 30_000,
+    schedule: ScheduleRequest { smallest_area: 0 },
+  }
+
+  report = Report.draw(survey, style)
+  expect schedule_of(report).lines()[0] == "P1 ≥5000000000.000m² 50000000×100000000mm -327.68°C"
+  expect ends_with(report, [
+    "DRY 327.67°C AT 1,0",
+    "P1 -327.68°C AT 0,0",
+    "P1 ≥5000000000.000m²",
+    "  50000000×100000000mm -327.68°C",
+    "TOTAL ≥5000000000.000m²",
+  ])
+}
+
+test "however many labels are listed, every line can be read below them" (seed: u32) {
+  job = random_job(seed)
+  report = Report.draw(job.survey, job.style)
+  expect ends_with(report, schedule_of(report).lines())
 }
 
 test "every pixel of the photograph is drawn as the plain version draws it" (seed: u32) {
