@@ -1,7 +1,7 @@
 // A slow, plain version of the drawing, which works out one pixel at a time.
 
 import ./colors { Ramp }
-import ./raster { Color, Picture, Point }
+import ./raster { Color, Picture, Point, Rect }
 import ./report { Style }
 import ./scenes { gray }
 import ./survey { Survey }
@@ -26,6 +26,19 @@ fn marker(spot: Point, point: Point, zoom: Int) -> Color? {
   if min(across, down) == 0 and max(across, down) <= 4 { return gray(255) }
   if min(across, down) <= 1 and max(across, down) <= 5 { return gray(0) }
   none
+}
+
+fn frame(rects: [Rect], point: Point, zoom: Int) -> Color? {
+  depths = rects.filter(rect => rect.has(point)).map(rect => {
+    across = min(point.x - rect.left, rect.right() - 1 - point.x)
+    min(across, min(point.y - rect.top, rect.bottom() - 1 - point.y))
+  })
+
+  match (try depths.min()) / zoom {
+    0 => gray(0)
+    1 => gray(255)
+    else => none
+  }
 }
 
 // The color that a border has at each dot.
@@ -57,6 +70,9 @@ pub fn pixel(survey: Survey, style: Style, ramp: Ramp, zoom: Int, point: Point) 
   }
 
   if marker(style.dry_spot, point, zoom) is some(color) { return color }
+  if style.schedule is some(request) and frame(request.left_out, point, zoom) is some(color) {
+    return color
+  }
 
   dry = survey.reading_at(style.dry_spot) else panic("the dry spot is in view")
   if ink(survey, Int(dry) - style.margin, zoom, point) is some(color) { return color }

@@ -4,6 +4,7 @@ import ./border { dash_at, is_near_dry }
 import ./canvas { Canvas }
 import ./colors { Palette, Ramp, Scale }
 import ./emboss { Depth, relief_at }
+import ./frames
 import ./hatch { Margin, clear, ink_at }
 import ./labels { Label, Role, Spot, are_apart, is_near, misses_marker, quotes }
 import ./legend
@@ -245,6 +246,8 @@ pub fn Report.draw(survey: Survey, style: Style) -> Report fails BadStyle | BadI
   width = width_for(photo)
   var canvas = Canvas.new(width, side(height), zoom)
   paint(survey, brush, edit canvas.rgb[..3 * width * photo.height], 3 * width)
+
+  if style.schedule is some(request) { frames.draw(edit canvas, request.left_out, survey.view()) }
 
   spec bare = canvas
   legend.draw(edit canvas, photo.height, brush, extremes)

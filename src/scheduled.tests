@@ -4,12 +4,14 @@ import ./alignment { Lens, Rig }
 import ./colors { Ramp }
 import ./plain
 import ./plain_schedule { random_job }
-import ./raster { Point }
+import ./raster { Point, Rect }
 import ./report { Report, Style }
-import ./scenes { gray, grid_of, picture_of, points_of, shows_at }
+import ./scenes { gray, grid_of, picture_of, points_of, shows_at, square_lens }
 import ./schedule { ScheduleRequest }
 import ./survey { Survey }
-import ./walls { all_dry, rect, schedule_of, scheduled, two_blocks, unscheduled, wall_of }
+import ./walls {
+  all_dry, cold_strip, rect, schedule_of, scheduled, two_blocks, unscheduled, wall_of,
+}
 
 fn label_texts(report: Report) -> List<Text> { report.labels.map(label => label.text) }
 
@@ -119,4 +121,52 @@ test "every pixel of the photograph is drawn as the plain version draws it" (see
     expect report.picture.color_at(point.x, point.y)
       == plain.pixel(job.survey, marked, ramp, 1, point)
   }
+}
+
+test "a rectangle that's left out has a frame, and is still hatched inside it" {
+  survey = wall_of(cold_strip())
+  picture = scheduled(survey, [rect(-50, 100, 300, 100), rect(0, 150, 80, 50)]).picture
+  expect picture.color_at(249, 130) == gray(0) and picture.color_at(248, 130) == gray(255)
+
+  // The first one's left side is beyond the photograph, so it has none there.
+  usual = Report.draw(survey, unscheduled).picture
+  for y in 102..150 { expect picture.row(y)[..3 * 248] == usual.row(y)[..3 * 248] }
+}
+
+test "a frame grows with the photograph, and markers and labels go on top of it" {
+  survey = wall_of(all_dry(), 1440)
+  left_out = [rect(590, 398, 100, 30), rect(560, 380, 2, 40), rect(500, 390, 70, 10)]
+  style = Style { ..unscheduled, schedule: ScheduleRequest { smallest_area: 0, left_out } }
+  report = Report.draw(survey, style)
+  area = report.labels[0].area
+  expect shows_at(report.picture, "DRY 20.00°C", Point { x: area.left + 6, y: area.top + 6 }, 3)
+
+  ramp = Ramp.new(:iron, report.scale)
+  for y in 370..440 {
+    for x in 490..700 {
+      if area.has(Point { x, y }) { continue }
+      expect report.picture.color_at(x, y) == plain.pixel(survey, style, ramp, 3, Point { x, y })
+    }
+  }
+}
+
+test "no rectangle is refused, or drawn beyond the view" (left_out: List<Rect>) {
+  rig = Rig { photo: square_lens, thermal: Lens { width: 500, height: 500 } }
+  photo = picture_of(16, 16, (_, _) => gray(128))
+  survey = Survey.new(photo, grid_of(2, 2, (x, _) => 1000 * x), rig, 1000)
+  schedule = ScheduleRequest { smallest_area: 0, left_out }
+  report = Report.draw(survey, Style { dry_spot: Point { x: 11, y: 11 }, margin: 0, schedule })
+  for point in points_of(photo) {
+    expect survey.view().has(point) or report.picture.color_at(point.x, point.y) == gray(128)
+  }
+}
+
+test "a rectangle may be as far off, or as large, as its numbers allow" {
+  survey = wall_of(two_blocks())
+  (least, most, long) = (Int.min_value(), Int.max_value(), 1 << 56)
+  left_out = [rect(most, 0, long, 9), rect(0, most, 9, long), rect(least, least, long, long)]
+  expect scheduled(survey, left_out).picture.rgb == scheduled(survey).picture.rgb
+
+  everything = scheduled(survey, [rect(-long / 2, -long / 2, long, long)])
+  expect schedule_of(everything).lines() == ["TOTAL 0.000m²", "LEFT OUT 0.358m²"]
 }
