@@ -1,6 +1,6 @@
 // Times each stage, from a pocket heat camera's images up to the largest that phones take.
 
-import damp { Point, Report, Style, Survey }
+import damp { Point, Report, ScheduleRequest, Style, Survey }
 import ./room
 
 const rounds = 7
@@ -29,4 +29,18 @@ fn time(width: Int, height: Int, columns: Int, rows: Int) {
   }
 
   Console.print("{columns}x{rows} on {width}x{height}: enlarged in {enlarging}, drawn in {drawing}")
+  time_schedule(Survey.new(photo, grid, room.rig, room.distance), style)
+}
+
+fn time_schedule(survey: Survey, usual: Style) {
+  style = Style { ..usual, schedule: ScheduleRequest { smallest_area: 100 } }
+  var drawing = 1h
+  for _ in 0..rounds {
+    start = Clock.monotonic()
+    report = Report.draw(survey, style)
+    drawing = min(drawing, Clock.monotonic() - start)
+    if report.schedule is none { panic("the report has the schedule that was asked for") }
+  }
+
+  Console.print("  drawn with a schedule in {drawing}")
 }

@@ -35,6 +35,12 @@ fn surface_at(x: F64, y: F64) -> Surface {
     return Surface { paint: [245.0, 245.0, 240.0], celsius: 19.8 }
   }
 
+  // An air vent, which is cold but not damp.
+  if 0.0 < x < 260.0 and -760.0 < y < -580.0 {
+    shade = if (y + 760.0) % 36.0 > 22.0 { 90.0 } else { 180.0 }
+    return Surface { paint: [shade, shade, shade], celsius: 16.2 }
+  }
+
   plaster(x, y)
 }
 
