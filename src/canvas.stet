@@ -19,6 +19,18 @@ internal spec fn Canvas.keeps(self, before: Canvas, is_free: fn(Int, Int) -> Boo
     }
 }
 
+// The same, where each pixel that may differ has one color.
+internal spec fn Canvas.is_filled(
+  self,
+  before: Canvas,
+  color: Color,
+  is_inside: fn(Int, Int) -> Bool,
+) -> Bool {
+  @keeps(before, is_inside) and every at, byte in @rgb {
+    if is_inside(at / 3 % @width, at / 3 / @width) { byte == color.channel(at % 3) }
+  }
+}
+
 // It starts black.
 internal fn Canvas.new(width: Side, height: Side, zoom: Zoom) -> Canvas {
   Canvas { width, height, zoom, rgb: List.filled(3 * width * height, 0) }
@@ -32,7 +44,7 @@ internal fn Canvas.row(self, area: Rect, y: Int) -> edit [u8] {
 }
 
 internal fn Canvas.fill(edit self, area: Rect, color: Color) {
-  claim @keeps(old self, (x, y) => area.covers(x, y))
+  claim @is_filled(old self, color, (x, y) => area.covers(x, y))
 
   for y in area.top..area.bottom() {
     edit row = @row(area, y)

@@ -4,13 +4,13 @@ import ./border { dash_at, is_near_dry }
 import ./canvas { Canvas }
 import ./colors { Palette, Ramp, Scale }
 import ./emboss { Depth, relief_at }
-import ./frames
+import ./frames { is_on_any_rim }
 import ./hatch { Margin, clear, ink_at }
 import ./labels { Label, Role, Spot, are_apart, is_near, misses_marker, quotes }
 import ./legend
 import ./listing
 import ./paint { Brush, is_painted, paint, painted }
-import ./raster { BadImage, Picture, Point, Side, max_side, side }
+import ./raster { BadImage, Picture, Point, Rect, Side, Temperature, max_side, side }
 import ./schedule { Patch, Schedule, ScheduleRequest }
 import ./survey { Survey }
 
@@ -60,16 +60,8 @@ spec fn Style.suits(self, survey: Survey) -> Bool {
     and if @scale is some(scale) { scale.coldest < scale.warmest }
 }
 
-spec fn Report.patches(self) -> [Patch] {
-  if @schedule is some(schedule) { schedule.patches } else { [] }
-}
-
-// How many rows of text a schedule adds, if every patch's label is listed below the scale.
-spec fn schedule_height(survey: Survey, style: Style) -> Int {
-  request = style.schedule else return 0
-  dry = survey.reading_at(style.dry_spot) else return 0
-  schedule = Schedule.of(survey, dry, style.margin, request)
-  schedule.patches.size + rows_of(schedule, survey.photo).size
+fn Style.left_out(self) -> [Rect] {
+  if @schedule is some(request) { request.left_out } else { [] }
 }
 
 // Whether a label or a marker may be drawn on a pixel.
@@ -110,7 +102,9 @@ pub fn Report.draw(survey: Survey, style: Style) -> Report fails BadStyle | BadI
   // A style is refused exactly when it's bad.
   claim (fails BadStyle(_)) == not style.suits(survey)
   claim if fails BadImage(_) {
-    lines = 1 + style.spots.size + schedule_height(survey, style)
+    dry = Temperature(survey.reading(style.dry_spot.x, style.dry_spot.y))
+    schedule = schedule_for(survey, dry, style)
+    lines = 1 + style.spots.size + patches_of(schedule).size + rows_of(schedule, survey.photo).size
     survey.photo.height + (54 + 11 * lines) * survey.photo.zoom() > max_side
   }
 
@@ -134,10 +128,10 @@ pub fn Report.draw(survey: Survey, style: Style) -> Report fails BadStyle | BadI
 
   // Every spot and listed patch gets a label, which has the sensor's reading.
   claim if succeeds {
-    result.labels.size == 1 + style.spots.size + result.patches().size
+    result.labels.size == 1 + style.spots.size + patches_of(result.schedule).size
       and result.labels[0].spot == style.dry_spot
       and (every i, spot in style.spots { result.labels[i + 1].spot == spot })
-      and every i, patch in result.patches() {
+      and every i, patch in patches_of(result.schedule) {
         result.labels[1 + style.spots.size + i].spot == patch.spot
       }
   }
@@ -183,20 +177,39 @@ pub fn Report.draw(survey: Survey, style: Style) -> Report fails BadStyle | BadI
     }
   }
 
-  // In view, a pixel that's clear of the labels and markers has its hatching's ink. If it has none,
-  // it has its temperature's color on the report's scale, with any outline pressed in.
+  // In view, a pixel that's clear of the labels, markers and frames has its hatching's ink. If it
+  // has none, it has its temperature's color on the report's scale, with any outline pressed in.
   claim if succeeds {
     zoom = survey.photo.zoom()
     ramp = Ramp.new(style.palette, result.scale)
     every y in 0..survey.photo.height {
       every x in 0..survey.photo.width {
-        if survey.is_in_view(x, y) and not is_marked(result.labels, x, y, zoom) {
+        if survey.is_in_view(x, y)
+            and not is_marked(result.labels, x, y, zoom)
+            and not is_on_any_rim(style.left_out(), 2 * zoom, x, y) {
           ink = hatching_at(survey, style.dry_spot, style.margin, x, y)
           color = ramp.color_for(survey.estimate(x, y))
           relief = relief_at(survey.photo, x, y, style.outlines, (zoom + 1) / 2)
           every channel in 0..3 {
             result.picture.byte(x, y, channel)
               == if ink != clear { ink } else { max(min(color.channel(channel) + relief, 255), 0) }
+          }
+        }
+      }
+    }
+  }
+
+  // A rectangle that's left out has a frame in its outermost two dots, black outside white.
+  claim if succeeds {
+    zoom = survey.photo.zoom()
+    every y in 0..survey.photo.height {
+      every x in 0..survey.photo.width {
+        if survey.is_in_view(x, y)
+            and not is_marked(result.labels, x, y, zoom)
+            and is_on_any_rim(style.left_out(), 2 * zoom, x, y) {
+          every channel in 0..3 {
+            result.picture.byte(x, y, channel)
+              == if is_on_any_rim(style.left_out(), zoom, x, y) { 0 } else { 255 }
           }
         }
       }
@@ -217,14 +230,14 @@ pub fn Report.draw(survey: Survey, style: Style) -> Report fails BadStyle | BadI
     }
   }
 
-  var spots = read_spots(survey, style)
+  chosen = read_spots(survey, style)
   extremes = survey.extremes()
   scale = style.scale else fit_scale(extremes, survey.extreme_readings())
   if scale.coldest >= scale.warmest { fail BadStyle.empty_scale }
 
-  dry = spots[0].reading
-  schedule = style.schedule.map(request => Schedule.of(survey, dry, style.margin, request))
-  if schedule is some(found) { spots.append(spots_of(found.patches)) }
+  dry = chosen[0].reading
+  schedule = schedule_for(survey, dry, style)
+  spots = with_patches(chosen, patches_of(schedule))
 
   photo = survey.photo
   zoom = photo.zoom()
@@ -237,17 +250,12 @@ pub fn Report.draw(survey: Survey, style: Style) -> Report fails BadStyle | BadI
     labels_bottom = max(labels_bottom, label.area.bottom())
   }
 
-  rows = if schedule is some(found) { rows_of(found, photo) } else { [] }
-  height = labels_bottom + rows.size * listing.row_height * zoom
-
   ramp = Ramp.new(style.palette, scale)
   brush = Brush { ramp, outlines: style.outlines, dry, margin: style.margin, zoom }
-
-  width = width_for(photo)
-  var canvas = Canvas.new(width, side(height), zoom)
-  paint(survey, brush, edit canvas.rgb[..3 * width * photo.height], 3 * width)
-
-  if style.schedule is some(request) { frames.draw(edit canvas, request.left_out, survey.view()) }
+  rows = rows_of(schedule, photo)
+  height = labels_bottom + rows.size * listing.row_height * zoom
+  var canvas = Canvas.new(width_for(photo), side(height), zoom)
+  draw_photograph(edit canvas, survey, brush, style.left_out())
 
   spec bare = canvas
   legend.draw(edit canvas, photo.height, brush, extremes)
@@ -264,21 +272,61 @@ pub fn Report.draw(survey: Survey, style: Style) -> Report fails BadStyle | BadI
     every x in 0..photo.width {
       every channel in 0..3 {
         (survey.is_in_view(x, y) and is_marked(placed, x, y, zoom))
-          or (canvas.rgb.get(3 * (y * width + x) + channel) else 0)
-            == painted(survey, brush, x, y, channel)
+          or (canvas.rgb.get(3 * (y * canvas.width + x) + channel) else 0)
+            == framed(survey, brush, style.left_out(), x, y, channel)
       }
     }
   } by {
-    byte_is_at(width, photo.height, x, y, channel)
+    byte_is_at(canvas.width, photo.height, x, y, channel)
   }
 
-  Report { picture: Picture.new(width, height, take canvas.rgb), scale, labels: placed, schedule }
+  picture = Picture.new(canvas.width, height, take canvas.rgb)
+  Report { picture, scale, labels: placed, schedule }
+}
+
+// What one channel of a pixel of the photograph is, below any marker or label.
+spec fn framed(
+  survey: Survey,
+  brush: Brush,
+  left_out: [Rect],
+  x: Int,
+  y: Int,
+  channel: Int,
+) -> Int {
+  if survey.is_in_view(x, y) and is_on_any_rim(left_out, 2 * brush.zoom, x, y) {
+    if is_on_any_rim(left_out, brush.zoom, x, y) { 0 } else { 255 }
+  } else {
+    painted(survey, brush, x, y, channel)
+  }
+}
+
+fn draw_photograph(edit canvas: Canvas, survey: Survey, brush: Brush, left_out: [Rect]) {
+  proved require canvas.zoom == brush.zoom, canvas.width >= survey.photo.width
+  claim canvas.width == old canvas.width
+    and canvas.height == old canvas.height
+    and canvas.zoom == brush.zoom
+    and canvas.rgb.size == old canvas.rgb.size
+  claim every y in 0..survey.photo.height {
+    every x in 0..survey.photo.width {
+      every channel in 0..3 {
+        (canvas.rgb.get(3 * (y * canvas.width + x) + channel) else 0)
+          == framed(survey, brush, left_out, x, y, channel)
+      }
+    }
+  } by {
+    byte_is_at(canvas.width, survey.photo.height, x, y, channel)
+  }
+
+  stride = 3 * canvas.width
+  paint(survey, brush, edit canvas.rgb[..stride * survey.photo.height], stride)
+  frames.draw(edit canvas, left_out, survey.view())
 }
 
 fn width_for(photo: Picture) -> Side { max(photo.width, legend.min_width * photo.zoom()) }
 
-fn rows_of(schedule: Schedule, photo: Picture) -> List<Text> {
-  listing.wrap(schedule.lines(), width_for(photo), photo.zoom())
+fn rows_of(schedule: Schedule?, photo: Picture) -> List<Text> {
+  found = schedule else return []
+  listing.wrap(found.lines(), width_for(photo), photo.zoom())
 }
 
 // A small patch is drawn milder than it read, and its label has to be on the scale too.
@@ -288,6 +336,18 @@ fn fit_scale(drawn: Scale, readings: Scale) -> Scale {
 
 // The dry spot comes first.
 fn read_spots(survey: Survey, style: Style) -> List<Spot> fails BadStyle {
+  claim fails
+    == not (survey.is_in_view(style.dry_spot.x, style.dry_spot.y)
+      and every spot in style.spots { survey.is_in_view(spot.x, spot.y) })
+  claim if succeeds {
+    result.size == 1 + style.spots.size and every i, spot in result {
+      spot.point == (if i == 0 { style.dry_spot } else { style.spots[i - 1] })
+        and spot.role == (if i == 0 { :dry } else { :chosen })
+        and survey.is_in_view(spot.point.x, spot.point.y)
+        and spot.reading == survey.reading(spot.point.x, spot.point.y)
+    }
+  }
+
   var spots = [read_spot(survey, style.dry_spot, :dry)].list()
   for point in style.spots { spots.push(read_spot(survey, point, :chosen)) }
   spots
@@ -297,10 +357,34 @@ fn read_spot(survey: Survey, point: Point, role: Role) -> Spot fails BadStyle {
   Spot { point, reading: survey.reading_at(point) else fail :out_of_view(point), role }
 }
 
-fn spots_of(patches: [Patch]) -> List<Spot> {
-  List.filled_by(patches.size, i => {
-    Spot { point: patches[i].spot, reading: patches[i].reading, role: :patch(i + 1) }
-  })
+fn schedule_for(survey: Survey, dry: Temperature, style: Style) -> Schedule? {
+  Schedule.of(survey, dry, style.margin, try style.schedule)
+}
+
+fn patches_of(schedule: Schedule?) -> [Patch] {
+  if schedule is some(found) { found.patches } else { [] }
+}
+
+fn with_patches(chosen: [Spot], patches: [Patch]) -> List<Spot> {
+  claim result.size == chosen.size + patches.size
+  claim every i, spot in result {
+    if i < chosen.size {
+      spot == chosen[i]
+    } else {
+      patch = patches[i - chosen.size]
+      spot.point == patch.spot
+        and spot.reading == patch.reading
+        and spot.role is :patch(number)
+        and number == i - chosen.size + 1
+    }
+  }
+
+  var spots = copy chosen
+  for i, patch in patches {
+    spots.push(Spot { point: patch.spot, reading: patch.reading, role: :patch(i + 1) })
+  }
+
+  spots
 }
 
 // Ties the index of a pixel's byte to the ways that the canvas and `paint` take an index apart.

@@ -38,6 +38,11 @@ pub data Patch {
   is_cut_off: Bool,
 }
 
+// Whether its reading is the sensor's at its spot.
+internal spec fn Patch.quotes(self, survey: Survey) -> Bool {
+  survey.is_in_view(@spot.x, @spot.y) and @reading == survey.reading(@spot.x, @spot.y)
+}
+
 // Some damp pixels, and their area on the wall, which is rounded up just once.
 pub data Amount { pixels: Size, area: SquareMeters }
 
@@ -62,6 +67,8 @@ internal fn Schedule.of(
   margin: Margin,
   request: ScheduleRequest,
 ) -> Schedule {
+  claim every patch in result.patches { patch.quotes(survey) }
+
   ruler = survey.ruler
   var mask = Mask.new(survey, dry, margin, request.left_out)
   left_out = mask.left_out_pixels()
@@ -114,6 +121,8 @@ fn area_text(area: SquareMeters, is_cut_off: Bool = false) -> Text {
 fn amount(ruler: Ruler, pixels: Size) -> Amount { Amount { pixels, area: ruler.area_of(pixels) } }
 
 fn measure(survey: Survey, region: Region) -> Patch {
+  claim result.quotes(survey)
+
   bounds = bounds_of(region.runs)
   coldest = coldest_of(survey, region.runs)
   Patch {
@@ -146,6 +155,9 @@ data Candidate { reading: Temperature, estimate: Temperature, y: Int, x: Int }
 Candidate is Ordered
 
 fn coldest_of(survey: Survey, runs: [Run]) -> Candidate {
+  claim survey.is_in_view(result.x, result.y)
+    and result.reading == survey.reading(result.x, result.y)
+
   var coldest = candidate_at(survey, runs[0].left, runs[0].y)
   for run in runs {
     for x in run.left..run.right {
