@@ -126,6 +126,18 @@ pub fn Report.draw(survey: Survey, style: Style) -> Report fails BadStyle | BadI
     }
   }
 
+  // A schedule comes from the survey, the dry spot and the margin, and no other part of the style.
+  claim if succeeds { (result.schedule is none) == (style.schedule is none) }
+  claim if succeeds and style.schedule is some(request) {
+    dry = Temperature(survey.reading(style.dry_spot.x, style.dry_spot.y))
+    result.schedule == Schedule.of(survey, dry, style.margin, request)
+  }
+
+  claim if succeeds and result.schedule is some(schedule) {
+    limit = survey.reading(style.dry_spot.x, style.dry_spot.y) - style.margin
+    schedule.counts_all(survey, limit, style.left_out())
+  }
+
   // Every spot and listed patch gets a label, which has the sensor's reading.
   claim if succeeds {
     result.labels.size == 1 + style.spots.size + patches_of(result.schedule).size

@@ -4,7 +4,7 @@ import ./alignment { Millimeters }
 import ./font { celsius }
 import ./hatch { Margin }
 import ./raster { Point, Rect, Temperature }
-import ./regions { Mask, Region, Run }
+import ./regions { Mask, Region, Run, count_first }
 import ./ruler { Ruler, SquareMeters }
 import ./survey { Survey }
 
@@ -61,6 +61,13 @@ pub data Schedule {
   left_out: Amount,
 }
 
+// Whether it counts as many pixels as are damp, and has the right number of them as left out.
+internal spec fn Schedule.counts_all(self, survey: Survey, limit: Int, left_out: [Rect]) -> Bool {
+  @patches.sum(patch => patch.pixels) + @unlisted.pixels == @total.pixels
+    and @total.pixels == count_first(survey, limit, left_out, :waiting)
+    and @left_out.pixels == count_first(survey, limit, left_out, :left_out)
+}
+
 internal fn Schedule.of(
   survey: Survey,
   dry: Temperature,
@@ -68,6 +75,7 @@ internal fn Schedule.of(
   request: ScheduleRequest,
 ) -> Schedule {
   claim every patch in result.patches { patch.quotes(survey) }
+  claim result.counts_all(survey, dry - margin, request.left_out)
 
   ruler = survey.ruler
   var mask = Mask.new(survey, dry, margin, request.left_out)
@@ -75,6 +83,10 @@ internal fn Schedule.of(
 
   var listed = List<Region>(), found = 0, unlisted = 0, is_cut_off = false
   while mask.take_next() is some(region) {
+    invariant mask.is_searched()
+    invariant listed.sum(other => other.pixels) + unlisted + mask.count(:waiting)
+      == count_first(survey, dry - margin, request.left_out, :waiting)
+
     found += 1
     is_cut_off = is_cut_off or region.is_cut_off
 
@@ -121,7 +133,7 @@ fn area_text(area: SquareMeters, is_cut_off: Bool = false) -> Text {
 fn amount(ruler: Ruler, pixels: Size) -> Amount { Amount { pixels, area: ruler.area_of(pixels) } }
 
 fn measure(survey: Survey, region: Region) -> Patch {
-  claim result.quotes(survey)
+  claim result.quotes(survey) and result.pixels == region.pixels
 
   bounds = bounds_of(region.runs)
   coldest = coldest_of(survey, region.runs)
