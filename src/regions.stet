@@ -70,6 +70,15 @@ internal spec fn Mask.has_given(self, before: Mask, runs: [Run]) -> Bool {
     }
 }
 
+// Whether no pixel that's waiting touches a run, by a side or a corner.
+internal spec fn Mask.is_apart_from(self, runs: [Run]) -> Bool {
+  every run in runs {
+    every y in run.y - 1..run.y + 2 {
+      every x in run.left - 1..run.right + 1 { @cell(x, y) != :waiting }
+    }
+  }
+}
+
 internal fn Mask.new(survey: Survey, dry: Temperature, margin: Margin, left_out: [Rect]) -> Mask {
   claim every x: Int {
     every y: Int {
@@ -133,6 +142,7 @@ internal fn Mask.take_next(edit self) -> Region? {
       and region.pixels == region.runs.sum(run => run.right - run.left)
   }
 
+  claim if result is some(region) { @is_apart_from(region.runs) }
   claim if result is none { @count(:waiting) == 0 and (old self).count(:waiting) == 0 }
 
   while @next_row < @rows.size {
@@ -153,18 +163,32 @@ fn Mask.take_region(edit self, first_x: Int, first_y: Int) -> Region {
   proved require @cell(first_x, first_y) == :waiting
   claim @has_given(old self, result.runs)
     and result.pixels == result.runs.sum(run => run.right - run.left)
+  claim @is_apart_from(result.runs)
   claim if (old self).is_searched() { @is_searched() }
 
   var runs = [@take_run(first_x, first_y)].list(), is_cut_off = false, searched = 0
   while searched < runs.size {
     invariant @has_given(old self, runs)
+    invariant searched <= runs.size and @is_apart_from(runs[..searched])
 
     run = runs[searched]
     for y in run.y - 1..run.y + 2 {
       invariant @has_given(old self, runs)
+      invariant searched < runs.size and runs[searched] == run and @is_apart_from(runs[..searched])
+      invariant every above in run.y - 1..y {
+        every x in run.left - 1..run.right + 1 { @cell(x, above) != :waiting }
+      }
 
       for x in run.left - 1..run.right + 1 {
         invariant @has_given(old self, runs)
+        invariant searched < runs.size
+          and runs[searched] == run
+          and @is_apart_from(runs[..searched])
+        invariant every above in run.y - 1..y {
+          every other in run.left - 1..run.right + 1 { @cell(other, above) != :waiting }
+        }
+
+        invariant every other in run.left - 1..x { @cell(other, y) != :waiting }
 
         match @at(x, y) {
           :clear => {}

@@ -133,9 +133,12 @@ pub fn Report.draw(survey: Survey, style: Style) -> Report fails BadStyle | BadI
     result.schedule == Schedule.of(survey, dry, style.margin, request)
   }
 
+  // It counts each damp pixel once, and each listed patch has the coldest reading under it.
   claim if succeeds and result.schedule is some(schedule) {
     limit = survey.reading(style.dry_spot.x, style.dry_spot.y) - style.margin
-    schedule.counts_all(survey, limit, style.left_out())
+    schedule.counts_all(survey, limit, style.left_out()) and every patch in schedule.patches {
+      patch.quotes(survey) and patch.spans_its_damp(survey, limit, style.left_out())
+    }
   }
 
   // Every spot and listed patch gets a label, which has the sensor's reading.

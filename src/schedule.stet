@@ -1,10 +1,12 @@
 // Lists the damp patches of a survey, with their sizes on the wall.
 
+part schedule_proof
+
 import ./alignment { Millimeters }
 import ./font { celsius }
 import ./hatch { Margin }
 import ./raster { Point, Rect, Temperature }
-import ./regions { Mask, Region, Run, count_first }
+import ./regions { Mask, Region, Run, count_first, first_cell, has_pixel }
 import ./ruler { Ruler, SquareMeters }
 import ./survey { Survey }
 
@@ -43,6 +45,36 @@ internal spec fn Patch.quotes(self, survey: Survey) -> Bool {
   survey.is_in_view(@spot.x, @spot.y) and @reading == survey.reading(@spot.x, @spot.y)
 }
 
+spec fn is_counted(survey: Survey, limit: Int, left_out: [Rect], x: Int, y: Int) -> Bool {
+  first_cell(survey, limit, left_out, x, y) == :waiting
+}
+
+spec fn touch(x: Int, y: Int, other_x: Int, other_y: Int) -> Bool {
+  -1 <= x - other_x <= 1 and -1 <= y - other_y <= 1
+}
+
+// Whether each of its pixels is damp and not left out, and touches the one before.
+internal spec fn is_trail(survey: Survey, limit: Int, left_out: [Rect], trail: [Point]) -> Bool {
+  (every point in trail { is_counted(survey, limit, left_out, point.x, point.y) })
+    and every i in 1..trail.size {
+      touch(trail[i - 1].x, trail[i - 1].y, trail[i].x, trail[i].y)
+    }
+}
+
+// Whether its spot is damp and not left out, and all the damp that's joined to that spot is in its
+// bounds and read no colder.
+internal spec fn Patch.spans_its_damp(self, survey: Survey, limit: Int, left_out: [Rect]) -> Bool {
+  opaque
+
+  is_counted(survey, limit, left_out, @spot.x, @spot.y) and every trail: List<Point> {
+    if trail.first() == @spot and is_trail(survey, limit, left_out, trail) {
+      every point in trail {
+        @bounds.covers(point.x, point.y) and survey.reading(point.x, point.y) >= @reading
+      }
+    }
+  }
+}
+
 // Some damp pixels, and their area on the wall, which is rounded up just once.
 pub data Amount { pixels: Size, area: SquareMeters }
 
@@ -75,6 +107,10 @@ internal fn Schedule.of(
   request: ScheduleRequest,
 ) -> Schedule {
   claim every patch in result.patches { patch.quotes(survey) }
+  claim every patch in result.patches {
+    patch.spans_its_damp(survey, dry - margin, request.left_out)
+  }
+
   claim result.counts_all(survey, dry - margin, request.left_out)
 
   ruler = survey.ruler
@@ -82,11 +118,21 @@ internal fn Schedule.of(
   left_out = mask.left_out_pixels()
 
   var listed = List<Region>(), found = 0, unlisted = 0, is_cut_off = false
+  spec var before = mask
   while mask.take_next() is some(region) {
     invariant mask.is_searched()
     invariant listed.sum(other => other.pixels) + unlisted + mask.count(:waiting)
       == count_first(survey, dry - margin, request.left_out, :waiting)
 
+    invariant identical(before, mask)
+      and waits_in_whole_patches(survey, dry - margin, request.left_out, mask)
+    invariant every other in listed {
+      is_whole(survey, dry - margin, request.left_out, other.runs)
+        and every run in other.runs { run.left < run.right }
+    }
+
+    proof takes_a_whole_patch(survey, dry - margin, request.left_out, before, mask, region.runs)
+    spec before = mask
     found += 1
     is_cut_off = is_cut_off or region.is_cut_off
 
@@ -99,8 +145,15 @@ internal fn Schedule.of(
     }
   }
 
+  patches = listed.map(region => measure(survey, region))
+  prove every i, patch in patches {
+    patch.spans_its_damp(survey, dry - margin, request.left_out)
+  } by {
+    whole_patch_is_spanned(survey, dry - margin, request.left_out, listed[i].runs, patch)
+  }
+
   Schedule {
-    patches: listed.map(region => measure(survey, region)),
+    patches,
     unlisted_count: found - listed.size,
     unlisted: amount(ruler, unlisted),
     total: amount(ruler, listed.sum(region => region.pixels) + unlisted),
@@ -134,6 +187,9 @@ fn amount(ruler: Ruler, pixels: Size) -> Amount { Amount { pixels, area: ruler.a
 
 fn measure(survey: Survey, region: Region) -> Patch {
   claim result.quotes(survey) and result.pixels == region.pixels
+  claim if every run in region.runs { run.left < run.right } {
+    result.describes(survey, region.runs)
+  }
 
   bounds = bounds_of(region.runs)
   coldest = coldest_of(survey, region.runs)
@@ -150,6 +206,10 @@ fn measure(survey: Survey, region: Region) -> Patch {
 }
 
 fn bounds_of(runs: [Run]) -> Rect {
+  claim every run in runs {
+    every x in run.left..run.right { result.covers(x, run.y) }
+  }
+
   var left = runs[0].left, right = runs[0].right, top = runs[0].y, bottom = runs[0].y + 1
   for run in runs {
     left = min(left, run.left)
@@ -169,6 +229,10 @@ Candidate is Ordered
 fn coldest_of(survey: Survey, runs: [Run]) -> Candidate {
   claim survey.is_in_view(result.x, result.y)
     and result.reading == survey.reading(result.x, result.y)
+  claim if runs[0].left < runs[0].right { has_pixel(runs, result.x, result.y) }
+  claim every run in runs {
+    every x in run.left..run.right { survey.reading(x, run.y) >= result.reading }
+  }
 
   var coldest = candidate_at(survey, runs[0].left, runs[0].y)
   for run in runs {
