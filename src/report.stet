@@ -141,6 +141,8 @@ pub fn Report.draw(survey: Survey, style: Style) -> Report fails BadStyle | BadI
     }
   }
 
+  claim if succeeds and result.schedule is some(schedule) { schedule.is_measured_by(survey.ruler) }
+
   // Every spot and listed patch gets a label, which has the sensor's reading.
   claim if succeeds {
     result.labels.size == 1 + style.spots.size + patches_of(result.schedule).size

@@ -100,6 +100,14 @@ internal spec fn Schedule.counts_all(self, survey: Survey, limit: Int, left_out:
     and @left_out.pixels == count_first(survey, limit, left_out, :left_out)
 }
 
+// Whether each area is that of its own pixels, so that a sum is rounded only once.
+internal spec fn Schedule.is_measured_by(self, ruler: Ruler) -> Bool {
+  (every patch in @patches { ruler.gives(patch.pixels, patch.area) })
+    and ruler.gives(@unlisted.pixels, @unlisted.area)
+    and ruler.gives(@total.pixels, @total.area)
+    and ruler.gives(@left_out.pixels, @left_out.area)
+}
+
 internal fn Schedule.of(
   survey: Survey,
   dry: Temperature,
@@ -112,6 +120,7 @@ internal fn Schedule.of(
   }
 
   claim result.counts_all(survey, dry - margin, request.left_out)
+  claim result.is_measured_by(survey.ruler)
 
   ruler = survey.ruler
   var mask = Mask.new(survey, dry, margin, request.left_out)
@@ -187,6 +196,7 @@ fn amount(ruler: Ruler, pixels: Size) -> Amount { Amount { pixels, area: ruler.a
 
 fn measure(survey: Survey, region: Region) -> Patch {
   claim result.quotes(survey) and result.pixels == region.pixels
+  claim survey.ruler.gives(result.pixels, result.area)
   claim if every run in region.runs { run.left < run.right } {
     result.describes(survey, region.runs)
   }

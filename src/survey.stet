@@ -59,6 +59,11 @@ pub fn Survey.new(take photo: Picture, take grid: Grid, rig: Rig, distance: Dist
     identical(result.photo, old photo) and identical(result.grid, old grid)
   }
 
+  claim if succeeds {
+    result.ruler
+      == Ruler { columns: old photo.width, rows: old photo.height, lens: rig.photo, distance }
+  }
+
   claim if fails {
     (every x in 0..across.pixels { not across.is_in_view(x) })
       or every y in 0..down.pixels { not down.is_in_view(y) }
