@@ -17,6 +17,27 @@ test "the README's example" {
   expect drawn.scale == Scale { coldest: 1600, warmest: 2100 }
 }
 
+test "the README's schedule" {
+  photo = Picture.new(640, 480, List.filled(640 * 480 * 3, 200))
+  grid = Grid.new(80, 60, List.filled_by(80 * 60, i => if i % 80 < 20 { 1600 } else { 2000 }))
+  lens = Lens { width: 1280, height: 960 }
+  survey = Survey.new(photo, grid, Rig { photo: lens, thermal: lens }, 2500)
+  window = Rect { left: 0, top: 100, width: 250, height: 100 }
+  drawn = Report.draw(survey, Style {
+    dry_spot: Point { x: 600, y: 400 },
+    margin: 200,
+    schedule: ScheduleRequest { smallest_area: 100, left_out: [window] },
+  })
+
+  found = drawn.schedule else panic("one was asked for")
+  expect found.lines() == [
+    "P1 ≥1.120m² 800×1400mm 16.00°C",
+    "P2 ≥0.400m² 800×500mm 16.00°C",
+    "TOTAL ≥1.520m²",
+    "LEFT OUT 0.400m²",
+  ]
+}
+
 test "a length from outside can be checked" {
   expect Distance.of(Millimeters(1800)) is not none and Distance.of(Millimeters(0)) is none
   expect Extent.of(Millimeters(-1)) is none and Offset.of(Millimeters(-1)) is not none

@@ -2,7 +2,7 @@
 // pixel, whatever shape the damp has.
 
 import damp {
-  Grid, Lens, Picture, Point, Rect, Report, Rig, Schedule, ScheduleRequest, Style, Survey,
+  BadImage, Grid, Lens, Picture, Point, Rect, Report, Rig, Schedule, ScheduleRequest, Style, Survey,
 }
 
 const width = 4000
@@ -35,6 +35,24 @@ fn main() {
   })
 
   check("200 rectangles", flooded, 1, nested)
+  check_too_tall()
+}
+
+// This photograph leaves just enough room for the scale and the dry spot's label.
+fn check_too_tall() {
+  rows = (1 << 24) - 54 - 11
+  photo = Picture.new(1, rows, List.filled(3 * rows, 0))
+  rig = Rig { photo: lens, thermal: Lens { width: 1280, height: 1 } }
+  survey = Survey.new(photo, Grid.new(1, 1, [0]), rig, 1000)
+  style = Style {
+    dry_spot: Point { x: 0, y: rows / 2 },
+    margin,
+    schedule: ScheduleRequest { smallest_area: 0 },
+  }
+
+  _ = Report.draw(survey, style) catch BadImage(_) { return }
+
+  panic("a report that's too tall for its schedule was drawn")
 }
 
 // Each sample is `grain` pixels square. The cold ones are dark in the photograph, which keeps their
