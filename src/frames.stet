@@ -37,13 +37,7 @@ fn draw_rims(edit canvas: Canvas, rects: [Rect], depth: Size, color: Color, view
     view.covers(x, y) and is_on_any_rim(rects, depth, x, y)
   })
 
-  for done, rect in rects {
-    invariant canvas.is_filled(old canvas, color, (x, y) => {
-      view.covers(x, y) and is_on_any_rim(rects[..done], depth, x, y)
-    })
-
-    draw_rim(edit canvas, rect, depth, color, view)
-  }
+  for rect in rects { draw_rim(edit canvas, rect, depth, color, view) }
 }
 
 fn draw_rim(edit canvas: Canvas, rect: Rect, depth: Size, color: Color, view: Rect) {

@@ -168,13 +168,8 @@ fn Mask.take_region(edit self, first_x: Int, first_y: Int) -> Region {
 
   var runs = [@take_run(first_x, first_y)].list(), is_cut_off = false, searched = 0
   while searched < runs.size {
-    invariant @has_given(old self, runs)
-    invariant searched <= runs.size and @is_apart_from(runs[..searched])
-
     run = runs[searched]
     for y in run.y - 1..run.y + 2 {
-      invariant @has_given(old self, runs)
-      invariant searched < runs.size and runs[searched] == run and @is_apart_from(runs[..searched])
       invariant every above in run.y - 1..y {
         every x in run.left - 1..run.right + 1 { @cell(x, above) != :waiting }
       }
@@ -184,9 +179,6 @@ fn Mask.take_region(edit self, first_x: Int, first_y: Int) -> Region {
         invariant searched < runs.size
           and runs[searched] == run
           and @is_apart_from(runs[..searched])
-        invariant every above in run.y - 1..y {
-          every other in run.left - 1..run.right + 1 { @cell(other, above) != :waiting }
-        }
 
         invariant every other in run.left - 1..x { @cell(other, y) != :waiting }
 

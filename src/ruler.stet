@@ -80,7 +80,4 @@ proof fn rounds_up_once(exact: Int, all: Int, parts: Int, thousandths: Int) {
   require thousandths == (parts + unit - 1) / unit
 
   claim (thousandths - 1) * unit * all < exact <= thousandths * unit * all
-
-  prove (parts - 1) * all < exact <= parts * all
-  prove (thousandths - 1) * unit <= parts - 1 and parts <= thousandths * unit
 }
