@@ -3,15 +3,16 @@
 A Stet package that lays a coarse thermal image over an ordinary photograph, so that a leak assessor
 can see which part of which wall is cold. It corrects for the offset between the two lenses, enlarges
 the temperatures along the photograph's edges, embosses its outlines into the colors, hatches what's
-colder than a dry spot, with a dashed border around it, and adds spot labels and a scale.
+colder than a dry spot, with a dashed border around it, and adds spot labels and a scale. It can also
+list the damp patches, with their sizes on the wall.
 
 ## Try it
 From this folder:
 
     stet build demo/main.stet -o tmp/demo && tmp/demo
 
-That surveys a made-up room, and saves photo.png and report.png. [demo/main.stet](demo/main.stet) is
-a program to start from.
+That surveys a made-up room, prints a schedule of its damp patches, and saves photo.png and
+report.png. [demo/main.stet](demo/main.stet) is a program to start from.
 
 ## Use it
 Add the package with `stet add PATH/TO/THIS/FOLDER survey/damp`, and then:
@@ -57,6 +58,7 @@ photograph that has either.
 | `palette` | `:iron` | Or `:rainbow`, `:ocean` or `:gray` |
 | `scale` | Fitted | The temperatures at the palette's two ends. A fitted scale holds every enlarged temperature and reading in view |
 | `outlines` | 100 | How deep the embossing is, from 0 to 400 percent |
+| `schedule` | None | Asks for a schedule of the damp patches |
 
 The margin is required, since the right one depends on your camera. To choose it, take a thermal image
 of a wall that you know is dry, and subtract its coldest reading from its warmest. Use at least that
@@ -68,6 +70,52 @@ colder at all, including noise.
 A call fails if an image's size doesn't match its data, an angle is impossible, the two views don't
 overlap, a spot is beyond the thermal view or a scale is empty. Lengths have ranged types, so pass
 one from outside through `Distance.of`, `Extent.of` or `Offset.of`.
+
+## A schedule of damp patches
+A patch is all the damp pixels, not left out, that join by sides or corners. To have the patches
+counted and measured, give the smallest area that's worth listing, in square centimeters, and any
+rectangles of the photograph to leave out. With `Rect` and `ScheduleRequest` imported too:
+
+```stet
+window = Rect { left: 0, top: 100, width: 250, height: 100 }
+report = Report.draw(survey, Style {
+  dry_spot: Point { x: 600, y: 400 },
+  margin: 200,
+  schedule: ScheduleRequest { smallest_area: 100, left_out: [window] },
+})
+
+if report.schedule is some(schedule) { Console.print(schedule.lines().join("\n")) }
+```
+
+Lines like these are also written at the bottom of the picture:
+
+    P1 ≥1.120m² 800×1400mm 16.00°C
+    P2 0.039m² 200×200mm 16.00°C
+    5 MORE 0.065m²
+    TOTAL ≥1.224m²
+    LEFT OUT 0.400m²
+
+- Patches that have at least the smallest area, before rounding, are listed largest first, 20 at most.
+  Each line gives the area, the width and height of the smallest rectangle that holds the patch, and
+  the coldest reading under it. That reading's spot gets a marker and a label, after the caller's.
+- ≥ means that a patch is cut off, so the damp may go on. It reaches the end of the thermal view, or
+  touches damp that's left out.
+- MORE sums the patches that aren't listed. TOTAL covers every patch, and has ≥ if any is cut off.
+- LEFT OUT is the damp in the rectangles. They may overlap, be empty or reach beyond the photograph.
+  Each gets a black and white frame where its edge is in view, and keeps its colors and hatching.
+- Areas are rounded up to a thousandth of a square meter, and lengths to a millimeter. A sum is rounded
+  only once, so the lines may add up to a little more than the total.
+
+A `Schedule` has all of these as values, with their pixel counts: `patches`, `unlisted_count`,
+`unlisted`, `total`, `is_cut_off` and `left_out`. A `Patch` also has its `bounds` and `spot`.
+
+**The sizes depend on three things that the package can't check.**
+- The distance. If it's 5% too long, so is every length, and every area is about 10% too large. The
+  photo lens's field of view counts in the same way.
+- A wall that's faced squarely. A wall at an angle, a floor, a ceiling or anything nearer or further
+  is measured as if it were flat on at that distance.
+- The margin. A patch is what's hatched, and damp fades toward its edge, so a smaller margin gives
+  larger patches and may join them. Keep to one margin and dry spot to compare two surveys.
 
 ## Limits
 - The cameras must be upright and face a flat wall squarely. Lens distortion and roll aren't
@@ -116,11 +164,16 @@ Measured by demo/bench.stet, on four cores with AVX-512. One core takes about th
 So does `Survey.new` on a scene that's covered in edges and small patches. Borders cost more as
 the dots grow, so if every row has some damp, the table's last drawing takes about 50 ms.
 
-| Grid | Photograph | `Survey.new` | `Report.draw` |
-|-|-|-:|-:|
-| 80 × 60 | 640 × 480 | 0.5 ms | 0.3 ms |
-| 160 × 120 | 4000 × 3000 | 9 ms | 9 ms |
-| 640 × 480 | 8000 × 6000 | 53 ms | 38 ms |
+| Grid | Photograph | `Survey.new` | `Report.draw` | With a schedule |
+|-|-|-:|-:|-:|
+| 80 × 60 | 640 × 480 | 0.5 ms | 0.3 ms | 0.5 ms |
+| 160 × 120 | 4000 × 3000 | 9 ms | 9 ms | 16 ms |
+| 640 × 480 | 8000 × 6000 | 53 ms | 38 ms | 70 ms |
+
+A schedule is worked out on one core, and costs more as there's more damp. On a photograph of 4000 by
+3000, test/full_size_schedule.stet draws a report in 50 to 80 ms, whether the damp fills the view, is
+one long winding patch or is 30,000 specks. Three million specks or a checkerboard of single pixels
+take up to a quarter of a second. Each rectangle that's left out adds time for its own area.
 
 ## What's proved
 These hold for every call that returns.
@@ -133,7 +186,7 @@ Of a survey:
   geometry gives for the rig and the distance. It's refused only if there are none. `reading_at` gives
   the reading of the cell at that place. Turning degrees into a `Lens` is only tested.
 
-Of the report that `Report.draw` returns, with its scale, markers and labels all drawn:
+Of the report that `Report.draw` returns, with its scale, markers, labels and any schedule all drawn:
 - Beyond the thermal view, every pixel of the photograph is as it was.
 - In view, a pixel is damp if its enlarged temperature is colder than the dry spot's reading by more
   than the margin. It takes the hatching's ink exactly when it's damp and lies on a stripe or a border,
@@ -142,17 +195,29 @@ Of the report that `Report.draw` returns, with its scale, markers and labels all
   black or pure white. That a border has both, whichever way it runs, is only tested.
 - Every other pixel in view has the color that the chosen palette gives its temperature on the report's
   scale, plus its own outline at the chosen depth. That changes a channel by at most 96, and by nothing
-  at a depth of 0. This point and the one above leave out each label's box, and the square of 11 by 11
-  dots that holds each spot's marker. A dot is a pixel, or several on a large photograph. How many, and
-  a palette's colors, are only tested.
-- Every spot gets a label, whose `reading` is the sensor's for the cell under that spot, and whose
-  `text` gives that reading to the hundredth. No label's box overlaps another, or a marker. Drawing the
-  text in its box is only tested.
+  at a depth of 0. This point and the one above leave out the frames, each label's box, and the square
+  of 11 by 11 dots that holds each spot's marker. A dot is a pixel, or several on a large photograph.
+  How many, and a palette's colors, are only tested.
+- A frame is just the outermost two dots of a rectangle that's left out, where they're in view. Away
+  from labels and markers, it's black outside white, and black wins where frames cross.
+- Every spot and listed patch gets a label, whose `reading` is the sensor's for the cell under that
+  spot, and whose `text` gives that reading to the hundredth. No label's box overlaps another, or a
+  marker. Drawing the text in its box is only tested.
 - The report's `scale` is the chosen one, or else holds every enlarged temperature, the reading under
   every pixel in view, and so every label's reading. That it's the narrowest such scale, and drawing
   it, are only tested.
 - A style is refused exactly when a spot is out of view or its scale is empty. The only other refusal
-  is of a report that would be over 2^24 pixels tall with all its labels listed below it.
+  is of a report that would be over 2^24 pixels tall with all its labels listed below it, and then any
+  schedule's lines.
+
+Of a schedule:
+- The pixel counts of the listed and the unlisted patches add up to the total, which is the number of
+  damp pixels that aren't left out. The left-out count is the number of all the other damp pixels.
+- A listed patch's spot is damp and not left out, and its `reading` is the sensor's there. All the damp
+  that's joined to that spot by sides or corners, and not left out, is within the patch's `bounds`, and
+  none of it read colder.
+- Each `area` is exactly that of its pixel count, by the photo lens and the distance, rounded up once.
+- No palette, scale, outline or label changes a figure.
 
 ## What's only tested
 - The enlargement, and a report's pixels with its markers, agree with plain versions on generated
@@ -163,6 +228,10 @@ Of the report that `Report.draw` returns, with its scale, markers and labels all
 - How well edges hold. test/edges.stet measures every figure of that section.
 - A margin that covers a dry wall's spread leaves it clear, and a program with no margin doesn't build.
 - The colors match the scale's bar, and each number is below its own color.
+- The rest of a schedule: that each listed patch is just one patch and has its own pixel count, which
+  are listed and in what order, how many aren't, that bounds are the smallest, the lengths, the choice
+  among equally cold spots, and what's cut off. These agree with a plain version on generated scenes.
+- A schedule's lines have the right words, fit the picture and can be read back from its pixels.
 - The labels and the scale's numbers can be read back from the pixels, on photographs of up to 1440 by
   1080.
 - The range, the stripes, the borders and the uncolored surround hold on a 12-megapixel photograph, on
