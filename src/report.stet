@@ -64,6 +64,18 @@ fn Style.left_out(self) -> [Rect] {
   if @schedule is some(request) { request.left_out } else { [] }
 }
 
+// Claims use this and the next in place of `Style.left_out` and `patches_of`, so that a slip in the
+// code can't change them too.
+spec fn Style.rectangles(self) -> [Rect] {
+  request = @schedule else return []
+  request.left_out
+}
+
+spec fn Report.patches(self) -> [Patch] {
+  schedule = @schedule else return []
+  schedule.patches
+}
+
 // Whether a label or a marker may be drawn on a pixel.
 spec fn is_marked(labels: [Label], x: Int, y: Int, zoom: Int) -> Bool {
   any label in labels { label.area.covers(x, y) or is_near(label.spot, x, y, zoom) }
@@ -136,8 +148,8 @@ pub fn Report.draw(survey: Survey, style: Style) -> Report fails BadStyle | BadI
   // It counts each damp pixel once, and each listed patch has the coldest reading under it.
   claim if succeeds and result.schedule is some(schedule) {
     limit = survey.reading(style.dry_spot.x, style.dry_spot.y) - style.margin
-    schedule.counts_all(survey, limit, style.left_out()) and every patch in schedule.patches {
-      patch.quotes(survey) and patch.spans_its_damp(survey, limit, style.left_out())
+    schedule.counts_all(survey, limit, style.rectangles()) and every patch in schedule.patches {
+      patch.quotes(survey) and patch.spans_its_damp(survey, limit, style.rectangles())
     }
   }
 
@@ -145,10 +157,10 @@ pub fn Report.draw(survey: Survey, style: Style) -> Report fails BadStyle | BadI
 
   // Every spot and listed patch gets a label, which has the sensor's reading.
   claim if succeeds {
-    result.labels.size == 1 + style.spots.size + patches_of(result.schedule).size
+    result.labels.size == 1 + style.spots.size + result.patches().size
       and result.labels[0].spot == style.dry_spot
       and (every i, spot in style.spots { result.labels[i + 1].spot == spot })
-      and every i, patch in patches_of(result.schedule) {
+      and every i, patch in result.patches() {
         result.labels[1 + style.spots.size + i].spot == patch.spot
       }
   }
@@ -203,7 +215,7 @@ pub fn Report.draw(survey: Survey, style: Style) -> Report fails BadStyle | BadI
       every x in 0..survey.photo.width {
         if survey.is_in_view(x, y)
             and not is_marked(result.labels, x, y, zoom)
-            and not is_on_any_rim(style.left_out(), 2 * zoom, x, y) {
+            and not is_on_any_rim(style.rectangles(), 2 * zoom, x, y) {
           ink = hatching_at(survey, style.dry_spot, style.margin, x, y)
           color = ramp.color_for(survey.estimate(x, y))
           relief = relief_at(survey.photo, x, y, style.outlines, (zoom + 1) / 2)
@@ -223,10 +235,10 @@ pub fn Report.draw(survey: Survey, style: Style) -> Report fails BadStyle | BadI
       every x in 0..survey.photo.width {
         if survey.is_in_view(x, y)
             and not is_marked(result.labels, x, y, zoom)
-            and is_on_any_rim(style.left_out(), 2 * zoom, x, y) {
+            and is_on_any_rim(style.rectangles(), 2 * zoom, x, y) {
           every channel in 0..3 {
             result.picture.byte(x, y, channel)
-              == if is_on_any_rim(style.left_out(), zoom, x, y) { 0 } else { 255 }
+              == if is_on_any_rim(style.rectangles(), zoom, x, y) { 0 } else { 255 }
           }
         }
       }
