@@ -79,8 +79,8 @@ rectangles of the photograph to leave out. With `Rect` and `ScheduleRequest` imp
 ```stet
 window = Rect { left: 0, top: 100, width: 250, height: 100 }
 report = Report.draw(survey, Style {
-  dry_spot: Point { x: 600, y: 400 },
-  margin: 200,
+  dry_spot: Point { x: 420, y: 240 },
+  margin: 150,
   schedule: ScheduleRequest { smallest_area: 100, left_out: [window] },
 })
 

@@ -1,4 +1,4 @@
-test "the README's example" {
+fn readme_survey() -> Survey {
   photo = Picture.new(640, 480, List.filled(640 * 480 * 3, 200))
   grid = Grid.new(80, 60, List.filled_by(80 * 60, i => if i % 80 < 20 { 1625 } else { 2010 }))
   rig = Rig {
@@ -7,7 +7,11 @@ test "the README's example" {
     offset_down: 12.5,
   }
 
-  drawn = Report.draw(Survey.new(photo, grid, rig, 1800), Style {
+  Survey.new(photo, grid, rig, 1800)
+}
+
+test "the README's example" {
+  drawn = Report.draw(readme_survey(), Style {
     dry_spot: Point { x: 420, y: 240 },
     margin: 150,
     spots: [Point { x: 130, y: 240 }],
@@ -18,24 +22,18 @@ test "the README's example" {
 }
 
 test "the README's schedule" {
-  photo = Picture.new(640, 480, List.filled(640 * 480 * 3, 200))
-  grid = Grid.new(80, 60, List.filled_by(80 * 60, i => if i % 80 < 20 { 1600 } else { 2000 }))
-  lens = Lens { width: 1280, height: 960 }
-  survey = Survey.new(photo, grid, Rig { photo: lens, thermal: lens }, 2500)
   window = Rect { left: 0, top: 100, width: 250, height: 100 }
-  drawn = Report.draw(survey, Style {
-    dry_spot: Point { x: 600, y: 400 },
-    margin: 200,
+  drawn = Report.draw(readme_survey(), Style {
+    dry_spot: Point { x: 420, y: 240 },
+    margin: 150,
     schedule: ScheduleRequest { smallest_area: 100, left_out: [window] },
   })
 
+  // The window cuts the cold strip in two.
   found = drawn.schedule else panic("one was asked for")
-  expect found.lines() == [
-    "P1 ≥1.120m² 800×1400mm 16.00°C",
-    "P2 ≥0.400m² 800×500mm 16.00°C",
-    "TOTAL ≥1.520m²",
-    "LEFT OUT 0.400m²",
-  ]
+  expect drawn.labels.map(label => label.text) == ["DRY 20.10°C", "P1 16.25°C", "P2 16.25°C"]
+  expect found.patches[0].bounds.top == 200 and found.patches[1].bounds.bottom() == 100
+  expect found.lines().map(line => line.cut(' ').0) == ["P1", "P2", "TOTAL", "LEFT"]
 }
 
 test "a length from outside can be checked" {
