@@ -1,8 +1,13 @@
 # Notes
 
 ## Open questions about the spec
-- Should a schedule's MORE line have a ≥ when an unlisted patch is cut off? The ticket gives one only
-  to a patch's own area and to the total, so MORE has none. The total has it in that case.
+- Should a label in a rectangle that the scale ignores be allowed off the scale? The ticket fits the
+  scale to the pixels outside those rectangles, and doesn't name rule 9. So rule 9 is kept, and
+  labeling an ignored radiator stretches the scale to its reading again.
+- Should a cold window that's both ignored and left out of a schedule come off the scale? Today it
+  doesn't, if it's large enough to list. Were it not left out, it would have a patch's label, which
+  rule 9 keeps on the scale, and rule 12 says that leaving it out can't change the scale. If either
+  rule may yield there, the scale can be just as the ticket gives it.
 
 ## What must always hold
 1. An enlarged temperature is never colder or warmer than all the samples that produced it.
@@ -32,6 +37,10 @@
 11. A patch's temperature is what the sensor read at its spot, which is in the patch, and no reading
     under the patch is colder.
 12. Leaving a rectangle out changes what's counted, and never the colors, hatching or scale.
+13. Every pixel that's in view, and outside the rectangles that the scale ignores, has its enlarged
+    temperature and its reading on a fitted scale.
+14. The rectangles that the scale ignores change the scale and the colors, and never the hatching or
+    a schedule's figures.
 
 ## Other rules
 - A damp pixel is on the border if, within one dot straight to its left, right, above or below, there's
@@ -45,9 +54,12 @@
 - A pixel is in view if its middle is.
 - If a reading stands out from its neighbors, but under a quarter of its cell would show it, it's
   drawn across any edge there. So a pipe that's thinner than a quarter of a sample gets a halo.
-- A fitted scale is the narrowest in whole degrees that holds every enlarged temperature and the
-  reading under every pixel in view, whichever spots are labeled.
-- An enlarged temperature beyond a chosen scale gets the color of its end, which is then marked ≤ or ≥.
+- A fitted scale is the narrowest in whole degrees that holds the enlarged temperature and the reading
+  of every pixel that's in view and not ignored, and every label's reading. With a schedule, it also
+  holds any reading that a listed patch could have, whatever is left out. If every pixel in view is
+  ignored, it's fitted as if none were.
+- An enlarged temperature beyond the scale, chosen or fitted, gets the color of its end, which is then
+  marked ≤ or ≥.
 - A label is never cut off or covered. If it has no room beside its spot and within the thermal view,
   it gets a line below the scale, with the spot's position.
 - The report has the photograph at its top left, at its own size. One that's under 240 pixels wide is
@@ -61,3 +73,4 @@
   view. Where frames cross, black wins, so their order doesn't matter. Markers and labels go on top.
 - A schedule's line that's too long for the picture is broken at a space, and goes on below, indented.
   The caller gets it whole.
+- A schedule's MORE line never has a ≥, even if an unlisted patch is cut off. The total has it.
