@@ -17,6 +17,11 @@ fn Palette.stops(self) -> List<u32> {
 // The temperatures at the two ends of a palette.
 pub data Scale { coldest: Temperature, warmest: Temperature }
 
+// Returns the narrowest scale that holds both.
+internal fn Scale.union(self, other: Scale) -> Scale {
+  Scale { coldest: min(@coldest, other.coldest), warmest: max(@warmest, other.warmest) }
+}
+
 // Returns the narrowest scale of whole degrees that holds both temperatures.
 internal fn Scale.around(coldest: Temperature, warmest: Temperature) -> Scale {
   require coldest <= warmest

@@ -2,14 +2,13 @@
 
 import random
 import ./alignment { Lens, Rig }
-import ./colors { Scale }
 import ./raster { Point }
 import ./report { Report, Style }
 import ./scenes {
   Scene, blank_wall, gray, grid_of, picture_of, points_of, random_scene, shows, square_lens,
   survey_of,
 }
-import ./survey { Survey }
+import ./walls { rect }
 
 const style = Style { dry_spot: Point { x: 600, y: 400 }, margin: 150 }
 const lone_spot = Point { x: 244, y: 244 }
@@ -69,4 +68,37 @@ test "a fitted scale is the narrowest that holds what's drawn and read at each p
   expect shown.any(temperature => temperature < scale.coldest + 100)
   expect shown.any(temperature => temperature > scale.warmest - 100)
     or (scale.warmest == scale.coldest + 100 and shown.all(other => other == scale.coldest))
+}
+
+// They may overlap, be empty, reach beyond the photograph or cover all of it.
+fn random_rects(survey: Survey, edit rng: random.Rng) -> List<Rect> {
+  (width, height) = (survey.photo.width + 8, survey.photo.height + 8)
+  List.filled_by(rng.below(5), _ => {
+    if rng.below(20) == 0 { return rect(-4, -4, width, height) }
+    rect(rng.below(width) - 8, rng.below(height) - 8, rng.below(width), rng.below(height))
+  })
+}
+
+// What's drawn and read at each pixel that's in view, and in none of the rectangles.
+fn shown_outside(survey: Survey, rects: [Rect]) -> List<Temperature> {
+  points = points_of(survey.photo).filter(point => not rects.any(area => area.has(point)))
+  points.filter_map(point => survey.estimate_at(point))
+    + points.filter_map(point => survey.reading_at(point))
+}
+
+test "the extremes outside some rectangles are those of the pixels there" (seed: u32) {
+  var rng = random.new(seed)
+  survey = survey_of(random_scene(seed))
+  rects = random_rects(survey, edit rng)
+  shown = shown_outside(survey, rects)
+  extremes = extremes_outside(survey, rects)
+  expect extremes?.coldest == shown.min() and extremes?.warmest == shown.max()
+}
+
+test "one pixel outside is enough, at either end of a temperature's range" {
+  reading: Temperature = each(-32_768, 32_767)
+  survey = blank_wall(3, 1, grid_of(1, 1, (_, _) => reading))
+  expect extremes_outside(survey, [rect(0, 0, 1, 1), rect(2, 0, 1, 1)])
+    == Scale { coldest: reading, warmest: reading }
+  expect extremes_outside(survey, [rect(0, 0, 2, 1), rect(2, 0, 1, 1)]) is none
 }

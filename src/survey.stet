@@ -137,6 +137,14 @@ internal fn Survey.estimates_in_row(self, y: Int) -> [Temperature] {
   @temperatures[y - @rows.start]
 }
 
+// Returns the readings under one row of the photograph, from the view's left edge.
+internal fn Survey.readings_in_row(self, y: Int) -> List<Temperature> {
+  require @rows.covers(y)
+
+  row = @rows.positions[y - @rows.start] / steps
+  @columns.positions.map(position => @grid.reading(position / steps, row))
+}
+
 // Returns the coldest and the warmest of the enlarged temperatures.
 internal simd fn Survey.extremes(self) -> Scale {
   claim every row in @temperatures {
