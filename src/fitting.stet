@@ -7,29 +7,39 @@ import ./survey { Survey }
 // Its ends are backward, so the first temperature that it's widened for replaces both.
 const nothing = Scale { coldest: Temperature.max_value(), warmest: Temperature.min_value() }
 
+// Whether a pixel is in view, and in none of the rectangles.
+internal spec fn is_outside(survey: Survey, rects: [Rect], x: Int, y: Int) -> Bool {
+  survey.is_in_view(x, y) and every rect in rects { not rect.covers(x, y) }
+}
+
+internal spec fn is_on_scale(survey: Survey, scale: Scale, x: Int, y: Int) -> Bool {
+  scale.coldest <= survey.estimate(x, y) <= scale.warmest
+    and scale.coldest <= survey.reading(x, y) <= scale.warmest
+}
+
 // Returns the coldest and the warmest of the enlarged temperatures and the readings, of the pixels
 // that are in view and in none of the rectangles. It's none if there's no such pixel.
 internal fn extremes_outside(survey: Survey, rects: [Rect]) -> Scale? {
   view = survey.view()
   var extremes = nothing
   for y in view.top..view.bottom() {
-    is_outside = outside_in_row(rects, Rect { ..view, top: y, height: 1 })
+    is_wanted = outside_in_row(rects, Rect { ..view, top: y, height: 1 })
     extremes = extremes
-      .union(extremes_where(survey.estimates_in_row(y), is_outside))
-      .union(extremes_where(survey.readings_in_row(y), is_outside))
+      .union(extremes_where(survey.estimates_in_row(y), is_wanted))
+      .union(extremes_where(survey.readings_in_row(y), is_wanted))
   }
 
   if extremes.coldest <= extremes.warmest { extremes } else { none }
 }
 
 fn outside_in_row(rects: [Rect], row: Rect) -> List<Bool> {
-  var is_outside = List.filled(row.width, true)
+  var outside = List.filled(row.width, true)
   for rect in rects {
     part = rect.part_in(row) else continue
-    is_outside[part.left - row.left..part.right() - row.left].fill(false)
+    outside[part.left - row.left..part.right() - row.left].fill(false)
   }
 
-  is_outside
+  outside
 }
 
 simd fn extremes_where(temperatures: [Temperature], is_wanted: [Bool]) -> Scale {

@@ -4,6 +4,7 @@ import ./border { dash_at, is_near_dry }
 import ./canvas { Canvas }
 import ./colors { Palette, Ramp, Scale }
 import ./emboss { Depth, relief_at }
+import ./fitting { extremes_outside, is_on_scale, is_outside }
 import ./frames { is_on_any_rim }
 import ./hatch { Margin, clear, ink_at }
 import ./labels { Label, Role, Spot, are_apart, is_near, misses_marker, quotes }
@@ -27,9 +28,13 @@ pub data Style {
 
   palette: Palette = :iron,
 
-  // Set this to compare several pictures, or to keep a radiator from using up the palette.
-  // Otherwise the scale is fitted to the enlarged temperatures and the readings in view.
+  // Set this to compare several pictures. Otherwise the scale is fitted to the enlarged
+  // temperatures and the readings in view.
   scale: Scale? = none,
+
+  // Parts of the photograph that a fitted scale needn't hold, such as a radiator. It still holds
+  // every label's reading.
+  scale_ignores: List<Rect> = [],
 
   outlines: Depth = 100,
 
@@ -120,14 +125,25 @@ pub fn Report.draw(survey: Survey, style: Style) -> Report fails BadStyle | BadI
     survey.photo.height + (54 + 11 * lines) * survey.photo.zoom() > max_side
   }
 
-  // The scale is the one that was chosen, or else holds every temperature and reading in view.
+  // The scale is the one that was chosen, or else holds every temperature and reading in view that
+  // isn't ignored.
   claim if succeeds and style.scale is some(chosen) { result.scale == chosen }
   claim if succeeds and style.scale is none {
     every point: Point {
-      if survey.is_in_view(point.x, point.y) {
-        result.scale.coldest <= survey.estimate(point.x, point.y) <= result.scale.warmest
-          and result.scale.coldest <= survey.reading(point.x, point.y) <= result.scale.warmest
+      if is_outside(survey, style.scale_ignores, point.x, point.y) {
+        is_on_scale(survey, result.scale, point.x, point.y)
       }
+    }
+  }
+
+  // If all of the view is ignored, then none of it is.
+  claim if succeeds
+      and style.scale is none
+      and (every point: Point {
+        not is_outside(survey, style.scale_ignores, point.x, point.y)
+      }) {
+    every point: Point {
+      if survey.is_in_view(point.x, point.y) { is_on_scale(survey, result.scale, point.x, point.y) }
     }
   }
 
@@ -260,13 +276,13 @@ pub fn Report.draw(survey: Survey, style: Style) -> Report fails BadStyle | BadI
   }
 
   chosen = read_spots(survey, style)
-  extremes = survey.extremes()
-  scale = style.scale else fit_scale(extremes, survey.extreme_readings())
-  if scale.coldest >= scale.warmest { fail BadStyle.empty_scale }
+  if style.scale is some(given) and given.coldest >= given.warmest { fail BadStyle.empty_scale }
 
   dry = chosen[0].reading
   schedule = schedule_for(survey, dry, style)
   spots = with_patches(chosen, patches_of(schedule))
+  extremes = survey.extremes()
+  scale = style.scale else fit_scale(survey, style, extremes, spots)
 
   photo = survey.photo
   zoom = photo.zoom()
@@ -359,8 +375,21 @@ fn rows_of(schedule: Schedule?, photo: Picture) -> List<Text> {
 }
 
 // A small patch is drawn milder than it read, and its label has to be on the scale too.
-fn fit_scale(drawn: Scale, readings: Scale) -> Scale {
-  Scale.around(min(drawn.coldest, readings.coldest), max(drawn.warmest, readings.warmest))
+fn fit_scale(survey: Survey, style: Style, drawn: Scale, spots: [Spot]) -> Scale {
+  held = extremes_ignoring(survey, style, spots) else drawn.union(survey.extreme_readings())
+  Scale.around(held.coldest, held.warmest)
+}
+
+// Returns none if the style has no rectangles to ignore, or they cover the whole view.
+fn extremes_ignoring(survey: Survey, style: Style, spots: [Spot]) -> Scale? {
+  if style.scale_ignores.is_empty() { return none }
+
+  var held = try extremes_outside(survey, style.scale_ignores)
+  for spot in spots {
+    held = held.union(Scale { coldest: spot.reading, warmest: spot.reading })
+  }
+
+  held
 }
 
 // The dry spot comes first.

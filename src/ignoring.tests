@@ -1,0 +1,138 @@
+// What the rectangles that a fitted scale ignores do to a report.
+
+import ./colors { Scale }
+import ./fitting
+import ./raster { Point, Rect, Temperature }
+import ./report { Report, Style }
+import ./scenes { gray, grid_of, shows }
+import ./schedule { ScheduleRequest }
+import ./survey { Survey }
+import ./walls { rect, schedule_of, wall_of }
+
+const style = Style { dry_spot: Point { x: 600, y: 400 }, margin: 100 }
+
+// These are the pixels of a radiator or a window, and two samples more on each side.
+const around_fixture = Rect { left: 384, top: 264, width: 152, height: 112 }
+const on_fixture = Point { x: 460, y: 320 }
+
+// A wall at 20 °C, with a leak at 18 °C.
+fn room_with(fixture: Int) -> Survey {
+  wall_of(grid_of(80, 60, (x, y) => {
+    if 10 <= x <= 14 and 10 <= y <= 14 { return 1800 }
+    if 50 <= x <= 64 and 35 <= y <= 44 { fixture } else { 2000 }
+  }))
+}
+
+fn radiator_room() -> Survey { room_with(6000) }
+fn window_room() -> Survey { room_with(500) }
+
+fn degrees(coldest: Temperature, warmest: Temperature) -> Scale {
+  Scale { coldest: 100 * coldest, warmest: 100 * warmest }
+}
+
+fn ignoring(survey: Survey, scale_ignores: [Rect], usual: Style = style) -> Report {
+  Report.draw(survey, Style { ..usual, scale_ignores })
+}
+
+fn scale_shows(report: Report, text: Str) -> Bool { shows(report.picture, text, 480 + 27) }
+
+fn are_same(a: Report, b: Report) -> Bool {
+  a.picture.rgb == b.picture.rgb
+    and a.scale == b.scale
+    and a.labels == b.labels
+    and a.schedule == b.schedule
+}
+
+test "an ignored radiator is drawn just as it is on a chosen scale" {
+  survey = radiator_room()
+  expect Report.draw(survey, style).scale == degrees(18, 60)
+
+  report = ignoring(survey, [around_fixture])
+  expect report.scale == degrees(18, 20)
+  expect scale_shows(report, "18.00°C") and not scale_shows(report, "≤18.00°C")
+  expect scale_shows(report, "≥20.00°C")
+  expect are_same(report, Report.draw(survey, Style { ..style, scale: degrees(18, 20) }))
+}
+
+test "the heat that blurs past a rectangle is on the scale" {
+  (survey, radiator) = (radiator_room(), rect(400, 280, 120, 80))
+  expect ignoring(survey, [radiator]).scale == degrees(18, 39)
+  expect fitting.extremes_outside(survey, [radiator])?.warmest == 3813
+}
+
+test "a reading is on the scale if any pixel over it is outside the rectangles" {
+  expect ignoring(radiator_room(), [rect(401, 264, 135, 112)]).scale == degrees(18, 60)
+}
+
+test "rectangles may overlap, be empty or reach beyond the photograph" {
+  survey = radiator_room()
+  rects = [rect(384, 264, 100, 112), rect(460, 264, 500, 112), rect(100, 100, 0, 50)]
+  expect ignoring(survey, rects).scale == degrees(18, 20)
+  expect ignoring(survey, rects[..1]).scale == degrees(18, 60)
+}
+
+test "ignoring every pixel is the same as ignoring none" {
+  survey = radiator_room()
+  expect are_same(ignoring(survey, [rect(-10, -10, 700, 500)]), Report.draw(survey, style))
+}
+
+test "with a chosen scale, the rectangles do nothing" {
+  (survey, chosen) = (radiator_room(), Style { ..style, scale: degrees(10, 30) })
+  expect are_same(ignoring(survey, [around_fixture], chosen), Report.draw(survey, chosen))
+}
+
+test "an ignored window is beyond the scale's cold end, and is hatched as before" {
+  survey = window_room()
+  (usual, report) = (Report.draw(survey, style), ignoring(survey, [around_fixture]))
+  expect usual.scale == degrees(5, 20) and report.scale == degrees(18, 20)
+  expect scale_shows(report, "≤18.00°C")
+  expect scale_shows(report, "20.00°C") and not scale_shows(report, "≥20.00°C")
+
+  expect report.picture.color_at(450, 320) == gray(0)
+  for y in around_fixture.top..around_fixture.bottom() {
+    for x in around_fixture.left..around_fixture.right() {
+      for ink in [gray(0), gray(255)] {
+        expect (report.picture.color_at(x, y) == ink) == (usual.picture.color_at(x, y) == ink)
+      }
+    }
+  }
+}
+
+fn with_schedule(left_out: [Rect] = [], smallest_area: Size = 0) -> Style {
+  Style { ..style, schedule: ScheduleRequest { smallest_area, left_out } }
+}
+
+test "a schedule has the same lines, whether or not the radiator is ignored" {
+  (survey, scheduled) = (radiator_room(), with_schedule([rect(100, 100, 1, 1)]))
+  (usual, report) = (Report.draw(survey, scheduled), ignoring(survey, [around_fixture], scheduled))
+  expect usual.scale == degrees(18, 60) and report.scale == degrees(18, 20)
+  expect schedule_of(report) == schedule_of(usual)
+  expect schedule_of(report).lines()
+    == ["P1 ≥0.039m² 200×200mm 18.00°C", "TOTAL ≥0.039m²", "LEFT OUT 0.001m²"]
+}
+
+test "a rectangle may be as far off, or as large, as its numbers allow" {
+  survey = radiator_room()
+  (least, most, long) = (Int.min_value(), Int.max_value(), 1 << 56)
+  far = [rect(most, 0, long, 9), rect(0, most, 9, long), rect(least, least, long, long)]
+  expect ignoring(survey, far).scale == degrees(18, 60)
+  expect ignoring(survey, [rect(384, 264, long, long)]).scale == degrees(18, 20)
+}
+
+test "a spot that's labeled in an ignored rectangle is still on the scale" {
+  labeled = each(Style { ..style, spots: [on_fixture] }, Style { ..style, dry_spot: on_fixture })
+  expect ignoring(radiator_room(), [around_fixture], labeled).scale == degrees(18, 60)
+  expect ignoring(window_room(), [around_fixture], labeled).scale == degrees(5, 20)
+}
+
+test "a label widens the scale only as far as its own reading" {
+  leak = rect(64, 64, 72, 72)
+  labeled = Style { ..style, spots: [Point { x: 100, y: 100 }] }
+  expect ignoring(radiator_room(), [around_fixture, leak]).scale == degrees(20, 21)
+  expect ignoring(radiator_room(), [around_fixture, leak], labeled).scale == degrees(18, 20)
+}
+
+test "a patch that's listed in an ignored rectangle is still on the scale" {
+  report = ignoring(window_room(), [around_fixture], with_schedule())
+  expect report.labels[1].text == "P1 5.00°C" and report.scale == degrees(5, 20)
+}
