@@ -17,6 +17,10 @@ fn Palette.stops(self) -> List<u32> {
 // The temperatures at the two ends of a palette.
 pub data Scale { coldest: Temperature, warmest: Temperature }
 
+internal fn Scale.at(temperature: Temperature) -> Scale {
+  Scale { coldest: temperature, warmest: temperature }
+}
+
 // Returns the narrowest scale that holds both.
 internal fn Scale.union(self, other: Scale) -> Scale {
   Scale { coldest: min(@coldest, other.coldest), warmest: max(@warmest, other.warmest) }

@@ -4,10 +4,10 @@ import ./colors { Scale }
 import ./fitting
 import ./raster { Point, Rect, Temperature }
 import ./report { Report, Style }
-import ./scenes { gray, grid_of, shows }
+import ./scenes { gray, grid_of, picture_of, shows }
 import ./schedule { ScheduleRequest }
 import ./survey { Survey }
-import ./walls { rect, schedule_of, wall_of }
+import ./walls { rect, rig, schedule_of, wall_of }
 
 const style = Style { dry_spot: Point { x: 600, y: 400 }, margin: 100 }
 
@@ -135,4 +135,42 @@ test "a label widens the scale only as far as its own reading" {
 test "a patch that's listed in an ignored rectangle is still on the scale" {
   report = ignoring(window_room(), [around_fixture], with_schedule())
   expect report.labels[1].text == "P1 5.00°C" and report.scale == degrees(5, 20)
+}
+
+test "leaving out an ignored window, or its coldest part, doesn't change the scale" {
+  survey = wall_of(grid_of(80, 60, (x, y) => {
+    if 50 <= x <= 64 and 35 <= y <= 44 {
+      if x < 55 { 500 } else { 1000 }
+    } else {
+      2000
+    }
+  }))
+
+  left_out = each([], [around_fixture].list(), [rect(384, 264, 70, 112)].list())
+  expect ignoring(survey, [around_fixture], with_schedule(left_out)).scale == degrees(5, 20)
+}
+
+test "damp under a warm reading widens the scale only if it's enough to be listed by itself" {
+  // A dark pipe hides in one column of samples, whose other pixels are drawn as cold as the leak.
+  photo = picture_of(640, 480, (x, _) => gray(if 404 <= x < 408 { 0 } else { 255 }))
+  grid = grid_of(80, 60, (x, y) => {
+    if x == 50 { 2300 } else if 40 <= x < 50 and 35 <= y <= 44 { 0 } else { 2000 }
+  })
+
+  survey = Survey.new(photo, grid, rig, 2500)
+  (pipe, leak) = (rect(376, 0, 64, 480), rect(0, 0, 400, 480))
+  alone = ignoring(survey, [pipe], with_schedule([leak]))
+  expect alone.labels[1].text == "P1 23.00°C" and alone.scale == degrees(0, 23)
+  expect ignoring(survey, [pipe], with_schedule()).scale == degrees(0, 23)
+  expect ignoring(survey, [pipe], with_schedule(smallest_area: 100)).scale == degrees(0, 20)
+}
+
+test "an ignored window that's too small to list stays off the scale" {
+  survey = window_room()
+  usual = schedule_of(Report.draw(survey, with_schedule()))
+
+  // Each pixel is a quarter of a square centimeter.
+  area = usual.patches[0].pixels / 4
+  expect ignoring(survey, [around_fixture], with_schedule([], area)).scale == degrees(5, 20)
+  expect ignoring(survey, [around_fixture], with_schedule([], area + 1)).scale == degrees(18, 20)
 }

@@ -12,7 +12,7 @@ import ./legend
 import ./listing
 import ./paint { Brush, is_painted, paint, painted }
 import ./raster { BadImage, Picture, Point, Rect, Side, Temperature, max_side, side }
-import ./schedule { Patch, Schedule, ScheduleRequest }
+import ./schedule { Patch, Schedule, ScheduleRequest, widen_for_patches }
 import ./survey { Survey }
 
 pub data Style {
@@ -385,11 +385,11 @@ fn extremes_ignoring(survey: Survey, style: Style, spots: [Spot]) -> Scale? {
   if style.scale_ignores.is_empty() { return none }
 
   var held = try extremes_outside(survey, style.scale_ignores)
-  for spot in spots {
-    held = held.union(Scale { coldest: spot.reading, warmest: spot.reading })
-  }
+  for spot in spots { held = held.union(Scale.at(spot.reading)) }
 
-  held
+  // What's left out decides which patches have labels, and yet it mustn't change the scale.
+  request = style.schedule else return held
+  widen_for_patches(held, survey, spots[0].reading, style.margin, request.smallest_area)
 }
 
 // The dry spot comes first.

@@ -8,10 +8,11 @@ import ./schedule { Schedule, ScheduleRequest }
 import ./survey { Survey }
 
 const lens = Lens { width: 1280, height: 960 }
+pub const rig = Rig { photo: lens, thermal: lens }
 
 pub fn wall_of(grid: Grid, width: Int = 640, distance: Distance = 2500) -> Survey {
   photo = picture_of(width, width * 3 / 4, (_, _) => gray(128))
-  Survey.new(photo, grid, Rig { photo: lens, thermal: lens }, distance)
+  Survey.new(photo, grid, rig, distance)
 }
 
 pub fn cold_strip() -> Grid {
