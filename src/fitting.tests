@@ -2,12 +2,14 @@
 
 import random
 import ./alignment { Lens, Rig }
+import ./plain_schedule { Job, joined, random_job }
 import ./raster { Point }
 import ./report { Report, Style }
 import ./scenes {
   Scene, blank_wall, gray, grid_of, picture_of, points_of, random_scene, shows, square_lens,
   survey_of,
 }
+import ./schedule { ScheduleRequest }
 import ./walls { rect }
 
 const style = Style { dry_spot: Point { x: 600, y: 400 }, margin: 150 }
@@ -101,4 +103,102 @@ test "one pixel outside is enough, at either end of a temperature's range" {
   expect extremes_outside(survey, [rect(0, 0, 1, 1), rect(2, 0, 1, 1)])
     == Scale { coldest: reading, warmest: reading }
   expect extremes_outside(survey, [rect(0, 0, 2, 1), rect(2, 0, 1, 1)]) is none
+}
+
+// Many of these ignore all but a strip or a corner of the view, and so most labels and damp.
+fn ignoring_job(seed: u32) -> Job {
+  var rng = random.new(seed)
+  job = random_job(seed)
+  view = job.survey.view()
+  scale_ignores = random_rects(job.survey, edit rng)
+    + List.filled(rng.below(2), Rect { ..view, left: view.left + 2 })
+    + [Rect { ..view, top: view.top + 2, width: rng.below(2) * view.width }].list()
+
+  spots = List.filled_by(rng.below(2), _ => {
+    Point { x: view.left + rng.below(view.width), y: view.top + rng.below(view.height) }
+  })
+
+  schedule = if rng.below(4) == 0 { none } else { job.style.schedule }
+  Job { ..job, style: Style { ..job.style, scale_ignores, spots, schedule } }
+}
+
+// A reading can be a listed patch's if enough damp that read no colder is joined to it.
+fn listable(job: Job) -> List<Temperature> {
+  request = job.style.schedule else return []
+  survey = job.survey
+  dry = survey.reading_at(job.style.dry_spot) else panic("the dry spot is in view")
+  damp = points_of(survey.photo).filter(point => {
+    survey.estimate_at(point) is some(estimate) and Int(dry) - estimate > job.style.margin
+  })
+
+  Set.of(damp.filter_map(point => survey.reading_at(point))).keys().filter(reading => {
+    joined(damp.filter(point => survey.reading_at(point) is some(own) and own >= reading))
+      .any(patch => {
+        survey.ruler.reaches(patch.size, request.smallest_area)
+          and patch.any(point => survey.reading_at(point) == reading)
+      })
+  })
+}
+
+// A slow, plain version of the fitted scale, written from NOTES.md.
+fn plain_scale(job: Job) -> Scale {
+  outside = shown_outside(job.survey, job.style.scale_ignores)
+  held = (if outside.is_empty() { shown_outside(job.survey, []) } else { outside })
+    + ([job.style.dry_spot].list() + job.style.spots).filter_map(at => job.survey.reading_at(at))
+    + listable(job)
+
+  sorted = held.sorted()
+  Scale.around(sorted[0], sorted[sorted.size - 1])
+}
+
+test "whatever is ignored, the scale is the plain version's" (seed: u32) {
+  job = ignoring_job(seed)
+  expect Report.draw(job.survey, job.style).scale == plain_scale(job)
+}
+
+test "in the generated jobs, rectangles narrow the scale, and patches widen each end" {
+  scales = List.filled_by(200, seed => {
+    job = ignoring_job(u32(seed))
+    unscheduled = Style { ..job.style, schedule: none }
+    (
+      Report.draw(job.survey, Style { ..job.style, scale_ignores: [] }).scale,
+      Report.draw(job.survey, job.style).scale,
+      Report.draw(job.survey, unscheduled).scale,
+    )
+  })
+
+  expect scales.any(((usual, fitted, _)) => fitted != usual)
+  expect scales.any(((_, fitted, unscheduled)) => fitted.coldest < unscheduled.coldest)
+  expect scales.any(((_, fitted, unscheduled)) => fitted.warmest > unscheduled.warmest)
+}
+
+test "whatever is ignored, no label is off the scale, and leaving out doesn't change it" (
+  seed: u32,
+) {
+  var rng = random.new(seed ^ 1)
+  job = ignoring_job(seed)
+  smallest_area = job.style.schedule?.smallest_area else 0
+  reports = [[], random_rects(job.survey, edit rng)].map(left_out => {
+    schedule = ScheduleRequest { smallest_area, left_out }
+    Report.draw(job.survey, Style { ..job.style, schedule })
+  })
+
+  scale = reports[0].scale
+  for drawn in reports {
+    expect drawn.scale == scale
+    expect drawn.labels.all(label => scale.coldest <= label.reading <= scale.warmest)
+  }
+}
+
+test "ignoring changes nothing that choosing the same scale wouldn't" (seed: u32) {
+  job = ignoring_job(seed)
+  fitted = Report.draw(job.survey, job.style)
+  chosen = Report.draw(job.survey, Style { ..job.style, scale: fitted.scale, scale_ignores: [] })
+  expect fitted.picture.rgb == chosen.picture.rgb
+  expect fitted.labels == chosen.labels and fitted.schedule == chosen.schedule
+}
+
+test "no rectangle is refused" (scale_ignores: List<Rect>) {
+  survey = blank_wall(8, 8, grid_of(4, 4, (x, y) => 1000 * x - 700 * y))
+  _ = Report.draw(survey, Style { dry_spot: Point { x: 0, y: 0 }, margin: 0, scale_ignores })
 }

@@ -57,7 +57,7 @@ fn around(point: Point) -> List<Point> {
 }
 
 // Each has its pixels in reading order, as `points` does.
-fn joined(points: [Point]) -> List<List<Point>> {
+pub fn joined(points: [Point]) -> List<List<Point>> {
   var patches = List<List<Point>>(), rest = Set.of(points)
   for first in points {
     var patch = List<Point>(), waiting = [first].list()
