@@ -1,6 +1,6 @@
 // Times each stage, from a pocket heat camera's images up to the largest that phones take.
 
-import damp { Point, Report, ScheduleRequest, Style, Survey }
+import damp { Point, Rect, Report, ScheduleRequest, Style, Survey }
 import ./room
 
 const rounds = 7
@@ -29,18 +29,27 @@ fn time(width: Int, height: Int, columns: Int, rows: Int) {
   }
 
   Console.print("{columns}x{rows} on {width}x{height}: enlarged in {enlarging}, drawn in {drawing}")
-  time_schedule(Survey.new(photo, grid, room.rig, room.distance), style)
+
+  survey = Survey.new(photo, grid, room.rig, room.distance)
+  scheduled = Style { ..style, schedule: ScheduleRequest { smallest_area: 100 } }
+  scale_ignores =
+    [Rect { left: width / 2, top: height / 2, width: width / 2, height: height / 3 }].list()
+
+  time_drawing("with a schedule", survey, scheduled)
+  time_drawing("ignoring the radiator", survey, Style { ..style, scale_ignores })
+  time_drawing("with both", survey, Style { ..scheduled, scale_ignores })
 }
 
-fn time_schedule(survey: Survey, usual: Style) {
-  style = Style { ..usual, schedule: ScheduleRequest { smallest_area: 100 } }
+fn time_drawing(name: Str, survey: Survey, style: Style) {
   var drawing = 1h
   for _ in 0..rounds {
     start = Clock.monotonic()
     report = Report.draw(survey, style)
     drawing = min(drawing, Clock.monotonic() - start)
-    if report.schedule is none { panic("the report has the schedule that was asked for") }
+    if (report.schedule is none) != (style.schedule is none) {
+      panic("the report has a schedule just when one was asked for")
+    }
   }
 
-  Console.print("  drawn with a schedule in {drawing}")
+  Console.print("  drawn {name} in {drawing}")
 }
