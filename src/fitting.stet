@@ -1,7 +1,7 @@
 // Finds the temperatures that a fitted scale has to hold, when it ignores some rectangles.
 
 import ./colors { Scale }
-import ./raster { Rect, Temperature }
+import ./raster { Point, Rect, Temperature }
 import ./survey { Survey }
 
 // Its ends are backward, so the first temperature that it's widened for replaces both.
@@ -17,22 +17,67 @@ internal spec fn is_on_scale(survey: Survey, scale: Scale, x: Int, y: Int) -> Bo
     and scale.coldest <= survey.reading(x, y) <= scale.warmest
 }
 
+// Whether a pixel of the row that's outside the rectangles has that enlarged temperature or
+// reading.
+spec fn is_in_row(survey: Survey, rects: [Rect], y: Int, temperature: Int) -> Bool {
+  any x in 0..survey.photo.width {
+    is_outside(survey, rects, x, y)
+      and (survey.estimate(x, y) == temperature or survey.reading(x, y) == temperature)
+  }
+}
+
+// Whether each end of a range comes from a pixel that's outside the rectangles.
+spec fn is_tight(survey: Survey, rects: [Rect], range: Scale) -> Bool {
+  (any y in 0..survey.photo.height { is_in_row(survey, rects, y, range.coldest) })
+    and any y in 0..survey.photo.height { is_in_row(survey, rects, y, range.warmest) }
+}
+
 // Returns the coldest and the warmest of the enlarged temperatures and the readings, of the pixels
 // that are in view and in none of the rectangles. It's none if there's no such pixel.
 internal fn extremes_outside(survey: Survey, rects: [Rect]) -> Scale? {
+  claim every point: Point {
+    if is_outside(survey, rects, point.x, point.y) {
+      result is some(range) and is_on_scale(survey, range, point.x, point.y)
+    }
+  }
+
+  claim if result is some(range) { is_tight(survey, rects, range) }
+
   view = survey.view()
   var extremes = nothing
   for y in view.top..view.bottom() {
-    is_wanted = outside_in_row(rects, Rect { ..view, top: y, height: 1 })
-    extremes = extremes
-      .union(extremes_where(survey.estimates_in_row(y), is_wanted))
-      .union(extremes_where(survey.readings_in_row(y), is_wanted))
+    invariant extremes == nothing or is_tight(survey, rects, extremes)
+    invariant every point: Point {
+      if point.y < y and is_outside(survey, rects, point.x, point.y) {
+        is_on_scale(survey, extremes, point.x, point.y)
+      }
+    }
+
+    extremes = extremes.union(extremes_in_row(survey, rects, y))
   }
 
   if extremes.coldest <= extremes.warmest { extremes } else { none }
 }
 
+fn extremes_in_row(survey: Survey, rects: [Rect], y: Int) -> Scale {
+  claim every x: Int {
+    if is_outside(survey, rects, x, y) { is_on_scale(survey, result, x, y) }
+  }
+
+  claim result == nothing
+    or (is_in_row(survey, rects, y, result.coldest) and is_in_row(survey, rects, y, result.warmest))
+
+  is_wanted = outside_in_row(rects, Rect { ..survey.view(), top: y, height: 1 })
+  extremes_where(survey.estimates_in_row(y), is_wanted)
+    .union(extremes_where(survey.readings_in_row(y), is_wanted))
+}
+
 fn outside_in_row(rects: [Rect], row: Rect) -> List<Bool> {
+  proved require row.height == 1
+  claim result.size == row.width and every i, is_clear in result {
+    is_clear == every rect in rects { not rect.covers(row.left + i, row.top) }
+  }
+
   var outside = List.filled(row.width, true)
   for rect in rects {
     part = rect.part_in(row) else continue
@@ -44,6 +89,13 @@ fn outside_in_row(rects: [Rect], row: Rect) -> List<Bool> {
 
 simd fn extremes_where(temperatures: [Temperature], is_wanted: [Bool]) -> Scale {
   require temperatures.size == is_wanted.size
+  claim every x, temperature in temperatures {
+    if is_wanted[x] { result.coldest <= temperature <= result.warmest }
+  }
+
+  claim result == nothing
+    or ((any x, temperature in temperatures { is_wanted[x] and temperature == result.coldest })
+      and any x, temperature in temperatures { is_wanted[x] and temperature == result.warmest })
 
   var coldest = nothing.coldest, warmest = nothing.warmest
   for x, temperature in temperatures {

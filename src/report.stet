@@ -382,6 +382,17 @@ fn fit_scale(survey: Survey, style: Style, drawn: Scale, spots: [Spot]) -> Scale
 
 // Returns none if the style has no rectangles to ignore, or they cover the whole view.
 fn extremes_ignoring(survey: Survey, style: Style, spots: [Spot]) -> Scale? {
+  claim if result is some(range) {
+    (any point: Point { is_outside(survey, style.scale_ignores, point.x, point.y) })
+      and (every spot in spots { range.coldest <= spot.reading <= range.warmest })
+  }
+
+  claim every point: Point {
+    if is_outside(survey, style.scale_ignores, point.x, point.y) and result is some(range) {
+      is_on_scale(survey, range, point.x, point.y)
+    }
+  }
+
   if style.scale_ignores.is_empty() { return none }
 
   var held = try extremes_outside(survey, style.scale_ignores)

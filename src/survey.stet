@@ -140,6 +140,8 @@ internal fn Survey.estimates_in_row(self, y: Int) -> [Temperature] {
 // Returns the readings under one row of the photograph, from the view's left edge.
 internal fn Survey.readings_in_row(self, y: Int) -> List<Temperature> {
   require @rows.covers(y)
+  claim result.size == @columns.positions.size
+  claim every i, reading in result { reading == @reading(@columns.start + i, y) }
 
   row = @rows.positions[y - @rows.start] / steps
   @columns.positions.map(position => @grid.reading(position / steps, row))
