@@ -56,7 +56,8 @@ photograph that has either.
 | `margin` | | How much colder than that spot's reading a wall may be and not be hatched, in hundredths of a degree |
 | `spots` | None | Other pixels to label |
 | `palette` | `:iron` | Or `:rainbow`, `:ocean` or `:gray` |
-| `scale` | Fitted | The temperatures at the palette's two ends. A fitted scale holds every enlarged temperature and reading in view |
+| `scale` | Fitted | The temperatures at the palette's two ends. A fitted scale holds every enlarged temperature and reading in view that isn't ignored |
+| `scale_ignores` | None | Rectangles of the photograph for a fitted scale to ignore |
 | `outlines` | 100 | How deep the embossing is, from 0 to 400 percent |
 | `schedule` | None | Asks for a schedule of the damp patches |
 
@@ -70,6 +71,35 @@ colder at all, including noise.
 A call fails if an image's size doesn't match its data, an angle is impossible, the two views don't
 overlap, a spot is beyond the thermal view or a scale is empty. Lengths have ranged types, so pass
 one from outside through `Distance.of`, `Extent.of` or `Offset.of`.
+
+## Keeping a radiator off the scale
+A radiator at 60 degrees stretches a fitted scale so far that a leak has nearly the color of the dry
+wall. Give the scale rectangles of the photograph to ignore, and it's fitted to the rest of the view.
+With `Rect` imported too:
+
+```stet
+radiator = Rect { left: 376, top: 256, width: 168, height: 128 }
+report = Report.draw(survey, Style {
+  dry_spot: Point { x: 600, y: 400 },
+  margin: 100,
+  scale_ignores: [radiator],
+})
+```
+
+**Draw the rectangle about three samples wider on each side,** since heat blurs past an edge. Say that
+a wall at 20 degrees has a leak at 18, and that radiator is 120 by 80 pixels at 400,280, with 8 pixels
+to a sample. The rectangle above gives a scale of 18 to 20, in place of 18 to 60. One that covers just
+the radiator gives 18 to 39.
+
+- What's in the rectangles is still drawn and hatched, with no frame. An enlarged temperature beyond
+  the scale gets the color of its end, which is marked ≤ or ≥.
+- They may overlap, be empty or reach beyond the photograph. They do nothing if they cover the whole
+  view, or if a scale is chosen.
+- They need no schedule and change none of its figures. What a schedule leaves out is a separate list.
+- A label's reading is always on a fitted scale, so labeling the radiator stretches the scale again.
+- With a schedule, so is any reading that a listed patch could have, whatever is left out, since leaving
+  out never changes the scale. So a cold window that's large enough to list stays on the scale, even if
+  it's both ignored and left out. Choose a scale for such a picture.
 
 ## A schedule of damp patches
 A patch is all the damp pixels, not left out, that join by sides or corners. To have the patches
@@ -164,16 +194,18 @@ Measured by demo/bench.stet, on four cores with AVX-512. One core takes about th
 So does `Survey.new` on a scene that's covered in edges and small patches. Borders cost more as
 the dots grow, so if every row has some damp, the table's last drawing takes about 50 ms.
 
-| Grid | Photograph | `Survey.new` | `Report.draw` | With a schedule |
-|-|-|-:|-:|-:|
-| 80 × 60 | 640 × 480 | 0.5 ms | 0.3 ms | 0.5 ms |
-| 160 × 120 | 4000 × 3000 | 9 ms | 9 ms | 16 ms |
-| 640 × 480 | 8000 × 6000 | 53 ms | 38 ms | 70 ms |
+| Grid | Photograph | `Survey.new` | `Report.draw` | With a schedule | Ignoring a radiator | With both |
+|-|-|-:|-:|-:|-:|-:|
+| 80 × 60 | 640 × 480 | 0.5 ms | 0.3 ms | 0.5 ms | 0.4 ms | 1 ms |
+| 160 × 120 | 4000 × 3000 | 9 ms | 9 ms | 16 ms | 15 ms | 40 ms |
+| 640 × 480 | 8000 × 6000 | 53 ms | 38 ms | 70 ms | 65 ms | 180 ms |
 
 A schedule is worked out on one core, and costs more as there's more damp. On a photograph of 4000 by
 3000, test/full_size_schedule.stet draws a report in 50 to 80 ms, whether the damp fills the view, is
 one long winding patch or is 30,000 specks. Three million specks or a checkerboard of single pixels
-take up to a quarter of a second. Each rectangle that's left out adds time for its own area.
+take up to a quarter of a second. Each rectangle that's left out or ignored adds time for its own area.
+With both a schedule and rectangles to ignore, the patches are found up to three times in all, or up to
+19 if some damp lies under ignored readings that are warmer than the rest of the view.
 
 ## What's proved
 These hold for every call that returns.
@@ -190,9 +222,9 @@ Of the report that `Report.draw` returns, with its scale, markers, labels and an
 - Beyond the thermal view, every pixel of the photograph is as it was.
 - In view, a pixel is damp if its enlarged temperature is colder than the dry spot's reading by more
   than the margin. It takes the hatching's ink exactly when it's damp and lies on a stripe or a border,
-  and no palette or scale changes that ink. The border is every damp pixel that has a dry one in view
-  within a dot straight to its left, right, above or below. So wherever damp wall meets dry, it's pure
-  black or pure white. That a border has both, whichever way it runs, is only tested.
+  and no palette, scale or ignored rectangle changes that ink. The border is every damp pixel that has a
+  dry one in view within a dot straight to its left, right, above or below. So wherever damp wall meets
+  dry, it's pure black or pure white. That a border has both, whichever way it runs, is only tested.
 - Every other pixel in view has the color that the chosen palette gives its temperature on the report's
   scale, plus its own outline at the chosen depth. That changes a channel by at most 96, and by nothing
   at a depth of 0. This point and the one above leave out the frames, each label's box, and the square
@@ -203,9 +235,9 @@ Of the report that `Report.draw` returns, with its scale, markers, labels and an
 - Every spot and listed patch gets a label, whose `reading` is the sensor's for the cell under that
   spot, and whose `text` gives that reading to the hundredth. No label's box overlaps another, or a
   marker. Drawing the text in its box is only tested.
-- The report's `scale` is the chosen one, or else holds every enlarged temperature, the reading under
-  every pixel in view, and so every label's reading. That it's the narrowest such scale, and drawing
-  it, are only tested.
+- The report's `scale` is the chosen one, or else holds every label's reading, and the enlarged
+  temperature and the reading of every pixel that's in view and not ignored. If all of the view is
+  ignored, it holds all of it. That it's no wider than it has to be, and drawing it, are only tested.
 - A style is refused exactly when a spot is out of view or its scale is empty. The only other refusal
   is of a report that would be over 2^24 pixels tall with all its labels listed below it, and then any
   schedule's lines.
@@ -217,7 +249,7 @@ Of a schedule:
   that's joined to that spot by sides or corners, and not left out, is within the patch's `bounds`, and
   none of it read colder.
 - Each `area` is exactly that of its pixel count, by the photo lens and the distance, rounded up once.
-- No palette, scale, outline or label changes a figure.
+- No palette, scale, ignored rectangle, outline or label changes a figure.
 
 ## What's only tested
 - The enlargement, and a report's pixels with its markers, agree with plain versions on generated
@@ -227,6 +259,8 @@ Of a schedule:
   or down, on generated scenes where a sample is at least a pixel wide and high.
 - How well edges hold. test/edges.stet measures every figure of that section.
 - A margin that covers a dry wall's spread leaves it clear, and a program with no margin doesn't build.
+- With rectangles to ignore, the scale agrees with a plain version, what a schedule leaves out doesn't
+  change it, and the picture is the same as on a chosen scale, all on generated scenes.
 - The colors match the scale's bar, and each number is below its own color.
 - The rest of a schedule: that each listed patch is just one patch and has its own pixel count, which
   are listed and in what order, how many aren't, that bounds are the smallest, the lengths, the choice

@@ -36,6 +36,26 @@ test "the README's schedule" {
   expect found.lines().map(line => line.cut(' ').0) == ["P1", "P2", "TOTAL", "LEFT"]
 }
 
+test "the README's radiator" {
+  photo = Picture.new(640, 480, List.filled(640 * 480 * 3, 200))
+  readings = List.filled_by(80 * 60, i => match (i % 80, i / 80) {
+    (10..=14, 10..=14) => Temperature(1800)
+    (50..=64, 35..=44) => 6000
+    else => 2000
+  })
+
+  lens = Lens { width: 1280, height: 960 }
+  room = Survey.new(photo, Grid.new(80, 60, readings), Rig { photo: lens, thermal: lens }, 2500)
+  radiator = Rect { left: 376, top: 256, width: 168, height: 128 }
+  drawn = Report.draw(room, Style {
+    dry_spot: Point { x: 600, y: 400 },
+    margin: 100,
+    scale_ignores: [radiator],
+  })
+
+  expect drawn.scale == Scale { coldest: 1800, warmest: 2000 }
+}
+
 test "a length from outside can be checked" {
   expect Distance.of(Millimeters(1800)) is not none and Distance.of(Millimeters(0)) is none
   expect Extent.of(Millimeters(-1)) is none and Offset.of(Millimeters(-1)) is not none
