@@ -218,43 +218,52 @@ Of a survey:
   geometry gives for the rig and the distance. It's refused only if there are none. `reading_at` gives
   the reading of the cell at that place. Turning degrees into a `Lens` is only tested.
 
-Of the report that `Report.draw` returns, with its scale, markers, labels and any schedule all drawn:
+Of the finished picture that `Report.draw` returns:
 - Beyond the thermal view, every pixel of the photograph is as it was.
-- In view, a pixel is damp if its enlarged temperature is colder than the dry spot's reading by more
-  than the margin. It takes the hatching's ink exactly when it's damp and lies on a stripe or a border,
-  and no palette, scale or ignored rectangle changes that ink. The border is every damp pixel that has a
-  dry one in view within a dot straight to its left, right, above or below. So wherever damp wall meets
-  dry, it's pure black or pure white. That a border has both, whichever way it runs, is only tested.
-- Every other pixel in view has the color that the chosen palette gives its temperature on the report's
-  scale, plus its own outline at the chosen depth. That changes a channel by at most 96, and by nothing
-  at a depth of 0. This point and the one above leave out the frames, each label's box, and the square
-  of 11 by 11 dots that holds each spot's marker. A dot is a pixel, or several on a large photograph.
-  How many, and a palette's colors, are only tested.
-- A frame is just the outermost two dots of a rectangle that's left out, where they're in view. Away
-  from labels and markers, it's black outside white, and black wins where frames cross.
+- A pixel in view is damp if its enlarged temperature is colder than the dry spot's reading by more than
+  the margin. It's hatched exactly when it's damp and lies on a stripe or a border. No palette, scale or
+  ignored rectangle changes the hatching.
+- Wherever damp wall meets dry, the damp side has a border that's a dot wide, in pure black or pure
+  white. That every border has both is only tested.
+- Every other pixel in view has its temperature's color, plus any outline. An outline changes a channel
+  by at most 96, and by nothing at a depth of 0. Which color a temperature gets, for a given palette and
+  scale, is only tested.
+- A rectangle that's left out has a frame in its outermost two dots, where they're in view. It's black
+  outside white, and black wins where frames cross.
+
+Frames go over the colors and hatching, and labels and markers go over all three. So these rules don't
+cover a label's box, or the square of 11 by 11 dots around its spot, and a small patch can be hidden
+there. A dot is a pixel, or several on a large photograph. How many is only tested.
+
+Of a report's values:
 - Every spot and listed patch gets a label, whose `reading` is the sensor's for the cell under that
   spot, and whose `text` gives that reading to the hundredth. No label's box overlaps another, or a
-  marker. Drawing the text in its box is only tested.
-- The report's `scale` is the chosen one, or else holds every label's reading, and the enlarged
-  temperature and the reading of every pixel that's in view and not ignored. If all of the view is
-  ignored, it holds all of it. That it's no wider than it has to be, and drawing it, are only tested.
+  marker.
+- The report's `scale` is the chosen one, if there is one. A fitted scale holds every label's reading,
+  and the enlarged temperature and the reading of every pixel that's in view and not ignored. If all of
+  the view is ignored, it holds all of it. How narrow it is, and so that ignoring a radiator helps, is
+  only tested.
 - A style is refused exactly when a spot is out of view or its scale is empty. The only other refusal
-  is of a report that would be over 2^24 pixels tall with all its labels listed below it, and then any
-  schedule's lines.
+  is of a report that could be over 2^24 pixels tall, counting a line for every label.
 
 Of a schedule:
-- The pixel counts of the listed and the unlisted patches add up to the total, which is the number of
-  damp pixels that aren't left out. The left-out count is the number of all the other damp pixels.
-- A listed patch's spot is damp and not left out, and its `reading` is the sensor's there. All the damp
-  that's joined to that spot by sides or corners, and not left out, is within the patch's `bounds`, and
-  none of it read colder.
+- The total counts exactly the damp pixels that aren't left out, and the left-out count is all the other
+  damp pixels. The listed and the unlisted patches add up to the total.
 - Each `area` is exactly that of its pixel count, by the photo lens and the distance, rounded up once.
+  So the total and left-out areas are proved. A single patch's pixel count, and so its area, is only
+  tested.
+- A listed patch's spot is damp and not left out, and its `reading` is the sensor's there. All of the
+  patch that holds that spot is within its `bounds`, and none of it read colder.
 - No palette, scale, ignored rectangle, outline or label changes a figure.
+
+Drawing these values is only tested: the markers, the labels' text, the scale with its ≤ and ≥, and a
+schedule's lines. So is the text that `lines()` returns.
 
 ## What's only tested
 - The enlargement, and a report's pixels with its markers, agree with plain versions on generated
   scenes.
-- No photograph hides a patch on an even wall, on generated scenes.
+- No photograph hides a patch of one temperature on an even wall, on generated scenes. Part of a patch
+  can still be hidden, such as the mild end of a leak along a joint. REVIEWS.md has examples.
 - Changing one reading changes no enlarged temperature more than four samples from its middle, across
   or down, on generated scenes where a sample is at least a pixel wide and high.
 - How well edges hold. test/edges.stet measures every figure of that section.
