@@ -55,3 +55,61 @@ The documents allow each of these, and each could mislead someone who reads a re
 ### Slow, but not bugs
 On 4000 by 3000, ignoring 300,000 rectangles of one pixel takes 2.4 s, though README.md says that each
 costs its own area. Leaving the same ones out takes 57 ms. Labeling 19,200 spots takes 9 s.
+
+## 2027-01-09, second review, of 1c4c0bf
+The code hasn't changed since the review above, so its findings stand. From a separate program, I tried:
+- README.md's table of edges, at any whole degree, with 2 to 25 pixels to a sample and all three blurs.
+- 9,000 random surveys, changing one thing at a time. With nothing ignored, each report was the same,
+  byte for byte, as before the ticket (0320614), on one core, and in a development build. Reordering or
+  repeating rectangles changed nothing. Ignoring never widened the scale or changed a label or a
+  schedule's line. Leaving out never changed the scale, and no reading had an effect beyond four samples.
+- A leak on brick, stripes, checks and grain, whose area was within 2% of a blank wall's. Leaks beside
+  hot pipes, windows that are left out, crowded labels, and the longest texts on a tiny picture.
+- Speed. A 60-megapixel panorama draws in 0.3 s. So does a 12-megapixel wall that's damp all over, with
+  a schedule and damp under an ignored radiator. Nothing panicked.
+
+Each scene has the set-up of the review above, unless it says otherwise.
+
+### Bugs
+Both are small.
+
+**1. More of a step crosses a tilted corner, or a slanting edge at the view's end, than README.md's
+table and rule 6 allow.** In both inputs the shape is gray 30 and at 10.00, the wall is at 20.00, and
+each sample reads the mean of its 64 pixels.
+- Input: a square patch turned by 45 degrees, where |x - 324| + |y - 240| ≤ 40, on a wall of gray 230.
+- Right: `estimate_at` 284,240 is 15.40 or colder. The table gives 54% for the corner of a square patch
+  at a contrast of 200, "at the worst of some two dozen angles", and exempts only sharper corners.
+- Got: 17.45, which is 74.5%, or about as much as if the edge couldn't be seen.
+- Input: the shape is wherever 4x + 5y < 1226, on a wall of gray 90.
+- Right: `estimate_at` 306,0 is 15.10 or colder, since the table gives 51% for a slanting edge near the
+  view's end at a contrast of 60.
+- Got: 16.10, which is 61%.
+- These are the worst that I found with 25 pixels to a sample, with README.md's figures in parentheses.
+  The errors are at the very tips, and the table's other figures held to about a point.
+
+  | Edge | Sensor's blur | 30 | 60 | 200 |
+  |-|-|-:|-:|-:|
+  | Corner | None | 33 (32) | 41 (33) | 77 (54) |
+  | | 0.7 | 49 (48) | 55 (45) | 75 (58) |
+  | | 1 | 55 (55) | 59 (53) | 75 (61) |
+  | At the view's end | None | 38 (33) | 76 (51) | 78 (76) |
+  | | 0.7 | 44 (42) | 65 (52) | 66 (64) |
+  | | 1 | 46 (44) | 61 (52) | 62 (61) |
+
+**2. README.md's radiator example fails on README.md's survey.**
+- Input: the code under "Keeping a radiator off the scale", with the only `survey` that README.md makes.
+- Right: a report, as the schedule's example gives on that survey.
+- Got: "the spot at 600,400 is beyond the thermal view".
+
+### For the owner to decide
+- **May a leak around a hot pipe go unreported?** Column 30 reads 60.00, as a pipe inside the wall
+  would. In rows 20 to 29, columns 29 and 31 read 17.00, which is three times the margin. With a
+  smallest area of 0, nothing is hatched and the schedule is "TOTAL 0.000m²". The coldest enlarged
+  temperature is 19.09, and parts of those cells are drawn at over 30. Without the pipe, they're a patch
+  of 0.053m². README.md says only that a thin patch is drawn milder, and rule 8 needs an even wall.
+- **May a window that's left out be listed as a leak?** The wall is dry, and a window of 5.00 fills
+  400,280,120,80. Leaving out just that rectangle, with a smallest area of 100, gives "P1 ≥0.061m²
+  660×460mm 20.00°C", which is the blur around it. With a window that shows faintly (gray 200 on 180)
+  and cuts across samples, at 403,283,120,80, it's "P1 ≥0.026m² 635×435mm 10.62°C", which looks like a
+  real leak. Leaving out one more sample on each side cleared the first. README.md advises a wider
+  rectangle only for the scale, and not for a schedule.
