@@ -1,8 +1,8 @@
 // Checks that no photograph can hide a patch that the sensor read.
 
 import random
-import ./raster { Color, Picture, Point }
-import ./scenes { Scene, gray, grid_of, matched_rig, picture_of, survey_of }
+import ./raster { Color, Grid, Picture, Point }
+import ./scenes { Scene, blank_wall, gray, grid_of, matched_rig, picture_of, survey_of }
 import ./survey { Survey }
 import ./walls { rig }
 
@@ -48,7 +48,22 @@ fn differences(survey: Survey, column: Int, row: Int, cell: Int) -> List<Int> {
     .reversed()
 }
 
-// Whether each sample of a patch is drawn at least a third as strongly as on a blank photograph.
+// Returns the cells of a patch that are drawn under a third as strongly as on a blank photograph.
+fn hidden_cells(photo: Picture, grid: Grid) -> List<Point> {
+  (side, cell) = (grid.width, photo.width / grid.width)
+  survey = survey_of(Scene { photo, grid, rig: matched_rig })
+  unguided = blank_wall(photo.width, photo.height, grid)
+  List.filled_by(side * side, i => Point { x: i % side, y: i / side }).filter(at => {
+    if grid.reading(at.x, at.y) == dry { return false }
+
+    // The photograph may choose which part of a cell shows it, so a quarter is enough.
+    quarter = (cell * cell).ceil_div(4) - 1
+    drawn = differences(survey, at.x, at.y, cell)[quarter]
+    3 * drawn < differences(unguided, at.x, at.y, cell)[quarter]
+  })
+}
+
+// Whether every cell shows, of a patch that has one temperature.
 fn shows_patch(seed: u32) -> Bool {
   var rng = random.new(seed)
   cell = 2 + rng.below(9)
@@ -65,21 +80,7 @@ fn shows_patch(seed: u32) -> Bool {
     if is_inside { dry + step } else { dry }
   })
 
-  survey = survey_of(Scene { photo, grid, rig: matched_rig })
-  blank = picture_of(photo.width, photo.height, (_, _) => gray(0))
-  unguided = survey_of(Scene { photo: blank, grid, rig: matched_rig })
-  for row in 0..samples {
-    for column in 0..samples {
-      if grid.reading(column, row) == dry { continue }
-
-      // The photograph may choose which part of a cell shows it, so a quarter is enough.
-      quarter = (cell * cell).ceil_div(4) - 1
-      drawn = differences(survey, column, row, cell)[quarter]
-      if 3 * drawn < differences(unguided, column, row, cell)[quarter] { return false }
-    }
-  }
-
-  true
+  hidden_cells(photo, grid).is_empty()
 }
 
 test "no photograph can hide a patch" (seed: u32) { expect shows_patch(seed) }
@@ -89,6 +90,76 @@ expect shows_patch(7)
 
 // These fail if a hidden sample gets the full weight of a matching color, and so drowns a neighbor.
 expect shows_patch(821) and shows_patch(2383)
+
+// A leak that's up to three samples wide runs along a joint, at any slant. The joint may be soft,
+// as a lens draws it. The leak's temperature changes gently or steeply from one sample to the next.
+// It stays two samples inside the view, where both sides of the joint can be seen.
+test "no joint can hide any part of a leak along it" (seed: u32) {
+  var rng = random.new(seed)
+  (side, cell) = (13, 2 + rng.below(9))
+  (middle, slope) = (6 * cell + rng.below(cell), rng.below(2) * (rng.below(21) - 10))
+  joint = List.filled_by(side * cell, along => middle + slope * (along - side * cell / 2) / 10)
+  (is_level, softness, contrast) = (rng.below(2) == 0, rng.below(2), 10 + rng.below(220))
+  photo = picture_of(side * cell, side * cell, (x, y) => {
+    past = if is_level { y - joint[x] } else { x - joint[y] }
+    gray(u8(20 + contrast * (past + 1).clamp(0, 1 + softness) / (1 + softness)))
+  })
+
+  (width, sign, spread) = (1 + rng.below(3), [-1, 1][rng.below(2)], [100, 500, 2000][rng.below(3)])
+  (start, steps) = (rng.below(width), List.filled_by(side, _ => 50 + rng.below(spread)))
+  grid = grid_of(side, side, (x, y) => {
+    (along, across) = if is_level { (x, y) } else { (y, x) }
+    left = joint[along * cell + cell / 2] / cell - start
+    if 4 <= along <= 8 and left <= across < left + width { dry + sign * steps[along] } else { dry }
+  })
+
+  expect hidden_cells(photo, grid) == []
+}
+
+// How far from the dry wall each sample reads, of those within some distance of a cell.
+fn steps_around(grid: Grid, at: Point, reach: Int) -> List<Int> {
+  List.filled_by((2 * reach + 1).pow(2), i => {
+    column = (at.x - reach + i % (2 * reach + 1)).clamp(0, samples - 1)
+    row = (at.y - reach + i / (2 * reach + 1)).clamp(0, samples - 1)
+    (Int(grid.reading(column, row)) - dry).abs()
+  })
+}
+
+// Whether a neighbor reads so much further from the wall that its edge could explain the cell.
+fn could_be_fringe(grid: Grid, at: Point) -> Bool {
+  (own, wall) = (steps_around(grid, at, 0)[0], steps_around(grid, at, 2).sorted()[0])
+  steps_around(grid, at, 1).any(other => other > own and 3 * (other - wall) >= 4 * (own - wall))
+}
+
+// Whether every cell shows that couldn't be a fringe, of a patch with holes and many temperatures.
+fn shows_ragged_patch(seed: u32) -> Bool {
+  var rng = random.new(seed)
+  cell = 2 + rng.below(9)
+  origin = Point { x: rng.below(samples * cell), y: rng.below(samples * cell) }
+
+  (sign, spread, holes) = ([-1, 1][rng.below(2)], [1, 20, 500][rng.below(3)], 2 + rng.below(20))
+  grid = grid_of(samples, samples, (_, _) => {
+    if rng.below(holes) == 0 { dry } else { dry + sign * (50 + rng.below(spread)) }
+  })
+
+  // In the second kind, no pixel looks like its own cell unless that's dry.
+  photo = if rng.below(2) == 0 {
+    random_photo(cell, origin, edit rng)
+  } else {
+    picture_of(samples * cell, samples * cell, (x, y) => {
+      gray(if x % cell == 0 and grid.reading(x / cell, y / cell) != dry { 40 } else { 240 })
+    })
+  }
+
+  hidden_cells(photo, grid).all(at => could_be_fringe(grid, at))
+}
+
+test "whatever a patch's shape and temperatures, only a fringe can be hidden" (seed: u32) {
+  expect shows_ragged_patch(seed)
+}
+
+// In these, a cell shows over a third until a dry neighbor is put back.
+expect shows_ragged_patch(148_569) and shows_ragged_patch(685_913)
 
 // A sample is 8 pixels square.
 fn wall_with(gray_at: fn(Int, Int) -> u8, reading_at: fn(Int, Int) -> Int) -> Survey {
