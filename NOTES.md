@@ -27,10 +27,11 @@
    than two samples from its middle, across or down. Where a sample is at least a pixel wide and high,
    changing one reading changes no enlarged temperature more than four samples from its middle.
 7. Away from outlines, hatching, labels and frames, a color means what the scale says it means.
-8. No photograph hides a patch that the sensor read. On an even wall, if a patch differs by half a
-   degree or more, a quarter of each of its cells shows at least a third of the difference that it
-   would under a blank photograph. That's for cells that are wholly in the photograph, and at least
-   two pixels wide.
+8. No photograph hides a patch that the sensor read, cold or warm, whatever its shape and however its
+   temperature changes. On an even wall, a quarter of each cell that differs by half a degree or more
+   shows at least a third of the difference that it would under a blank photograph. That's for cells
+   that are wholly in the photograph, and at least two pixels wide. The exception is a deeper patch's
+   fringe, where rule 6 holds instead.
 9. No label's reading is outside a fitted scale.
 10. A schedule counts every damp pixel exactly once, in a listed patch, in an unlisted one or as left
     out, and counts no other pixel. No palette, scale, outline or label changes a figure.
@@ -54,6 +55,14 @@
 - A pixel is in view if its middle is.
 - If a reading stands out from its neighbors, but under a quarter of its cell would show it, it's
   drawn across any edge there. So a pipe that's thinner than a quarter of a sample gets a halo.
+- A cell's depth is how far it reads from the wall, which is the warmest reading within two samples, or
+  the coldest for a warm patch. A cell is a fringe if one of its eight neighbors is at least a third
+  deeper and has a look of its own. That is, it looks neither like the cell nor like a mix of the two
+  sides of a joint through the cell. This is a guess, with two limits. A patch's mild part can be hidden
+  where the photograph changes just as the patch deepens. And an edge can soften for a sample or two
+  where it meets another edge, where the patch ends along it, or beside a thin, blurred strip.
+- A cell that's a fifth of a degree deep or more, isn't a fringe and would hardly show is drawn much as
+  under a blank photograph, across any edge there.
 - A fitted scale is the narrowest in whole degrees that holds the enlarged temperature and the reading
   of every pixel that's in view and not ignored, and every label's reading. With a schedule, it also
   holds any reading that a listed patch could have, whatever is left out. If every pixel in view is

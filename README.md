@@ -155,6 +155,16 @@ A `Schedule` has all of these as values, with their pixel counts: `patches`, `un
   a spot to get the sensor's own number.
 - A cold or warm patch that has no room of its own in the photograph, such as a leak along a joint or
   a crack, is drawn on both sides of it. If it's about a sample wide, it can look beaded.
+- A quarter of each cell of a patch shows at least a third of the difference that it would under a blank
+  photograph, unless the cell is the fringe of a deeper patch, whose edge only clips it or blurs into it.
+  The images can't always say which it is. So a cell counts as a fringe if a neighbor reads at least a
+  third further from the wall and has a look of its own, unlike the cell and unlike any mix of the two
+  sides of a joint through it. The wall is the warmest reading within two samples, or the coldest for a
+  warm patch, and a cell within a fifth of a degree of that counts as wall.
+  - So a patch's mild part can still be hidden where the photograph changes just as the patch deepens,
+    as it may along a slanting joint within two samples of the view's end.
+  - And an edge can soften for a sample or two where it meets another edge, where the patch ends along
+    it, or beside a blurred strip that's about a sample wide.
 - A damp area has no border where the thermal view ends, since the damp may go on there. A speck of
   just a few dots gets ink, but that may be all black or all white.
 - Outlines follow brightness, so an edge between two colors that are about as bright has none.
@@ -262,8 +272,8 @@ schedule's lines. So is the text that `lines()` returns.
 ## What's only tested
 - The enlargement, and a report's pixels with its markers, agree with plain versions on generated
   scenes.
-- No photograph hides a patch of one temperature on an even wall, on generated scenes. Part of a patch
-  can still be hidden, such as the mild end of a leak along a joint. REVIEWS.md has examples.
+- On an even wall, no photograph hides any cell of a patch of one temperature, or of a leak along a
+  joint, and only a fringe is hidden of any other patch. Those are all on generated scenes.
 - Changing one reading changes no enlarged temperature more than four samples from its middle, across
   or down, on generated scenes where a sample is at least a pixel wide and high.
 - How well edges hold. test/edges.stet measures every figure of that section.

@@ -3,10 +3,10 @@
 //
 // A pixel's temperature is a weighted mean of the 4 by 4 samples around it. A sample weighs more
 // the nearer it is, and the more its part of the photograph looks like the pixel, so little crosses
-// a visible edge. Any sample that this hides is then blended back in. The weights are integers and
-// none is negative, so a mean can't overshoot.
+// a visible edge. Any part of a patch that this hides is then blended back in. The weights are
+// integers and none is negative, so a mean can't overshoot.
 
-part enlarge_hidden, enlarge_proof
+part enlarge_faded, enlarge_hidden, enlarge_proof
 
 import parallel
 import ./alignment { Axis, steps }
@@ -53,15 +53,12 @@ internal fn enlarge(
   })
 
   hidden = find_hidden(temperatures, grid, columns, rows)
+  faded = find_faded(temperatures, samples, hidden, columns, rows)
   temperatures.parallel_each((y, edit row) => {
     top = window_at(rows.positions[y])
-    restore_row(
-      edit row,
-      across,
-      samples[top..top + 4],
-      hidden[top..top + 4],
-      nearness_at(rows.positions[y]),
-    )
+    down = nearness_at(rows.positions[y])
+    mend_row(edit row, across, samples[top..top + 4], faded[top..top + 4], down)
+    restore_row(edit row, across, samples[top..top + 4], hidden[top..top + 4], down)
   })
 
   temperatures

@@ -1,4 +1,6 @@
-import ./scenes { Scene, axes_of, gray, grid_of, matched_rig, picture_of, random_scene }
+import ./scenes {
+  Scene, axes_of, gray, grid_of, matched_rig, picture_of, ragged_scene, random_scene,
+}
 
 fn enlarged(scene: Scene) -> List<Temperature> {
   (columns, rows) = axes_of(scene)
@@ -36,11 +38,11 @@ fn plain_guided(scene: Scene) -> List<Int> {
   temperatures
 }
 
-fn plain_likeness(a: Color, b: Color) -> Int {
-  distance =
-    (Int(a.red) - b.red).abs() + (Int(a.green) - b.green).abs() + (Int(a.blue) - b.blue).abs()
-  max(252 - 4 * distance, 0).pow(4) / 65_536 + 256
+fn apart(a: Color, b: Color) -> Int {
+  (Int(a.red) - b.red).abs() + (Int(a.green) - b.green).abs() + (Int(a.blue) - b.blue).abs()
 }
+
+fn plain_likeness(a: Color, b: Color) -> Int { max(252 - 4 * apart(a, b), 0).pow(4) / 65_536 + 256 }
 
 // Whether a sample stands out from those around it, and yet under a quarter of its cell shows that.
 fn hides(guided: [Int], grid: Grid, columns: Axis, rows: Axis, column: Int, row: Int) -> Bool {
@@ -67,33 +69,110 @@ fn hides(guided: [Int], grid: Grid, columns: Axis, rows: Axis, column: Int, row:
   4 * showing < (right - left) * (bottom - top)
 }
 
-fn plain_enlarged(scene: Scene) -> List<Int> {
+// The 4 by 4 samples around a position, each with its share by nearness alone, out of 2^16.
+fn shares_at(grid: Grid, across: Int, down: Int) -> List<(Int, Int)> {
+  (beside, above) = (samples_around(across, grid.width), samples_around(down, grid.height))
+  List.filled_by(16, n => {
+    share = Int(splines[(across + 128) % 256][n % 4]) * splines[(down + 128) % 256][n / 4]
+    (above[n / 4] * grid.width + beside[n % 4], share)
+  })
+}
+
+fn rounded(sum: Int) -> Int { (sum + 32_768).floor_div(65_536) }
+
+// The pixels of a cell on one axis, counted from the view's edge.
+fn pixels_of(axis: Axis, sample: Int) -> List<Int> {
+  List.filled_by(axis.size(), i => i).filter(i => axis.positions[i] / 256 == sample)
+}
+
+// Whether a cell is part of a patch, and no fringe, and yet under a quarter of it shows that. The
+// sign is -1 for a cold patch.
+fn fades(scene: Scene, guided: [Int], colors: [List<Color>], at: Int, sign: Int) -> Bool {
   (columns, rows) = axes_of(scene)
   grid = scene.grid
-  guided = plain_guided(scene)
+  (column, row) = (at % grid.width, at / grid.width)
+  (xs, ys) = (pixels_of(columns, column), pixels_of(rows, row))
+  if xs.is_empty() or ys.is_empty() { return false }
+
+  // These are the 5 by 5 samples around it, so its own is number 12.
+  near = List.filled_by(25, n => {
+    x = (column + n % 5 - 2).clamp(0, grid.width - 1)
+    y = (row + n / 5 - 2).clamp(0, grid.height - 1)
+    (sign * grid.reading(x, y), colors[y][x])
+  })
+
+  wall = near.map(((reading, _)) => reading).sorted()[0]
+  if near[12].0 - wall < 20 { return false }
+
+  is_deep = near.map(((reading, _)) => 3 * (reading - wall) >= 4 * (near[12].0 - wall))
+  joints = [(1, 1), (1, 2), (5, 5), (5, 10)]
+    .filter(((first, last)) => [first, last, -first, -last].all(step => not is_deep[12 + step]))
+    .map(((_, last)) => (near[12 - last].1, near[12 + last].1))
+
+  deeper = [6, 7, 8, 11, 13, 16, 17, 18].filter(n => is_deep[n]).map(n => near[n].1)
+  is_fringe = deeper.any(color => {
+    apart(color, near[12].1) > 6
+      and joints.all(((a, b)) => max(apart(color, a), apart(color, b)) > apart(a, b) + 6)
+  })
+
+  if is_fringe { return false }
+
+  var blank = 0
+  for y in [ys.size / 8, ys.size / 2, ys.size - 1 - ys.size / 8] {
+    for x in [xs.size / 8, xs.size / 2, xs.size - 1 - xs.size / 8] {
+      shares = shares_at(grid, columns.positions[xs[x]], rows.positions[ys[y]])
+      blank =
+        max(blank, sign * rounded(shares.sum(((n, share)) => share * grid.readings[n])) - wall)
+    }
+  }
+
+  fifths = if deeper.is_empty() { 3 } else { 2 }
+  showing =
+    ys.sum(y => xs.count(x => 5 * (sign * guided[y * columns.size() + x] - wall) >= fifths * blank))
+  4 * showing < xs.size * ys.size
+}
+
+fn blanked(scene: Scene, level: u8) -> Scene {
+  Scene { ..scene, photo: picture_of(scene.photo.width, scene.photo.height, (_, _) => gray(level)) }
+}
+
+fn plain_enlarged(scene: Scene, mends: Bool = true) -> List<Int> {
+  (columns, rows) = axes_of(scene)
+  grid = scene.grid
+  (guided, blank) = (plain_guided(scene), plain_guided(blanked(scene, 0)))
   hidden = List.filled_by(grid.readings.size, at => {
     hides(guided, grid, columns, rows, at % grid.width, at / grid.width)
   })
 
-  List.filled_by(guided.size, at => {
-    across = columns.positions[at % columns.size()]
-    down = rows.positions[at / columns.size()]
-    var change = 0
-    for j, row in samples_around(down, grid.height) {
-      for i, column in samples_around(across, grid.width) {
-        if not hidden[row * grid.width + column] { continue }
-        near = Int(splines[(across + 128) % 256][i]) * splines[(down + 128) % 256][j]
-        change += near * (grid.reading(column, row) - guided[at])
-      }
-    }
+  colors = guide.sample_colors(scene.photo, columns, rows)
+  faded = List.filled_by(grid.readings.size, at => {
+    mends and not hidden[at] and [-1, 1].any(sign => fades(scene, guided, colors, at, sign))
+  })
 
-    guided[at] + (change + 32_768).floor_div(65_536)
+  List.filled_by(guided.size, at => {
+    shares =
+      shares_at(grid, columns.positions[at % columns.size()], rows.positions[at / columns.size()])
+    unguided = min(2 * shares.sum(((n, share)) => Int(faded[n]) * share), 65_536)
+    mended = guided[at] + rounded(unguided * (blank[at] - guided[at]))
+    mended
+      + rounded(shares.sum(((n, share)) => Int(hidden[n]) * share * (grid.readings[n] - mended)))
   })
 }
 
 test "the vector code agrees with the plain version" (seed: u32) {
-  scene = random_scene(seed)
-  expect enlarged(scene).map(temperature => Int(temperature)) == plain_enlarged(scene)
+  for scene in [random_scene(seed), ragged_scene(seed)] {
+    expect enlarged(scene).map(temperature => Int(temperature)) == plain_enlarged(scene)
+  }
+}
+
+test "many of the ragged scenes have a faded cell" {
+  scenes = List.filled_by(20, seed => ragged_scene(u32(seed)))
+  expect scenes.count(scene => plain_enlarged(scene) != plain_enlarged(scene, mends: false)) >= 5
+}
+
+test "under a blank photograph, mending changes nothing" (seed: u32, level: u8) {
+  scene = blanked(random_scene(seed), level)
+  expect enlarged(scene).map(temperature => Int(temperature)) == plain_enlarged(scene, mends: false)
 }
 
 test "a temperature is within the range of the samples around it" (seed: u32) {

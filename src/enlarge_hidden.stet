@@ -8,7 +8,7 @@ part of enlarge
 // A reading that's this near to the mean around it, in hundredths of a degree, doesn't stand out.
 const noise = 5
 
-// The temperatures that count as showing a sample that stands out.
+// The temperatures that count as showing a sample.
 data Peak { low: Temperature, high: Temperature }
 
 // Returns whether each sample is hidden, padded as the samples are.
@@ -19,7 +19,7 @@ fn find_hidden(
   rows: Axis,
 ) -> List<List<Bool>> {
   footprints = List.filled_by(grid.width, column => columns.footprint(column))
-  hidden = parallel.filled_by(grid.height, row => {
+  padded(parallel.filled_by(grid.height, row => {
     (top, bottom) = rows.footprint(row)
     lines = temperatures[top - rows.start..bottom - rows.start]
     List.filled_by(grid.width, column => {
@@ -27,11 +27,14 @@ fn find_hidden(
       (left, right) = footprints[column]
       not shows(lines, left - columns.start, right - columns.start, peak)
     })
-  })
-
-  List.filled_by(grid.height + 4, y => List.filled_by(grid.width + 4, x => {
-    hidden[(y - 2).clamp(0, grid.height - 1)][(x - 2).clamp(0, grid.width - 1)]
   }))
+}
+
+fn padded(flags: [List<Bool>]) -> List<List<Bool>> {
+  List.filled_by(flags.size + 4, y => {
+    row = flags[(y - 2).clamp(0, flags.size - 1)]
+    List.filled_by(row.size + 4, x => row[(x - 2).clamp(0, row.size - 1)])
+  })
 }
 
 // A quarter of a cell is enough, so that a pipe keeps its outline. Asking for much less would let

@@ -3,7 +3,7 @@
 import random
 import ./alignment { Lens, Millimeters, Rig, steps }
 import ./raster { Color, Grid, Point }
-import ./scenes { Scene, axes_of, grid_of, picture_of, square_lens, survey_of }
+import ./scenes { Scene, axes_of, grid_of, picture_of, ragged_scene, square_lens, survey_of }
 
 // A sample is from one to five pixels wide and high, and the grid may go beyond the photograph.
 // Specks and tiles of paint hide many of the samples, which is how a reading's effect spreads.
@@ -44,9 +44,9 @@ fn steps_between(sample: Int, position: Int) -> Int {
 }
 
 // Changes some readings, one at a time, and returns how many steps away the furthest effect is.
-fn reach_in(seed: u32) -> Int {
+fn reach_in(seed: u32, is_ragged: Bool = false) -> Int {
   var rng = random.new(seed), furthest = 0
-  scene = busy_scene(edit rng)
+  scene = if is_ragged { ragged_scene(seed) } else { busy_scene(edit rng) }
   (columns, rows) = axes_of(scene)
   before = survey_of(scene)
   for _ in 0..8 {
@@ -71,6 +71,7 @@ fn reach_in(seed: u32) -> Int {
 
 test "changing a reading changes no temperature more than four samples from it" (seed: u32) {
   expect reach_in(seed) <= 4 * steps
+  expect reach_in(seed, is_ragged: true) <= 4 * steps
 }
 
 // About one scene in five goes past three samples, and this one goes furthest of the first 3,000.

@@ -59,6 +59,32 @@ pub fn random_scene(seed: u32) -> Scene {
   Scene { photo, grid, rig }
 }
 
+// A patch that's full of holes, and has stripes that fade many of its cells. A sample is from two
+// to nine pixels wide and high, and the grid may go beyond the photograph.
+pub fn ragged_scene(seed: u32) -> Scene {
+  var rng = random.new(seed)
+  (sign, spread) = ([-1, 1][rng.below(2)], [20, 300, 30_000][rng.below(3)])
+  grid = grid_of(10, 10, (_, _) => sign * min(rng.below(6), 1) * (15 + rng.below(spread)))
+  thermal = Lens {
+    width: Millimeters(500 + rng.below(1751)),
+    height: Millimeters(500 + rng.below(1751)),
+  }
+
+  rig = Rig { photo: square_lens, thermal, offset_right: Millimeters(rng.below(401) - 200) }
+
+  (columns, rows) = axes_of(Scene { photo: picture_of(40, 40, (_, _) => gray(0)), grid, rig })
+  (period, slant, contrast) = (2 + rng.below(6), rng.below(3), 30 + rng.below(220))
+  photo = picture_of(40, 40, (x, y) => {
+    is_patch = columns.sample_under(x) is some(column)
+      and rows.sample_under(y) is some(row)
+      and grid.reading(column, row) != 0
+
+    gray(u8(if is_patch and (x + slant * y) % period == 0 { contrast } else { 0 }))
+  })
+
+  Scene { photo, grid, rig }
+}
+
 fn wide_enough(pixels: Int, edit rng: random.Rng) -> Extent {
   Millimeters(300 + 1000 / pixels + rng.below(1200))
 }

@@ -1,0 +1,221 @@
+// Finds the cells of a patch that the photograph has faded into the wall, and draws them as a blank
+// photograph would.
+//
+// Such a cell needn't stand out from its neighbors, as a hidden sample does. It may be the mild end
+// of a leak, or lie in the middle of one. So it's measured from the wall around the patch.
+
+part of enlarge
+
+// A cell that reads nearer to the wall than this, in hundredths of a degree, isn't part of a patch.
+const min_depth = 20
+
+// Two cells look alike if their channels differ by no more than this in all.
+const alike = 6
+
+// The wall around a cell. The sign is -1 for a patch that's colder than it, and 1 for a warmer one.
+data Wall { reading: Temperature, sign: Int }
+
+fn Wall.depth_of(self, temperature: Int) -> Int { (temperature - @reading) * @sign }
+
+// The temperatures that are at least that deep.
+fn Wall.beyond(self, depth: Int) -> Peak {
+  limit = Temperature(@reading + @sign * depth)
+  if @sign < 0 {
+    Peak { low: Temperature.min_value(), high: limit }
+  } else {
+    Peak { low: limit, high: Temperature.max_value() }
+  }
+}
+
+// Returns whether each cell is faded, padded as the samples are. A hidden sample is put back
+// anyway. Only the readings within two samples come into it, which limits how far one reaches.
+fn find_faded(
+  temperatures: [List<Temperature>],
+  samples: [List<Sample>],
+  hidden: [List<Bool>],
+  columns: Axis,
+  rows: Axis,
+) -> List<List<Bool>> {
+  cells = List.filled_by(columns.samples, column => pixels_in(columns, column))
+  padded(parallel.filled_by(rows.samples, row => {
+    (top, bottom) = pixels_in(rows, row) else return List.filled(columns.samples, false)
+    ranges = ranges_along(samples[row..row + 5])
+    List.filled_by(columns.samples, column => {
+      if hidden[row + 2][column + 2] { return false }
+
+      (left, right) = cells[column] else return false
+      (low, high) = ranges[column]
+      [Wall { reading: high, sign: -1 }, Wall { reading: low, sign: 1 }].any(wall => {
+        fifths = fifths_to_show(samples, column + 2, row + 2, wall) else return false
+        depth =
+          blank_depth(samples, columns.positions[left..right], rows.positions[top..bottom], wall)
+        not shows(temperatures[top..bottom], left, right, wall.beyond((fifths * depth).ceil_div(5)))
+      })
+    })
+  }))
+}
+
+// Returns the start and end of a cell's pixels, from the view's edge, or none if it has none.
+fn pixels_in(axis: Axis, sample: Int) -> (Int, Int)? {
+  (start, end) = axis.footprint(sample)
+  if axis.sample_under(start) == sample { (start - axis.start, end - axis.start) } else { none }
+}
+
+// Returns the coldest and the warmest reading of each 5 by 5 samples along five padded rows.
+fn ranges_along(lines: [List<Sample>]) -> List<(Temperature, Temperature)> {
+  var lows = lines[0].map(sample => sample.reading), highs = lines[0].map(sample => sample.reading)
+  for line in lines[1..] {
+    for x, sample in line {
+      lows[x] = min(lows[x], sample.reading)
+      highs[x] = max(highs[x], sample.reading)
+    }
+  }
+
+  List.filled_by(lows.size - 4, x => {
+    var low = lows[x], high = highs[x]
+    for i in 1..5 {
+      low = min(low, lows[x + i])
+      high = max(high, highs[x + i])
+    }
+
+    (low, high)
+  })
+}
+
+// Returns how many fifths of its depth on a blank photograph a cell has to show. It's none if the
+// cell is only wall, or is the fringe of a deeper patch that has a look of its own, whose edge has
+// to hold.
+//
+// The aim is a third. Asking for more leaves room for a dry neighbor that's put back afterward, but
+// beside a deeper cell, much more would take the tail of its blur for a leak.
+fn fifths_to_show(samples: [List<Sample>], x: Int, y: Int, wall: Wall) -> Int? {
+  own = samples[y][x]
+  if wall.depth_of(own.reading) < min_depth { return none }
+
+  var fifths = 3
+  for line in samples[y - 1..y + 2] {
+    for other in line[x - 1..x + 2] {
+      if not is_deeper(other, own, wall) { continue }
+      if distance(other.color, own.color) > alike
+          and not is_joint_color(other.color, samples, x, y, wall) {
+        return none
+      }
+
+      fifths = 2
+    }
+  }
+
+  fifths
+}
+
+// A cell that's under a quarter inside a patch reads under three quarters as deep, even if the
+// cameras are out by half a sample.
+fn is_deeper(other: Sample, own: Sample, wall: Wall) -> Bool {
+  3 * wall.depth_of(other.reading) >= 4 * wall.depth_of(own.reading)
+}
+
+// Whether a color could be a mix of two samples on opposite sides of one, with nothing deeper
+// between them. A slanting joint clips the nearest two, so the next two are tried as well.
+fn is_joint_color(color: Color, samples: [List<Sample>], x: Int, y: Int, wall: Wall) -> Bool {
+  own = samples[y][x]
+  for (across, down) in [(1, 0), (0, 1)] {
+    for step in 1..=2 {
+      a = samples[y - step * down][x - step * across]
+      b = samples[y + step * down][x + step * across]
+      if is_deeper(a, own, wall) or is_deeper(b, own, wall) { break }
+
+      furthest = max(distance(color, a.color), distance(color, b.color))
+      if furthest <= distance(a.color, b.color) + alike { return true }
+    }
+  }
+
+  false
+}
+
+fn distance(a: Color, b: Color) -> Int {
+  Int(gap(a.red, b.red)) + gap(a.green, b.green) + gap(a.blue, b.blue)
+}
+
+// Returns about how deep a blank photograph draws the deepest quarter of a cell, whose pixels have
+// these positions.
+fn blank_depth(samples: [List<Sample>], across: [Size], down: [Size], wall: Wall) -> Int {
+  var deepest = 0
+  for y in probes(down) {
+    for x in probes(across) {
+      deepest = max(deepest, wall.depth_of(smoothed(samples, x, y)))
+    }
+  }
+
+  deepest
+}
+
+// The middle, and an eighth of the way in from each end.
+fn probes(positions: [Size]) -> [Size; 3] {
+  inset = positions.size / 8
+  [positions[inset], positions[positions.size / 2], positions[positions.size - 1 - inset]]
+}
+
+// The mean of the readings around a position, by their nearness alone.
+fn smoothed(samples: [List<Sample>], across: Size, down: Size) -> Int {
+  var sum = 0
+  for j, height in nearness_at(down) {
+    line = samples[window_at(down) + j][window_at(across)..]
+    for i, width in nearness_at(across) { sum += Int(height) * width * line[i].reading }
+  }
+
+  (sum + 32_768).floor_div(65_536)
+}
+
+// Moves each pixel toward what a blank photograph gives, by twice the share that faded samples have
+// of it. That's over two fifths of the way, even in the corner of a lone faded cell.
+fn mend_row(
+  edit row: [Temperature],
+  across: Columns,
+  samples: [List<Sample>],
+  faded: [List<Bool>],
+  down: Spline,
+) {
+  require samples.size == 4, faded.size == 4, row.size == across.positions.size
+  proved require is_row_within(row, across.positions, samples)
+  claim is_row_within(row, across.positions, samples)
+
+  if not faded.any(line => line.has(true)) { return }
+
+  blank = blank_row(across, samples, down)
+  for block in across.blocks {
+    invariant is_row_within(row, across.positions, samples)
+
+    var shares = [0; 4]
+    for j in 0..4 {
+      for i in 0..4 {
+        if faded[j][block.window + i] { shares[i] += down[j] }
+      }
+    }
+
+    if shares == [0; 4] { continue }
+    for x in block.start..block.end {
+      var share = 0
+      for i, nearness in nearness_at(across.positions[x]) { share += nearness * shares[i] }
+      row[x] = toward(row[x], blank[x], min(2 * share, 65_536))
+    }
+  }
+}
+
+// This goes through the same arithmetic as any row, so that mending changes nothing at all if the
+// photograph is blank.
+fn blank_row(across: Columns, samples: [List<Sample>], down: Spline) -> List<Temperature> {
+  require samples.size == 4
+  claim is_row_within(result, across.positions, samples)
+
+  color = Color { red: 0, green: 0, blue: 0 }
+  unlit = samples.map(line => line.map(sample => Sample { ..sample, color }))
+  enlarge_row(List.filled(3 * across.positions.size, 0), across, unlit, down)
+}
+
+// The share is out of 2^16.
+fn toward(from: Temperature, to: Temperature, share: Int) -> Temperature {
+  require 0 <= share <= 65_536
+  claim min(from, to) <= result <= max(from, to)
+
+  Temperature(from + ((Int(to) - from) * share + 32_768).floor_div(65_536))
+}
