@@ -135,6 +135,7 @@ test "a label widens the scale only as far as its own reading" {
 test "a patch that's listed in an ignored rectangle is still on the scale" {
   report = ignoring(window_room(), [around_fixture], with_schedule())
   expect report.labels[1].text == "P1 5.00°C" and report.scale == degrees(5, 20)
+  expect schedule_of(report).lines()[0] == "P1 0.301m² 660×460mm 5.00°C"
 }
 
 test "leaving out an ignored window, or its coldest part, doesn't change the scale" {
@@ -173,4 +174,29 @@ test "an ignored window that's too small to list stays off the scale" {
   area = usual.patches[0].pixels / 4
   expect ignoring(survey, [around_fixture], with_schedule([], area)).scale == degrees(5, 20)
   expect ignoring(survey, [around_fixture], with_schedule([], area + 1)).scale == degrees(18, 20)
+}
+
+test "a schedule doesn't bring back an ignored radiator that's beside a leak" {
+  photo =
+    picture_of(640, 480, (x, y) => gray(if 404 <= x < 520 and 280 <= y < 360 { 240 } else { 180 }))
+  grid = grid_of(80, 60, (x, y) => match (x, y) {
+    (40..=49, 35..=44) => 1800
+    (50, 35..=44) => 3900
+    (51..=64, 35..=44) => 6000
+    else => 2000
+  })
+
+  (survey, radiator) = (Survey.new(photo, grid, rig, 2500), rect(376, 256, 168, 128))
+  usual = each(style, with_schedule(), with_schedule(smallest_area: 50))
+  expect ignoring(survey, [radiator], usual).scale == degrees(18, 20)
+
+  labeled = Style { ..usual, spots: [Point { x: 450, y: 300 }] }
+  expect ignoring(survey, [radiator], labeled).scale == degrees(18, 60)
+}
+
+test "a window that's both ignored and left out is off the scale" {
+  report = ignoring(window_room(), [around_fixture], with_schedule([around_fixture]))
+  expect report.scale == degrees(18, 20)
+  expect schedule_of(report).lines()
+    == ["P1 0.039m² 200×200mm 18.00°C", "TOTAL 0.039m²", "LEFT OUT 0.301m²"]
 }
