@@ -17,6 +17,18 @@ internal spec fn is_on_scale(survey: Survey, scale: Scale, x: Int, y: Int) -> Bo
     and scale.coldest <= survey.reading(x, y) <= scale.warmest
 }
 
+// Whether that's the enlarged temperature or the reading of a pixel that's outside the rectangles,
+// or of any pixel in view if they cover them all.
+internal spec fn is_fitted_to(survey: Survey, rects: [Rect], temperature: Int) -> Bool {
+  covers_view = every point: Point { not is_outside(survey, rects, point.x, point.y) }
+  any point: Point {
+    survey.is_in_view(point.x, point.y)
+      and (covers_view or is_outside(survey, rects, point.x, point.y))
+      and (survey.estimate(point.x, point.y) == temperature
+        or survey.reading(point.x, point.y) == temperature)
+  }
+}
+
 // Whether a pixel of the row that's outside the rectangles has that enlarged temperature or
 // reading.
 spec fn is_in_row(survey: Survey, rects: [Rect], y: Int, temperature: Int) -> Bool {

@@ -4,7 +4,7 @@ import ./border { dash_at, is_near_dry }
 import ./canvas { Canvas }
 import ./colors { Palette, Ramp, Scale }
 import ./emboss { Depth, relief_at }
-import ./fitting { extremes_outside, is_on_scale, is_outside }
+import ./fitting { extremes_outside, is_fitted_to, is_on_scale, is_outside }
 import ./frames { is_on_any_rim }
 import ./hatch { Margin, clear, ink_at }
 import ./labels { Label, Role, Spot, are_apart, is_near, misses_marker, quotes }
@@ -152,6 +152,14 @@ pub fn Report.draw(survey: Survey, style: Style) -> Report fails BadStyle | BadI
     every label in result.labels {
       result.scale.coldest <= label.reading <= result.scale.warmest
     }
+  }
+
+  // It's in whole degrees, and no wider than those pixels and labels need, or else just one degree.
+  claim if succeeds and style.scale is none {
+    result.scale.is_narrowest(temperature => {
+      is_fitted_to(survey, style.scale_ignores, temperature)
+        or any label in result.labels { label.reading == temperature }
+    })
   }
 
   // A schedule comes from the survey, the dry spot and the margin, and no other part of the style.
