@@ -1,13 +1,7 @@
 # Notes
 
 ## Open questions about the spec
-- Should a label in a rectangle that the scale ignores be allowed off the scale? The ticket fits the
-  scale to the pixels outside those rectangles, and doesn't name rule 9. So rule 9 is kept, and
-  labeling an ignored radiator stretches the scale to its reading again.
-- Should a cold window that's both ignored and left out of a schedule come off the scale? Today it
-  doesn't, if it's large enough to list. Were it not left out, it would have a patch's label, which
-  rule 9 keeps on the scale, and rule 12 says that leaving it out can't change the scale. If either
-  rule may yield there, the scale can be just as the ticket gives it.
+None.
 
 ## What must always hold
 1. An enlarged temperature is never colder or warmer than all the samples that produced it.
@@ -32,14 +26,16 @@
    shows at least a third of the difference that it would under a blank photograph. That's for cells
    that are wholly in the photograph, and at least two pixels wide. The exception is a deeper patch's
    fringe, where rule 6 holds instead.
-9. No label's reading is outside a fitted scale.
+9. No label's reading is outside a fitted scale, even in a rectangle that the scale ignores.
 10. A schedule counts every damp pixel exactly once, in a listed patch, in an unlisted one or as left
     out, and counts no other pixel. No palette, scale, outline or label changes a figure.
 11. A patch's temperature is what the sensor read at its spot, which is in the patch, and no reading
     under the patch is colder.
-12. Leaving a rectangle out changes what's counted, and never the colors, hatching or scale.
+12. Leaving a rectangle out changes what's counted, and never the hatching. It changes a fitted scale,
+    and so the colors, only through the listed patches' labels.
 13. Every pixel that's in view, and outside the rectangles that the scale ignores, has its enlarged
-    temperature and its reading on a fitted scale.
+    temperature and its reading on a fitted scale. That scale is no wider than those pixels and its
+    labels need.
 14. The rectangles that the scale ignores change the scale and the colors, and never the hatching or
     a schedule's figures.
 
@@ -64,9 +60,8 @@
 - A cell that's a fifth of a degree deep or more, isn't a fringe and would hardly show is drawn much as
   under a blank photograph, across any edge there.
 - A fitted scale is the narrowest in whole degrees that holds the enlarged temperature and the reading
-  of every pixel that's in view and not ignored, and every label's reading. With a schedule, it also
-  holds any reading that a listed patch could have, whatever is left out. If every pixel in view is
-  ignored, it's fitted as if none were.
+  of every pixel that's in view and not ignored, and every label's reading. A schedule adds
+  nothing but its labels. If every pixel in view is ignored, it's fitted as if none were.
 - An enlarged temperature beyond the scale, chosen or fitted, gets the color of its end, which is then
   marked ≤ or ≥.
 - A label is never cut off or covered. If it has no room beside its spot and within the thermal view,

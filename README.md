@@ -56,7 +56,7 @@ photograph that has either.
 | `margin` | | How much colder than that spot's reading a wall may be and not be hatched, in hundredths of a degree |
 | `spots` | None | Other pixels to label |
 | `palette` | `:iron` | Or `:rainbow`, `:ocean` or `:gray` |
-| `scale` | Fitted | The temperatures at the palette's two ends. A fitted scale holds every enlarged temperature and reading in view that isn't ignored |
+| `scale` | Fitted | The temperatures at the palette's two ends. A fitted scale is the narrowest in whole degrees that holds every label, and every enlarged temperature and reading in view that isn't ignored |
 | `scale_ignores` | None | Rectangles of the photograph for a fitted scale to ignore |
 | `outlines` | 100 | How deep the embossing is, from 0 to 400 percent |
 | `schedule` | None | Asks for a schedule of the damp patches |
@@ -97,9 +97,8 @@ the radiator gives 18 to 39.
   view, or if a scale is chosen.
 - They need no schedule and change none of its figures. What a schedule leaves out is a separate list.
 - A label's reading is always on a fitted scale, so labeling the radiator stretches the scale again.
-- With a schedule, so is any reading that a listed patch could have, whatever is left out, since leaving
-  out never changes the scale. So a cold window that's large enough to list stays on the scale, even if
-  it's both ignored and left out. Choose a scale for such a picture.
+- So does a listed patch's label. To keep a cold window off the scale, both ignore it and leave it out.
+  A schedule changes a fitted scale in no other way.
 
 ## A schedule of damp patches
 A patch is all the damp pixels, not left out, that join by sides or corners. To have the patches
@@ -132,7 +131,7 @@ Lines like these are also written at the bottom of the picture:
   touches damp that's left out.
 - MORE sums the patches that aren't listed. TOTAL covers every patch, and has ≥ if any is cut off.
 - LEFT OUT is the damp in the rectangles. They may overlap, be empty or reach beyond the photograph.
-  Each gets a black and white frame where its edge is in view, and keeps its colors and hatching.
+  Each gets a black and white frame where its edge is in view, and is still colored and hatched.
 - Areas are rounded up to a thousandth of a square meter, and lengths to a millimeter. A sum is rounded
   only once, so the lines may add up to a little more than the total.
 
@@ -214,8 +213,6 @@ A schedule is worked out on one core, and costs more as there's more damp. On a 
 3000, test/full_size_schedule.stet draws a report in 50 to 80 ms, whether the damp fills the view, is
 one long winding patch or is 30,000 specks. Three million specks or a checkerboard of single pixels
 take up to a quarter of a second. Each rectangle that's left out or ignored adds time for its own area.
-With both a schedule and rectangles to ignore, the patches are found up to three times in all, or up to
-19 if some damp lies under ignored readings that are warmer than the rest of the view.
 
 ## What's proved
 These hold for every call that returns.
@@ -251,8 +248,8 @@ Of a report's values:
   marker.
 - The report's `scale` is the chosen one, if there is one. A fitted scale holds every label's reading,
   and the enlarged temperature and the reading of every pixel that's in view and not ignored. If all of
-  the view is ignored, it holds all of it. How narrow it is, and so that ignoring a radiator helps, is
-  only tested.
+  the view is ignored, it holds all of it. It's in whole degrees, and no wider than those need, except
+  that it's never empty.
 - A style is refused exactly when a spot is out of view or its scale is empty. The only other refusal
   is of a report that could be over 2^24 pixels tall, counting a line for every label.
 
@@ -278,8 +275,8 @@ schedule's lines. So is the text that `lines()` returns.
   or down, on generated scenes where a sample is at least a pixel wide and high.
 - How well edges hold. test/edges.stet measures every figure of that section.
 - A margin that covers a dry wall's spread leaves it clear, and a program with no margin doesn't build.
-- With rectangles to ignore, the scale agrees with a plain version, what a schedule leaves out doesn't
-  change it, and the picture is the same as on a chosen scale, all on generated scenes.
+- With rectangles to ignore, the scale agrees with a plain version, a schedule changes it only by
+  its labels, and the picture is the same as on a chosen scale, all on generated scenes.
 - The colors match the scale's bar, and each number is below its own color.
 - The rest of a schedule: that each listed patch is just one patch and has its own pixel count, which
   are listed and in what order, how many aren't, that bounds are the smallest, the lengths, the choice

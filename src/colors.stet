@@ -26,15 +26,13 @@ internal fn Scale.union(self, other: Scale) -> Scale {
   Scale { coldest: min(@coldest, other.coldest), warmest: max(@warmest, other.warmest) }
 }
 
-// Whether each end is a whole degree, or the end of a Temperature's range, and is less than a
-// degree beyond some temperature that's needed. A scale can't be empty, so it may always have one
-// degree.
-internal spec fn Scale.is_narrowest(self, is_needed: fn(Int) -> Bool) -> Bool {
+// Whether each end is a whole degree, or the end of a Temperature's range, and couldn't move in by
+// a degree. `needs` says whether it has to hold some temperature from one to another.
+internal spec fn Scale.is_narrowest(self, needs: fn(Int, Int) -> Bool) -> Bool {
   (@coldest % 100 == 0 or @coldest == -32_768)
     and (@warmest % 100 == 0 or @warmest == 32_767)
-    and (any temperature: Int { is_needed(temperature) and temperature < @coldest + 100 })
-    and (@warmest <= @coldest + 100
-      or any temperature: Int { is_needed(temperature) and temperature > @warmest - 100 })
+    and needs(@coldest, @coldest + 99)
+    and (needs(@warmest - 99, @warmest) or @warmest <= @coldest + 100)
 }
 
 // Returns the narrowest scale of whole degrees that holds both temperatures.

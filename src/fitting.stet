@@ -1,6 +1,7 @@
-// Finds the temperatures that a fitted scale has to hold, when it ignores some rectangles.
+// Fits a scale to the labels, and to the pixels that are outside the rectangles that it ignores.
 
 import ./colors { Scale }
+import ./labels { Spot }
 import ./raster { Point, Rect, Temperature }
 import ./survey { Survey }
 
@@ -17,18 +18,6 @@ internal spec fn is_on_scale(survey: Survey, scale: Scale, x: Int, y: Int) -> Bo
     and scale.coldest <= survey.reading(x, y) <= scale.warmest
 }
 
-// Whether that's the enlarged temperature or the reading of a pixel that's outside the rectangles,
-// or of any pixel in view if they cover them all.
-internal spec fn is_fitted_to(survey: Survey, rects: [Rect], temperature: Int) -> Bool {
-  covers_view = every point: Point { not is_outside(survey, rects, point.x, point.y) }
-  any point: Point {
-    survey.is_in_view(point.x, point.y)
-      and (covers_view or is_outside(survey, rects, point.x, point.y))
-      and (survey.estimate(point.x, point.y) == temperature
-        or survey.reading(point.x, point.y) == temperature)
-  }
-}
-
 // Whether a pixel of the row that's outside the rectangles has that enlarged temperature or
 // reading.
 spec fn is_in_row(survey: Survey, rects: [Rect], y: Int, temperature: Int) -> Bool {
@@ -42,6 +31,63 @@ spec fn is_in_row(survey: Survey, rects: [Rect], y: Int, temperature: Int) -> Bo
 spec fn is_tight(survey: Survey, rects: [Rect], range: Scale) -> Bool {
   (any y in 0..survey.photo.height { is_in_row(survey, rects, y, range.coldest) })
     and any y in 0..survey.photo.height { is_in_row(survey, rects, y, range.warmest) }
+}
+
+// Whether a pixel that's outside the rectangles, or any in view if they cover them all, has an
+// enlarged temperature or a reading from `low` to `high`.
+internal spec fn has_between(survey: Survey, rects: [Rect], low: Int, high: Int) -> Bool {
+  covers_view = every point: Point { not is_outside(survey, rects, point.x, point.y) }
+  any point: Point {
+    survey.is_in_view(point.x, point.y)
+      and (covers_view or is_outside(survey, rects, point.x, point.y))
+      and (low <= survey.estimate(point.x, point.y) <= high
+        or low <= survey.reading(point.x, point.y) <= high)
+  }
+}
+
+// Whether a scale holds each pixel that's outside the rectangles, or each in view if there's none.
+spec fn holds_pixels(survey: Survey, rects: [Rect], scale: Scale) -> Bool {
+  (every point: Point {
+    if is_outside(survey, rects, point.x, point.y) { is_on_scale(survey, scale, point.x, point.y) }
+  })
+    and if every point: Point { not is_outside(survey, rects, point.x, point.y) } {
+      every point: Point {
+        if survey.is_in_view(point.x, point.y) { is_on_scale(survey, scale, point.x, point.y) }
+      }
+    }
+}
+
+// A small patch is drawn milder than it read, and its label has to be on the scale too.
+internal fn fit_scale(survey: Survey, rects: [Rect], drawn: Scale, spots: [Spot]) -> Scale {
+  proved require survey.has_extremes(drawn)
+  claim holds_pixels(survey, rects, result)
+  claim every spot in spots { result.coldest <= spot.reading <= result.warmest }
+  claim result.is_narrowest((low, high) => {
+    has_between(survey, rects, low, high) or any spot in spots { low <= spot.reading <= high }
+  })
+
+  pixels = extremes_ignoring(survey, rects, drawn)
+  var held = pixels
+  for done, spot in spots {
+    invariant held.coldest <= pixels.coldest and pixels.warmest <= held.warmest
+    invariant every other in spots[..done] { held.coldest <= other.reading <= held.warmest }
+    invariant held.coldest == pixels.coldest or any other in spots { other.reading == held.coldest }
+    invariant held.warmest == pixels.warmest or any other in spots { other.reading == held.warmest }
+
+    held = held.union(Scale.at(spot.reading))
+  }
+
+  Scale.around(held.coldest, held.warmest)
+}
+
+fn extremes_ignoring(survey: Survey, rects: [Rect], drawn: Scale) -> Scale {
+  proved require survey.has_extremes(drawn)
+  claim holds_pixels(survey, rects, result)
+  claim has_between(survey, rects, result.coldest, result.coldest)
+  claim has_between(survey, rects, result.warmest, result.warmest)
+
+  if not rects.is_empty() and extremes_outside(survey, rects) is some(range) { return range }
+  drawn.union(survey.extreme_readings())
 }
 
 // Returns the coldest and the warmest of the enlarged temperatures and the readings, of the pixels

@@ -2,7 +2,7 @@
 
 import random
 import ./alignment { Lens, Rig }
-import ./plain_schedule { Job, joined, random_job }
+import ./plain_schedule { Job, plain_schedule, random_job }
 import ./raster { Point }
 import ./report { Report, Style }
 import ./scenes {
@@ -122,30 +122,13 @@ fn ignoring_job(seed: u32) -> Job {
   Job { ..job, style: Style { ..job.style, scale_ignores, spots, schedule } }
 }
 
-// A reading can be a listed patch's if enough damp that read no colder is joined to it.
-fn listable(job: Job) -> List<Temperature> {
-  request = job.style.schedule else return []
-  survey = job.survey
-  dry = survey.reading_at(job.style.dry_spot) else panic("the dry spot is in view")
-  damp = points_of(survey.photo).filter(point => {
-    survey.estimate_at(point) is some(estimate) and Int(dry) - estimate > job.style.margin
-  })
-
-  Set.of(damp.filter_map(point => survey.reading_at(point))).keys().filter(reading => {
-    joined(damp.filter(point => survey.reading_at(point) is some(own) and own >= reading))
-      .any(patch => {
-        survey.ruler.reaches(patch.size, request.smallest_area)
-          and patch.any(point => survey.reading_at(point) == reading)
-      })
-  })
-}
-
 // A slow, plain version of the fitted scale, written from NOTES.md.
 fn plain_scale(job: Job) -> Scale {
+  patches = if job.style.schedule is none { [] } else { plain_schedule(job).patches }
   outside = shown_outside(job.survey, job.style.scale_ignores)
   held = (if outside.is_empty() { shown_outside(job.survey, []) } else { outside })
     + ([job.style.dry_spot].list() + job.style.spots).filter_map(at => job.survey.reading_at(at))
-    + listable(job)
+    + patches.map(patch => patch.reading)
 
   sorted = held.sorted()
   Scale.around(sorted[0], sorted[sorted.size - 1])
@@ -156,7 +139,7 @@ test "whatever is ignored, the scale is the plain version's" (seed: u32) {
   expect Report.draw(job.survey, job.style).scale == plain_scale(job)
 }
 
-test "in the generated jobs, rectangles narrow the scale, and patches widen each end" {
+test "in the generated jobs, rectangles narrow the scale, and patches widen its cold end" {
   scales = List.filled_by(200, seed => {
     job = ignoring_job(u32(seed))
     unscheduled = Style { ..job.style, schedule: none }
@@ -169,24 +152,21 @@ test "in the generated jobs, rectangles narrow the scale, and patches widen each
 
   expect scales.any(((usual, fitted, _)) => fitted != usual)
   expect scales.any(((_, fitted, unscheduled)) => fitted.coldest < unscheduled.coldest)
-  expect scales.any(((_, fitted, unscheduled)) => fitted.warmest > unscheduled.warmest)
 }
 
-test "whatever is ignored, no label is off the scale, and leaving out doesn't change it" (
+test "whatever is ignored or left out, a schedule changes the scale only by its labels" (
   seed: u32,
 ) {
   var rng = random.new(seed ^ 1)
   job = ignoring_job(seed)
   smallest_area = job.style.schedule?.smallest_area else 0
-  reports = [[], random_rects(job.survey, edit rng)].map(left_out => {
+  for left_out in [[], random_rects(job.survey, edit rng)] {
     schedule = ScheduleRequest { smallest_area, left_out }
-    Report.draw(job.survey, Style { ..job.style, schedule })
-  })
-
-  scale = reports[0].scale
-  for drawn in reports {
-    expect drawn.scale == scale
-    expect drawn.labels.all(label => scale.coldest <= label.reading <= scale.warmest)
+    drawn = Report.draw(job.survey, Style { ..job.style, schedule })
+    spots = drawn.labels[1..].map(label => label.spot)
+    expect drawn.scale
+      == Report.draw(job.survey, Style { ..job.style, spots, schedule: none }).scale
+    expect drawn.labels.all(label => drawn.scale.coldest <= label.reading <= drawn.scale.warmest)
   }
 }
 

@@ -138,7 +138,7 @@ test "a patch that's listed in an ignored rectangle is still on the scale" {
   expect schedule_of(report).lines()[0] == "P1 0.301m² 660×460mm 5.00°C"
 }
 
-test "leaving out an ignored window, or its coldest part, doesn't change the scale" {
+test "leaving out an ignored window, or its coldest part, takes its label's reading off the scale" {
   survey = wall_of(grid_of(80, 60, (x, y) => {
     if 50 <= x <= 64 and 35 <= y <= 44 {
       if x < 55 { 500 } else { 1000 }
@@ -147,11 +147,16 @@ test "leaving out an ignored window, or its coldest part, doesn't change the sca
     }
   }))
 
-  left_out = each([], [around_fixture].list(), [rect(384, 264, 70, 112)].list())
-  expect ignoring(survey, [around_fixture], with_schedule(left_out)).scale == degrees(5, 20)
+  (left_out, scale): (List<Rect>, Scale) = each(
+    ([], degrees(5, 20)),
+    ([rect(384, 264, 70, 112)], degrees(10, 20)),
+    ([around_fixture], degrees(20, 21)),
+  )
+
+  expect ignoring(survey, [around_fixture], with_schedule(left_out)).scale == scale
 }
 
-test "damp under a warm reading widens the scale only if it's enough to be listed by itself" {
+test "damp under a warm reading widens the scale only if it's listed by itself" {
   // A dark pipe hides in one column of samples, whose other pixels are drawn as cold as the leak.
   photo = picture_of(640, 480, (x, _) => gray(if 404 <= x < 408 { 0 } else { 255 }))
   grid = grid_of(80, 60, (x, y) => {
@@ -162,7 +167,7 @@ test "damp under a warm reading widens the scale only if it's enough to be liste
   (pipe, leak) = (rect(376, 0, 64, 480), rect(0, 0, 400, 480))
   alone = ignoring(survey, [pipe], with_schedule([leak]))
   expect alone.labels[1].text == "P1 23.00°C" and alone.scale == degrees(0, 23)
-  expect ignoring(survey, [pipe], with_schedule()).scale == degrees(0, 23)
+  expect ignoring(survey, [pipe], with_schedule()).scale == degrees(0, 20)
   expect ignoring(survey, [pipe], with_schedule(smallest_area: 100)).scale == degrees(0, 20)
 }
 

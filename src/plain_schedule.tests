@@ -57,7 +57,7 @@ fn around(point: Point) -> List<Point> {
 }
 
 // Each has its pixels in reading order, as `points` does.
-pub fn joined(points: [Point]) -> List<List<Point>> {
+fn joined(points: [Point]) -> List<List<Point>> {
   var patches = List<List<Point>>(), rest = Set.of(points)
   for first in points {
     var patch = List<Point>(), waiting = [first].list()
@@ -113,7 +113,7 @@ fn measure(job: Job, points: [Point], left_out: Set<Point>) -> Patch {
   }
 }
 
-fn plain_schedule(job: Job) -> Schedule {
+pub fn plain_schedule(job: Job) -> Schedule {
   request = job.style.schedule else panic("a job asks for a schedule")
   dry = job.survey.reading_at(job.style.dry_spot) else panic("the dry spot is in view")
   damp = points_of(job.survey.photo).filter(point => {

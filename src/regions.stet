@@ -127,18 +127,6 @@ fn leave_out(edit cells: [Cell]) {
   }
 }
 
-// Leaves out each damp pixel whose reading is below the floor.
-internal fn Mask.leave_out_below(edit self, survey: Survey, floor: Int) {
-  claim if (old self).is_searched() { @is_searched() }
-
-  for i in 0..@rows.size {
-    if not @rows[i].has(:waiting) { continue }
-    for j, reading in survey.readings_in_row(@view.top + i) {
-      if reading < floor and @rows[i][j] == :waiting { @rows[i][j] = :left_out }
-    }
-  }
-}
-
 internal fn Mask.left_out_pixels(self) -> Size {
   claim result == @count(:left_out)
 

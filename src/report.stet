@@ -4,7 +4,7 @@ import ./border { dash_at, is_near_dry }
 import ./canvas { Canvas }
 import ./colors { Palette, Ramp, Scale }
 import ./emboss { Depth, relief_at }
-import ./fitting { extremes_outside, is_fitted_to, is_on_scale, is_outside }
+import ./fitting { fit_scale, has_between, is_on_scale, is_outside }
 import ./frames { is_on_any_rim }
 import ./hatch { Margin, clear, ink_at }
 import ./labels { Label, Role, Spot, are_apart, is_near, misses_marker, quotes }
@@ -12,7 +12,7 @@ import ./legend
 import ./listing
 import ./paint { Brush, is_painted, paint, painted }
 import ./raster { BadImage, Picture, Point, Rect, Side, Temperature, max_side, side }
-import ./schedule { Patch, Schedule, ScheduleRequest, widen_for_patches }
+import ./schedule { Patch, Schedule, ScheduleRequest }
 import ./survey { Survey }
 
 pub data Style {
@@ -156,9 +156,9 @@ pub fn Report.draw(survey: Survey, style: Style) -> Report fails BadStyle | BadI
 
   // It's in whole degrees, and no wider than those pixels and labels need, or else just one degree.
   claim if succeeds and style.scale is none {
-    result.scale.is_narrowest(temperature => {
-      is_fitted_to(survey, style.scale_ignores, temperature)
-        or any label in result.labels { label.reading == temperature }
+    result.scale.is_narrowest((low, high) => {
+      has_between(survey, style.scale_ignores, low, high)
+        or any label in result.labels { low <= label.reading <= high }
     })
   }
 
@@ -290,7 +290,7 @@ pub fn Report.draw(survey: Survey, style: Style) -> Report fails BadStyle | BadI
   schedule = schedule_for(survey, dry, style)
   spots = with_patches(chosen, patches_of(schedule))
   extremes = survey.extremes()
-  scale = style.scale else fit_scale(survey, style, extremes, spots)
+  scale = style.scale else fit_scale(survey, style.scale_ignores, extremes, spots)
 
   photo = survey.photo
   zoom = photo.zoom()
@@ -380,35 +380,6 @@ fn width_for(photo: Picture) -> Side { max(photo.width, legend.min_width * photo
 fn rows_of(schedule: Schedule?, photo: Picture) -> List<Text> {
   found = schedule else return []
   listing.wrap(found.lines(), width_for(photo), photo.zoom())
-}
-
-// A small patch is drawn milder than it read, and its label has to be on the scale too.
-fn fit_scale(survey: Survey, style: Style, drawn: Scale, spots: [Spot]) -> Scale {
-  held = extremes_ignoring(survey, style, spots) else drawn.union(survey.extreme_readings())
-  Scale.around(held.coldest, held.warmest)
-}
-
-// Returns none if the style has no rectangles to ignore, or they cover the whole view.
-fn extremes_ignoring(survey: Survey, style: Style, spots: [Spot]) -> Scale? {
-  claim if result is some(range) {
-    (any point: Point { is_outside(survey, style.scale_ignores, point.x, point.y) })
-      and (every spot in spots { range.coldest <= spot.reading <= range.warmest })
-  }
-
-  claim every point: Point {
-    if is_outside(survey, style.scale_ignores, point.x, point.y) and result is some(range) {
-      is_on_scale(survey, range, point.x, point.y)
-    }
-  }
-
-  if style.scale_ignores.is_empty() { return none }
-
-  var held = try extremes_outside(survey, style.scale_ignores)
-  for spot in spots { held = held.union(Scale.at(spot.reading)) }
-
-  // What's left out decides which patches have labels, and yet it mustn't change the scale.
-  request = style.schedule else return held
-  widen_for_patches(held, survey, spots[0].reading, style.margin, request.smallest_area)
 }
 
 // The dry spot comes first.

@@ -3,7 +3,6 @@
 part schedule_proof
 
 import ./alignment { Millimeters }
-import ./colors { Scale }
 import ./font { celsius }
 import ./hatch { Margin }
 import ./raster { Point, Rect, Temperature }
@@ -170,56 +169,6 @@ internal fn Schedule.of(
     is_cut_off,
     left_out: amount(ruler, left_out),
   }
-}
-
-// Widens a range just enough to hold any reading that a listed patch could have, whatever is left
-// out.
-internal fn widen_for_patches(
-  range: Scale,
-  survey: Survey,
-  dry: Temperature,
-  margin: Margin,
-  smallest_area: Size,
-) -> Scale {
-  claim result.coldest <= range.coldest and range.warmest <= result.warmest
-
-  whole = listable_readings(survey, dry, margin, smallest_area, Temperature.min_value())
-  var held = range.union(whole else return range)
-
-  // A patch reads warmer once its coldest part is left out. So search for the highest floor that
-  // leaves enough to list. It's seldom above the range, and so the first try is just above that.
-  var floor = Int(held.warmest) + 1, too_high = Int(Temperature.max_value()) + 1
-  while floor < too_high {
-    match listable_readings(survey, dry, margin, smallest_area, floor) {
-      some(found) => held = held.union(found)
-      none => too_high = floor
-    }
-
-    floor = held.warmest + (too_high - held.warmest).ceil_div(2)
-  }
-
-  held
-}
-
-// Returns the range of the readings of the patches that are large enough to list, if just the damp
-// that read below a floor is left out.
-fn listable_readings(
-  survey: Survey,
-  dry: Temperature,
-  margin: Margin,
-  smallest_area: Size,
-  floor: Int,
-) -> Scale? {
-  var mask = Mask.new(survey, dry, margin, []), range: Scale? = none
-  mask.leave_out_below(survey, floor)
-  while mask.take_next() is some(region) {
-    if not survey.ruler.reaches(region.pixels, smallest_area) { continue }
-
-    own = Scale.at(coldest_of(survey, region.runs).reading)
-    range = own.union(range else own)
-  }
-
-  range
 }
 
 // The lines at the bottom of the report, each whole, even if the picture has to break it.

@@ -93,6 +93,14 @@ internal spec fn Survey.estimate(self, x: Int, y: Int) -> Int {
   row.get(x - @columns.start) else 0
 }
 
+// Whether that's the enlarged temperature or the reading of a pixel in view.
+internal spec fn Survey.shows(self, temperature: Int) -> Bool {
+  any point: Point {
+    @is_in_view(point.x, point.y)
+      and (@estimate(point.x, point.y) == temperature or @reading(point.x, point.y) == temperature)
+  }
+}
+
 // The part of the photograph that the heat camera saw.
 pub fn Survey.view(self) -> Rect {
   claim every point: Point {
@@ -147,12 +155,16 @@ internal fn Survey.readings_in_row(self, y: Int) -> List<Temperature> {
   @columns.positions.map(position => @grid.reading(position / steps, row))
 }
 
+// Whether a range holds every enlarged temperature, and each of its ends comes from a pixel.
+internal spec fn Survey.has_extremes(self, range: Scale) -> Bool {
+  @shows(range.coldest) and @shows(range.warmest) and every row in @temperatures {
+    every temperature in row { range.coldest <= temperature <= range.warmest }
+  }
+}
+
 // Returns the coldest and the warmest of the enlarged temperatures.
 internal simd fn Survey.extremes(self) -> Scale {
-  claim every row in @temperatures {
-    every temperature in row { result.coldest <= temperature <= result.warmest }
-  }
-
+  claim @has_extremes(result)
   claim any row in @temperatures { row.has(result.coldest) }
   claim any row in @temperatures { row.has(result.warmest) }
 
@@ -162,6 +174,12 @@ internal simd fn Survey.extremes(self) -> Scale {
       coldest = min(coldest, temperature)
       warmest = max(warmest, temperature)
     }
+  }
+
+  prove every y, row in @temperatures {
+    every x, temperature in row { @shows(temperature) }
+  } by {
+    is_shown_at(self, Point { x: @columns.start + x, y: @rows.start + y })
   }
 
   Scale { coldest, warmest }
@@ -175,19 +193,50 @@ internal fn Survey.extreme_readings(self) -> Scale {
     }
   }
 
-  extremes_among(@grid, @columns.samples_in_view(), @rows.samples_in_view())
+  claim @shows(result.coldest) and @shows(result.warmest)
+
+  range = extremes_among(@grid, @columns.samples_in_view(), @rows.samples_in_view())
+  prove every y, down in @rows.positions {
+    every x, across in @columns.positions {
+      @shows(@grid.readings.get(down / steps * @grid.width + across / steps) else 0)
+    }
+  } by {
+    is_shown_at(self, Point { x: @columns.start + x, y: @rows.start + y })
+  }
+
+  range
+}
+
+proof fn is_shown_at(survey: Survey, point: Point) {
+  require survey.is_in_view(point.x, point.y)
+  claim survey.shows(survey.estimate(point.x, point.y))
+    and survey.shows(survey.reading(point.x, point.y))
+}
+
+spec fn is_among(grid: Grid, columns: [Size], rows: [Size], reading: Int) -> Bool {
+  any row in rows {
+    any column in columns {
+      (grid.readings.get(row * grid.width + column) else 0) == reading
+    }
+  }
 }
 
 fn extremes_among(grid: Grid, columns: [Size], rows: [Size]) -> Scale {
+  claim is_among(grid, columns, rows, result.coldest)
+    and is_among(grid, columns, rows, result.warmest)
   claim every row in rows {
     every column in columns {
       result.coldest <= (grid.readings.get(row * grid.width + column) else 0) <= result.warmest
     }
   }
 
-  var coldest = Temperature.max_value(), warmest = Temperature.min_value()
+  var coldest = grid.reading(columns[0], rows[0]), warmest = coldest
   for row in rows {
+    invariant is_among(grid, columns, rows, coldest) and is_among(grid, columns, rows, warmest)
+
     for column in columns {
+      invariant is_among(grid, columns, rows, coldest) and is_among(grid, columns, rows, warmest)
+
       coldest = min(coldest, grid.reading(column, row))
       warmest = max(warmest, grid.reading(column, row))
     }

@@ -28,8 +28,8 @@ fn main() {
   check("200 nested rectangles", room, Style { ..style, scale_ignores: nested }, narrow)
   check("3,000 columns", room, Style { ..style, scale_ignores: columns }, narrow)
 
-  // Under the rectangle, thin warm lines cross a cold wall. Some damp lies under their readings, so
-  // the warmest that a patch could read has to be searched for.
+  // Under the rectangle, thin warm lines cross a cold wall. Some damp lies under their readings,
+  // which no label has.
   lined = wall((x, y) => {
     if x < 10 { 2000 } else if x % 4 == 0 { Temperature(2001 + y) } else { -3000 }
   })
@@ -42,7 +42,7 @@ fn main() {
       scale_ignores: [Rect { left: 40, top: 0, width, height }],
       schedule: ScheduleRequest { smallest_area: 0 },
     },
-    Scale { coldest: -3000, warmest: 2300 },
+    Scale { coldest: -3000, warmest: 2000 },
   )
 }
 
