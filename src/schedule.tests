@@ -1,7 +1,8 @@
-import ./report { Report }
+import ./report { Report, Style }
+import ./scenes { gray, grid_of, picture_of }
 import ./walls {
-  all_dry, cold_strip, rect, schedule_of, scheduled, twenty_five_blocks, two_blocks, unscheduled,
-  wall_of,
+  all_dry, cold_strip, rect, rig, schedule_of, scheduled, twenty_five_blocks, two_blocks,
+  unscheduled, wall_of,
 }
 
 test "there's no schedule unless a style asks for one" {
@@ -114,4 +115,44 @@ test "a dry wall has no patches" {
   schedule = schedule_of(scheduled(wall_of(all_dry())))
   expect schedule.patches.is_empty() and schedule.total == Amount { pixels: 0, area: 0 }
   expect schedule.lines() == ["TOTAL 0.000m²"]
+}
+
+fn with_margin_of_one(survey: Survey, request: ScheduleRequest) -> Report {
+  Report.draw(survey, Style { ..unscheduled, margin: 100, schedule: request })
+}
+
+test "a speck that's drawn damp, but read dry, is only counted and summed" {
+  dark = [rect(80, 80, 40, 40), rect(124, 98, 3, 3)]
+  photo = picture_of(
+    640,
+    480,
+    (x, y) => gray(if dark.any(area => area.has(Point { x, y })) { 40 } else { 200 }),
+  )
+  grid = grid_of(80, 60, (x, y) => if 10 <= x <= 14 and 10 <= y <= 14 { 1600 } else { 2000 })
+  report =
+    with_margin_of_one(Survey.new(photo, grid, rig, 2500), ScheduleRequest { smallest_area: 0 })
+  expect schedule_of(report).lines()
+    == ["P1 0.040m² 200×200mm 16.00°C", "1 MORE 0.001m²", "TOTAL 0.041m²"]
+}
+
+test "the blur around a window is listed only if a reading under it is beyond the margin" {
+  (beside, first, labels) = each(
+    (2000, "1 MORE 0.061m²", 1),
+    (1900, "1 MORE 0.061m²", 1),
+    (1899, "P1 ≥0.061m² 665×460mm 18.99°C", 2),
+  )
+
+  survey = wall_of(grid_of(80, 60, (x, y) => match (x, y) {
+    (49, 40) => beside
+    (50..=64, 35..=44) => 500
+    else => 2000
+  }))
+
+  report = with_margin_of_one(survey, ScheduleRequest {
+    smallest_area: 100,
+    left_out: [rect(400, 280, 120, 80)],
+  })
+
+  expect schedule_of(report).lines() == [first, "TOTAL ≥0.061m²", "LEFT OUT 0.240m²"]
+  expect report.labels.size == labels
 }
