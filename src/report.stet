@@ -177,6 +177,13 @@ pub fn Report.draw(survey: Survey, style: Style) -> Report fails BadStyle | BadI
     }
   }
 
+  // No listed patch read within the margin of dry, or warmer.
+  claim if succeeds {
+    every patch in result.patches() {
+      survey.reading(style.dry_spot.x, style.dry_spot.y) - patch.reading > style.margin
+    }
+  }
+
   claim if succeeds and result.schedule is some(schedule) { schedule.is_measured_by(survey.ruler) }
 
   // Every spot and listed patch gets a label, which has the sensor's reading.

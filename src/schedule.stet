@@ -114,7 +114,7 @@ internal fn Schedule.of(
   margin: Margin,
   request: ScheduleRequest,
 ) -> Schedule {
-  claim every patch in result.patches { patch.quotes(survey) }
+  claim every patch in result.patches { patch.quotes(survey) and dry - patch.reading > margin }
   claim every patch in result.patches {
     patch.spans_its_damp(survey, dry - margin, request.left_out)
   }
