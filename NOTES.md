@@ -30,7 +30,7 @@ None.
 10. A schedule counts every damp pixel exactly once, in a listed patch, in an unlisted one or as left
     out, and counts no other pixel. No palette, scale, outline or label changes a figure.
 11. A patch's temperature is what the sensor read at its spot, which is in the patch, and no reading
-    under the patch is colder.
+    under the patch is colder. No listed patch has a reading that's within the margin of dry, or warmer.
 12. Leaving a rectangle out changes what's counted, and never the hatching. It changes a fitted scale,
     and so the colors, only through the listed patches' labels.
 13. Every pixel that's in view, and outside the rectangles that the scale ignores, has its enlarged

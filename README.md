@@ -124,16 +124,21 @@ Lines like these are also written at the bottom of the picture:
     TOTAL ≥1.224m²
     LEFT OUT 0.400m²
 
-- Patches that have at least the smallest area, before rounding, are listed largest first, 20 at most.
-  Each line gives the area, the width and height of the smallest rectangle that holds the patch, and
-  the coldest reading under it. That reading's spot gets a marker and a label, after the caller's.
+- A patch is listed if it has at least the smallest area, before rounding, and its coldest reading is
+  itself colder than the dry spot's by more than the margin. They go largest first, 20 at most. Each
+  line gives the area, the width and height of the smallest rectangle that holds the patch, and that
+  reading. The reading's spot gets a marker and a label, after the caller's.
 - ≥ means that a patch is cut off, so the damp may go on. It reaches the end of the thermal view, or
   touches damp that's left out.
-- MORE sums the patches that aren't listed. TOTAL covers every patch, and has ≥ if any is cut off.
+- MORE sums the patches that aren't listed, such as cold that has only blurred onto wall that read dry.
+  TOTAL covers every patch, and has ≥ if any is cut off.
 - LEFT OUT is the damp in the rectangles. They may overlap, be empty or reach beyond the photograph.
   Each gets a black and white frame where its edge is in view, and is still colored and hatched.
 - Areas are rounded up to a thousandth of a square meter, and lengths to a millimeter. A sum is rounded
   only once, so the lines may add up to a little more than the total.
+
+**Leave out about three samples more on each side of a window.** Its cold blurs past its edge, into the
+readings too, and what's left around a tight rectangle can pass for a leak.
 
 A `Schedule` has all of these as values, with their pixel counts: `patches`, `unlisted_count`,
 `unlisted`, `total`, `is_cut_off` and `left_out`. A `Patch` also has its `bounds` and `spot`.
@@ -261,6 +266,8 @@ Of a schedule:
   tested.
 - A listed patch's spot is damp and not left out, and its `reading` is the sensor's there. All of the
   patch that holds that spot is within its `bounds`, and none of it read colder.
+- A listed patch's reading is colder than the dry spot's by more than the margin. That every such patch
+  is listed, if it's large enough and there's room, is only tested.
 - No palette, scale, ignored rectangle, outline or label changes a figure.
 
 Drawing these values is only tested: the markers, the labels' text, the scale with its ≤ and ≥, and a

@@ -156,7 +156,7 @@ test "leaving out an ignored window, or its coldest part, takes its label's read
   expect ignoring(survey, [around_fixture], with_schedule(left_out)).scale == scale
 }
 
-test "damp under a warm reading widens the scale only if it's listed by itself" {
+test "damp under a warm reading isn't listed by itself, and doesn't widen the scale" {
   // A dark pipe hides in one column of samples, whose other pixels are drawn as cold as the leak.
   photo = picture_of(640, 480, (x, _) => gray(if 404 <= x < 408 { 0 } else { 255 }))
   grid = grid_of(80, 60, (x, y) => {
@@ -166,7 +166,8 @@ test "damp under a warm reading widens the scale only if it's listed by itself" 
   survey = Survey.new(photo, grid, rig, 2500)
   (pipe, leak) = (rect(376, 0, 64, 480), rect(0, 0, 400, 480))
   alone = ignoring(survey, [pipe], with_schedule([leak]))
-  expect alone.labels[1].text == "P1 23.00°C" and alone.scale == degrees(0, 23)
+  expect schedule_of(alone).unlisted_count == 1 and alone.labels.size == 1
+  expect alone.scale == degrees(0, 20)
   expect ignoring(survey, [pipe], with_schedule()).scale == degrees(0, 20)
   expect ignoring(survey, [pipe], with_schedule(smallest_area: 100)).scale == degrees(0, 20)
 }

@@ -126,13 +126,15 @@ pub fn plain_schedule(job: Job) -> Schedule {
     .map(points => measure(job, points, left_out))
 
   (across, down) = pixel_size(job)
-  large = all.count(patch => {
+  worthy = all.filter(patch => {
     across.0 * down.0 * patch.pixels >= across.1 * down.1 * 100 * request.smallest_area
+      and Int(dry) - patch.reading > job.style.margin
   })
 
-  rest = all[min(large, 20)..]
+  listed = worthy.first_items(20)
+  rest = all.filter(patch => not listed.has(patch))
   Schedule {
-    patches: all[..min(large, 20)],
+    patches: listed,
     unlisted_count: rest.size,
     unlisted: amount(job, rest.sum(patch => patch.pixels)),
     total: amount(job, all.sum(patch => patch.pixels)),

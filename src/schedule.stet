@@ -4,7 +4,7 @@ part schedule_proof
 
 import ./alignment { Millimeters }
 import ./font { celsius }
-import ./hatch { Margin }
+import ./hatch { Margin, is_damp }
 import ./raster { Point, Rect, Temperature }
 import ./regions { Mask, Region, Run, count_first, first_cell, has_pixel }
 import ./ruler { Ruler, SquareMeters }
@@ -79,7 +79,7 @@ internal spec fn Patch.spans_its_damp(self, survey: Survey, limit: Int, left_out
 pub data Amount { pixels: Size, area: SquareMeters }
 
 pub data Schedule {
-  // The patches that are listed, largest first.
+  // The patches that are listed, largest first. Each has a reading that's beyond the margin.
   patches: List<Patch>,
 
   // How many others there are, and their sum.
@@ -137,6 +137,7 @@ internal fn Schedule.of(
       and waits_in_whole_patches(survey, dry - margin, request.left_out, mask)
     invariant every other in listed {
       is_whole(survey, dry - margin, request.left_out, other.runs)
+        and has_reading_below(survey, other.runs, dry - margin)
         and every run in other.runs { run.left < run.right }
     }
 
@@ -144,6 +145,11 @@ internal fn Schedule.of(
     spec before = mask
     found += 1
     is_cut_off = is_cut_off or region.is_cut_off
+
+    if not reads_damp(survey, region.runs, dry, margin) {
+      unlisted += region.pixels
+      continue
+    }
 
     // Among equals, the one that was found first stays ahead.
     listed.insert(listed.partition_point(other => other.pixels >= region.pixels), region)
@@ -169,6 +175,25 @@ internal fn Schedule.of(
     is_cut_off,
     left_out: amount(ruler, left_out),
   }
+}
+
+spec fn has_reading_below(survey: Survey, runs: [Run], limit: Int) -> Bool {
+  any run in runs {
+    any x in run.left..run.right { survey.reading(x, run.y) < limit }
+  }
+}
+
+// A neighbor's cold can blur onto wall that the sensor read as dry, and that's no leak of its own.
+fn reads_damp(survey: Survey, runs: [Run], dry: Temperature, margin: Margin) -> Bool {
+  claim result == has_reading_below(survey, runs, dry - margin)
+
+  for run in runs {
+    for x in run.left..run.right {
+      if is_damp(candidate_at(survey, x, run.y).reading, dry, margin) { return true }
+    }
+  }
+
+  false
 }
 
 // The lines at the bottom of the report, each whole, even if the picture has to break it.

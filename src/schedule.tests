@@ -156,3 +156,14 @@ test "the blur around a window is listed only if a reading under it is beyond th
   expect schedule_of(report).lines() == [first, "TOTAL ≥0.061m²", "LEFT OUT 0.240m²"]
   expect report.labels.size == labels
 }
+
+test "a patch that read dry takes none of the twenty places, however large it is" {
+  grid = grid_of(80, 60, (x, y) => {
+    if 55 <= x < 70 and 5 <= y < 40 { return 500 }
+    if x < 50 and y < 40 and 5 <= x % 10 < 8 and 5 <= y % 10 < 8 { 1600 } else { 2000 }
+  })
+
+  schedule = schedule_of(scheduled(wall_of(grid), [rect(440, 40, 120, 280)]))
+  expect schedule.patches.size == 20 and schedule.patches.all(patch => patch.reading == 1600)
+  expect schedule.unlisted_count == 1 and schedule.unlisted.pixels > schedule.patches[0].pixels
+}
