@@ -1,8 +1,12 @@
 // Checks which of its places a label takes.
 
-import ./raster { Point }
+import random
+import ./labels { Label }
+import ./raster { Point, Rect }
 import ./report { Report, Style }
-import ./scenes { grid_of }
+import ./scenes { blank_wall, grid_of }
+import ./schedule { ScheduleRequest }
+import ./survey { Survey }
 import ./walls { rect, wall_of }
 
 const style = Style { dry_spot: Point { x: 200, y: 244 }, margin: 100 }
@@ -20,4 +24,56 @@ test "a label whose places all cover damp takes the first" {
   survey = wall_of(grid_of(80, 60, (x, _) => if x < 20 { 1600 } else { 2000 }))
   report = Report.draw(survey, Style { ..style, spots: [Point { x: 60, y: 240 }] })
   expect report.labels[1].area == rect(67, 235, 45, 11)
+}
+
+// A wall with scattered leaks and labels. Some of the damp may be listed, or left out.
+fn labeled_wall(seed: u32) -> (Survey, Style) {
+  var rng = random.new(seed)
+  rarity = 5 + rng.below(100)
+  survey =
+    blank_wall(200, 60, grid_of(50, 15, (_, _) => if rng.below(rarity) == 0 { 1500 } else { 2000 }))
+  spots = List.filled_by(1 + rng.below(6), _ => Point { x: rng.below(200), y: rng.below(60) })
+  request = ScheduleRequest {
+    smallest_area: rng.below(50),
+    left_out: [rect(0, 0, rng.below(201), 60)],
+  }
+
+  schedule = if rng.below(2) == 0 { none } else { request }
+  (survey, Style { dry_spot: spots[0], margin: u16(rng.below(200)), spots: spots[1..], schedule })
+}
+
+// The places that a label may take, in order: right, left, below and above. Each is in view, and
+// clear of every marker and of the labels before it.
+fn free_places(view: Rect, all: [Label], number: Int) -> List<Rect> {
+  (x, y) = (all[number].spot.x, all[number].spot.y)
+  width = 6 * all[number].text.cut_text(" AT ").0.char_count() + 3
+  (left, top) = ((x - width / 2).clamp(0, view.width - width), (y - 5).clamp(0, view.height - 11))
+  taken = all.map(label => rect(label.spot.x - 5, label.spot.y - 5, 11, 11))
+    + all[..number].map(label => label.area)
+
+  [(x + 7, top), (x - 6 - width, top), (left, y + 7), (left, y - 17)]
+    .map(corner => rect(corner.0, corner.1, width, 11))
+    .filter(place => view.holds(place) and not taken.any(other => other.overlaps(place)))
+}
+
+fn damp_under(survey: Survey, limit: Int, area: Rect) -> Int {
+  List
+    .filled_by(area.width * area.height, i => Point {
+      x: area.left + i % area.width,
+      y: area.top + i / area.width,
+    })
+    .count(point => survey.estimate_at(point) is some(estimate) and estimate < limit)
+}
+
+test "a label takes its first free place that covers no damp, or else its first" (seed: u32) {
+  (survey, labeled) = labeled_wall(seed)
+  all = Report.draw(survey, labeled).labels
+  limit = Int(all[0].reading) - labeled.margin
+  for number, label in all {
+    free = free_places(survey.view(), all, number)
+    match free.first_where(place => damp_under(survey, limit, place) == 0) else free.first() {
+      some(place) => expect label.area == place
+      none => expect label.area.top >= survey.photo.height
+    }
+  }
 }
