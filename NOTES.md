@@ -38,6 +38,7 @@ None.
     labels need.
 14. The rectangles that the scale ignores change the scale and the colors, and never the hatching or
     a schedule's figures.
+15. A label covers damp, left out or not, only if each of its free places does.
 
 ## Other rules
 - A damp pixel is on the border if, within one dot straight to its left, right, above or below, there's
@@ -64,6 +65,9 @@ None.
   nothing but its labels. If every pixel in view is ignored, it's fitted as if none were.
 - An enlarged temperature beyond the scale, chosen or fitted, gets the color of its end, which is then
   marked ≤ or ≥.
+- A label's places are to the right of its spot, to the left, below and above. One is free if it's in
+  view and covers no marker or earlier label. It takes the first free one that covers no damp, or else
+  the first free one.
 - A label is never cut off or covered. If it has no room beside its spot and within the thermal view,
   it gets a line below the scale, with the spot's position.
 - The report has the photograph at its top left, at its own size. One that's under 240 pixels wide is

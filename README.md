@@ -171,6 +171,8 @@ A `Schedule` has all of these as values, with their pixel counts: `patches`, `un
     it, or beside a blurred strip that's about a sample wide.
 - A damp area has no border where the thermal view ends, since the damp may go on there. A speck of
   just a few dots gets ink, but that may be all black or all white.
+- A label takes the first free place beside its spot that covers no damp, if there is one. A marker, or a
+  label whose places all cover damp, can still hide a small patch.
 - Outlines follow brightness, so an edge between two colors that are about as bright has none.
 - Temperatures run from -327.68 to 327.67 °C, and an image's sides from 1 to 2^24.
 - Decoding and saving image files is left to the caller.
@@ -284,6 +286,7 @@ schedule's lines. So is the text that `lines()` returns.
 - A margin that covers a dry wall's spread leaves it clear, and a program with no margin doesn't build.
 - With rectangles to ignore, the scale agrees with a plain version, a schedule changes it only by
   its labels, and the picture is the same as on a chosen scale, all on generated scenes.
+- A label covers damp only if each of its free places does, on generated scenes.
 - The colors match the scale's bar, and each number is below its own color.
 - The rest of a schedule: that each listed patch is just one patch and has its own pixel count, which
   are listed and in what order, how many aren't, that bounds are the smallest, the lengths, the choice

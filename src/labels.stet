@@ -49,9 +49,15 @@ const border = 2
 const label_height = font.glyph_height + 2 * border
 
 // Puts each label beside its spot, where it's wholly in view and covers no other label or marker,
-// since part of a number would read as another. One that has no such place is listed from
-// `list_top` down, with its spot's position.
-internal fn place(spots: [Spot], view: Rect, list_top: Int, zoom: Zoom) -> List<Label> {
+// since part of a number would read as another. Of those places, it prefers one that covers no
+// damp. A label that has no place is listed from `list_top` down, with its spot's position.
+internal fn place(
+  spots: [Spot],
+  view: Rect,
+  list_top: Int,
+  zoom: Zoom,
+  covers_damp: fn(Rect) -> Bool,
+) -> List<Label> {
   require view.bottom() <= list_top
   claim result.size == spots.size
   claim every i, label in result {
@@ -101,7 +107,7 @@ internal fn place(spots: [Spot], view: Rect, list_top: Int, zoom: Zoom) -> List<
     free = places_beside(spot.point, area, view, zoom)
       .filter(place => view.holds(place) and not taken.any(other => other.overlaps(place)))
 
-    if free.first() is some(place) {
+    if (free.first_where(place => not covers_damp(place)) else free.first()) is some(place) {
       prove place.is_inside(view) and every other in taken { place.is_clear_of(other) }
       prove every label in labels { place.is_clear_of(label.area) }
       area = place

@@ -1,13 +1,14 @@
 // Checks which of its places a label takes.
 
 import random
+import ./alignment { Rig }
 import ./labels { Label }
 import ./raster { Point, Rect }
 import ./report { Report, Style }
-import ./scenes { blank_wall, grid_of }
+import ./scenes { blank_wall, gray, grid_of, picture_of }
 import ./schedule { ScheduleRequest }
 import ./survey { Survey }
-import ./walls { rect, wall_of }
+import ./walls { rect, rig, wall_of }
 
 const style = Style { dry_spot: Point { x: 200, y: 244 }, margin: 100 }
 
@@ -76,4 +77,13 @@ test "a label takes its first free place that covers no damp, or else its first"
       none => expect label.area.top >= survey.photo.height
     }
   }
+}
+
+test "damp is found where it is in the photograph, wherever the view begins" {
+  photo = picture_of(640, 480, (_, _) => gray(128))
+  grid = grid_of(80, 60, (x, y) => if x == 20 and y == 25 { 1700 } else { 2000 })
+
+  // From 2,500 mm, that moves the view by 10 samples across and 5 down.
+  survey = Survey.new(photo, grid, Rig { ..rig, offset_right: 400, offset_down: 200 }, 2500)
+  expect Report.draw(survey, style).labels[0].area == rect(125, 239, 69, 11)
 }

@@ -6,7 +6,7 @@ import ./colors { Palette, Ramp, Scale }
 import ./emboss { Depth, relief_at }
 import ./fitting { fit_scale, has_between, is_on_scale, is_outside }
 import ./frames { is_on_any_rim }
-import ./hatch { Margin, clear, ink_at }
+import ./hatch { Margin, clear, has_damp, ink_at }
 import ./labels { Label, Role, Spot, are_apart, is_near, misses_marker, quotes }
 import ./legend
 import ./listing
@@ -302,7 +302,13 @@ pub fn Report.draw(survey: Survey, style: Style) -> Report fails BadStyle | BadI
   photo = survey.photo
   zoom = photo.zoom()
   legend_bottom = photo.height + legend.height * zoom
-  placed = labels.place(spots, survey.view(), legend_bottom, zoom)
+  placed = labels.place(
+    spots,
+    survey.view(),
+    legend_bottom,
+    zoom,
+    area => has_damp_in(survey, area, dry, style.margin),
+  )
   var labels_bottom = legend_bottom
   for label in placed {
     invariant legend_bottom <= labels_bottom <= legend_bottom + 11 * zoom * spots.size
@@ -380,6 +386,16 @@ fn draw_photograph(edit canvas: Canvas, survey: Survey, brush: Brush, left_out: 
   stride = 3 * canvas.width
   paint(survey, brush, edit canvas.rgb[..stride * survey.photo.height], stride)
   frames.draw(edit canvas, left_out, survey.view())
+}
+
+// The area has to be in view.
+fn has_damp_in(survey: Survey, area: Rect, dry: Temperature, margin: Margin) -> Bool {
+  left = area.left - survey.view().left
+  for y in area.top..area.bottom() {
+    if has_damp(survey.estimates_in_row(y)[left..left + area.width], dry, margin) { return true }
+  }
+
+  false
 }
 
 fn width_for(photo: Picture) -> Side { max(photo.width, legend.min_width * photo.zoom()) }

@@ -32,10 +32,13 @@ test "a patch that isn't listed has no marker or label, and is still hatched" {
 
 test "the patches' labels follow the caller's, and may move one" {
   survey = wall_of(two_blocks())
-  style = Style { ..unscheduled, spots: [Point { x: 60, y: 90 }] }
+
+  // All of this spot's places cover damp, so only a marker can move its label.
+  style = Style { ..unscheduled, spots: [Point { x: 340, y: 283 }] }
   report = Report.draw(survey, Style { ..style, schedule: ScheduleRequest { smallest_area: 0 } })
-  expect label_texts(report) == ["DRY 20.00°C", "20.00°C", "P1 15.00°C", "P2 16.00°C"]
-  expect Report.draw(survey, style).labels[1].area.left > 60 and report.labels[1].area.right() < 60
+  expect label_texts(report) == ["DRY 20.00°C", "16.00°C", "P1 15.00°C", "P2 16.00°C"]
+  expect Report.draw(survey, style).labels[1].area.left > 340
+    and report.labels[1].area.right() < 340
 }
 
 test "on a dry wall, the photograph's part of the report is as it is with no schedule" {
