@@ -221,8 +221,45 @@ fn Crossing.measure(edit self, patch: Patch, blur: F64) {
 
 fn raise(edit most: Int, percent: Int) { most = max(most, percent) }
 
+// Checks one pixel of a cold shape against a figure. Each of 80 by 60 samples reads the mean of its
+// 64 pixels.
+fn check_pixel(point: Point, contrast: u8, figure: Int, is_cold: fn(Int, Int) -> Bool) {
+  rgb = List.filled_by(3 * 640 * 480, i => if is_cold(i / 3 % 640, i / 3 / 640) {
+    u8(30)
+  } else {
+    30 + contrast
+  })
+
+  readings = List.filled_by(80 * 60, at => {
+    inside =
+      List.filled_by(64, i => i).count(i => is_cold(at % 80 * 8 + i % 8, at / 80 * 8 + i / 8))
+    Temperature(warm - ((warm - cold) * inside + 32) / 64)
+  })
+
+  lens = Lens { width: 1280, height: 960 }
+  survey = Survey.new(
+    Picture.new(640, 480, rgb),
+    Grid.new(80, 60, readings),
+    Rig { photo: lens, thermal: lens },
+    2500,
+  )
+  estimate = survey.estimate_at(point) else panic("the whole photograph is in view")
+  if 100 * (Int(estimate) - cold) > figure * (warm - cold) {
+    panic("{point.x},{point.y} is {estimate}, so over {figure}% crosses")
+  }
+}
+
 // A change for the better fails too, so that README.md's figures are kept up to date.
 fn main() {
+  sharp = limits[0].most
+  check_pixel(
+    Point { x: 284, y: 240 },
+    200,
+    sharp.corner[4],
+    (x, y) => (x - 324).abs() + (y - 240).abs() <= 40,
+  )
+  check_pixel(Point { x: 306, y: 0 }, 60, sharp.rim[3], (x, y) => 4 * x + 5 * y < 1226)
+
   crossings = parallel.map(limits, limit => {
     var most = Crossing {}
     for patch in all_patches() { most.measure(patch, limit.blur) }
