@@ -46,8 +46,8 @@ None.
 - A border is pure black and pure white, and any eight dots in a straight line have both. Where it
   meets a stripe, it has its own ink and not the stripe's. The scale's bar and its key have no border.
 - Edges hold a patch only in part. As far as README.md says is enough.
-- A lone cold sample on a blank wall keeps under half of its difference, so it may go unhatched
-  though its reading is beyond the margin.
+- A lone cold sample on a blank wall keeps under half of its difference. So a lone or thin cold reading,
+  such as beside a hot pipe, may go unhatched and uncounted though it's beyond the margin.
 - Outlines follow brightness, though temperatures follow an edge of color alone too.
 - A pixel is in view if its middle is.
 - If a reading stands out from its neighbors, but under a quarter of its cell would show it, it's

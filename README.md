@@ -137,6 +137,10 @@ Lines like these are also written at the bottom of the picture:
 - Areas are rounded up to a thousandth of a square meter, and lengths to a millimeter. A sum is rounded
   only once, so the lines may add up to a little more than the total.
 
+**A schedule can miss a small leak.** It counts only what's hatched, and a lone or thin cold reading is
+drawn milder than it read. So one that's well beyond the margin may go unhatched and uncounted, above
+all beside a hot pipe. "TOTAL 0.000m²" doesn't prove a wall dry, so label any spot that you suspect.
+
 **Leave out about three samples more on each side of a window.** Its cold blurs past its edge, into the
 readings too, and what's left around a tight rectangle can pass for a leak.
 
