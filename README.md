@@ -80,7 +80,7 @@ With `Rect` imported too:
 ```stet
 radiator = Rect { left: 376, top: 256, width: 168, height: 128 }
 report = Report.draw(survey, Style {
-  dry_spot: Point { x: 600, y: 400 },
+  dry_spot: Point { x: 420, y: 240 },
   margin: 100,
   scale_ignores: [radiator],
 })

@@ -47,13 +47,11 @@ test "the README's radiator" {
   lens = Lens { width: 1280, height: 960 }
   room = Survey.new(photo, Grid.new(80, 60, readings), Rig { photo: lens, thermal: lens }, 2500)
   radiator = Rect { left: 376, top: 256, width: 168, height: 128 }
-  drawn = Report.draw(room, Style {
-    dry_spot: Point { x: 600, y: 400 },
-    margin: 100,
-    scale_ignores: [radiator],
-  })
+  style = Style { dry_spot: Point { x: 420, y: 240 }, margin: 100, scale_ignores: [radiator] }
+  expect Report.draw(room, style).scale == Scale { coldest: 1800, warmest: 2000 }
 
-  expect drawn.scale == Scale { coldest: 1800, warmest: 2000 }
+  // A reader is likely to try it on the first example's survey.
+  expect Report.draw(readme_survey(), style).scale == Scale { coldest: 1600, warmest: 2100 }
 }
 
 test "a length from outside can be checked" {
