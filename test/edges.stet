@@ -1,5 +1,5 @@
 // Measures how much of a step in temperature crosses an edge in the photograph, and holds it to the
-// figures that README.md gives.
+// figures that README.md gives. slow/every_edge.stet tries each angle in many more places.
 
 import damp { Grid, Lens, Picture, Point, Rig, Survey, Temperature }
 import parallel
@@ -13,7 +13,23 @@ const warm = 2000
 // How much brighter the warm side is, in each channel.
 const contrasts: [u8; 5] = [0, 10, 30, 60, 200]
 
-// The most that crosses, as percentages of the step. Each list has a figure for each contrast.
+// The most that crosses at any angle, as percentages of the step. Each list has a figure for each
+// contrast.
+pub data Table {
+  straight: [Int; 5] = [0; 5],
+  corner: [Int; 5] = [0; 5],
+
+  // Within two samples of an end of the view, for an edge that's at 30 degrees or more to it, and
+  // for one that's nearer to parallel.
+  steep_rim: [Int; 5] = [0; 5],
+  shallow_rim: [Int; 5] = [0; 5],
+
+  // For any contrast, at pixels that are at least this far from the edge and not in that rim.
+  one_sample_away: Int = 0,
+  two_samples_away: Int = 0,
+}
+
+// The tighter figures for upright corners, and for a few slopes through the middle of the view.
 data Crossing {
   straight: [Int; 5] = [0; 5],
   corner: [Int; 5] = [0; 5],
@@ -34,11 +50,19 @@ data Crossing {
 }
 
 // The blur is the standard deviation of the heat camera's, in samples.
-data Limit { blur: F64, most: Crossing }
+pub type Limit { pub blur: F64, pub figures: Table, most: Crossing }
 
-const limits = [
+pub const limits = [
   Limit {
     blur: 0.0,
+    figures: Table {
+      straight: [54, 33, 17, 11, 6],
+      corner: [77, 59, 32, 33, 54],
+      steep_rim: [76, 58, 33, 51, 76],
+      shallow_rim: [76, 58, 33, 51, 76],
+      one_sample_away: 17,
+      two_samples_away: 1,
+    },
     most: Crossing {
       straight: [54, 33, 17, 11, 6],
       corner: [77, 59, 32, 33, 54],
@@ -52,6 +76,14 @@ const limits = [
   },
   Limit {
     blur: 0.7,
+    figures: Table {
+      straight: [51, 37, 29, 26, 25],
+      corner: [75, 63, 48, 45, 58],
+      steep_rim: [65, 53, 42, 52, 64],
+      shallow_rim: [65, 53, 42, 52, 64],
+      one_sample_away: 27,
+      two_samples_away: 4,
+    },
     most: Crossing {
       straight: [51, 37, 29, 26, 25],
       corner: [75, 63, 48, 45, 58],
@@ -65,6 +97,14 @@ const limits = [
   },
   Limit {
     blur: 1.0,
+    figures: Table {
+      straight: [51, 40, 34, 32, 31],
+      corner: [75, 65, 55, 53, 61],
+      steep_rim: [62, 52, 44, 52, 61],
+      shallow_rim: [62, 52, 44, 52, 61],
+      one_sample_away: 36,
+      two_samples_away: 9,
+    },
     most: Crossing {
       straight: [51, 40, 34, 32, 31],
       corner: [75, 65, 55, 53, 61],
@@ -94,8 +134,7 @@ fn Patch.depth(self, x: Int, y: Int) -> F64 {
   }
 }
 
-// Of some two dozen that were tried, these give all the worst figures. Edges that are nearly
-// upright or nearly diagonal let more across than those that are exactly so.
+// Edges that are nearly upright or nearly diagonal let more across than those that are exactly so.
 const directions = [(1, 0), (30, 1), (3, -1), (8, 7), (1, 1), (-1, -1)]
 
 // These hold better than the worst. Without figures of their own, they could slip unnoticed.
@@ -145,14 +184,11 @@ fn sensitivity(cell: Int, blur: F64) -> List<F64> {
   weights.map(weight => weight / total)
 }
 
-fn thermal_image(patch: Patch, blur: F64) -> Grid {
-  cell = patch.cell
+fn thermal_image(cell: Int, blur: F64, depth: fn(Int, Int) -> F64) -> Grid {
   weights = sensitivity(cell, blur)
   lines = List.filled_by((samples + 8) * cell, y => {
-    line = List.filled_by(
-      (samples + 8) * cell,
-      x => F64(Int(patch.depth(x - 4 * cell, y - 4 * cell) > 0.0)),
-    )
+    line =
+      List.filled_by((samples + 8) * cell, x => F64(Int(depth(x - 4 * cell, y - 4 * cell) > 0.0)))
     List.filled_by(samples, column => weighted(weights, i => line[column * cell + i]))
   })
 
@@ -182,8 +218,8 @@ fn survey_of(depths: [F64], side: Int, grid: Grid, contrast: u8) -> Survey {
 
 // Warmth that crosses into the patch counts as much as cold that crosses out of it.
 fn Crossing.measure(edit self, patch: Patch, blur: F64) {
-  grid = thermal_image(patch, blur)
   cell = patch.cell
+  grid = thermal_image(cell, blur, (x, y) => patch.depth(x, y))
   side = samples * cell
   depths = List.filled_by(side * side, at => patch.depth(at % side, at / side))
   is_simple = patch.shape is :straight(left, up) and simple_directions.has((left, up))
@@ -219,6 +255,130 @@ fn Crossing.measure(edit self, patch: Patch, blur: F64) {
   }
 }
 
+// A straight edge that passes through x,y, or a square whose tip is there. Those count quarters of
+// a pixel. At 0 degrees, the cold side is to the left, and the square is above that too.
+pub data Turned { is_corner: Bool, degrees: Int, x: Int, y: Int, cell: Int }
+
+pub fn Table.measure(edit self, edge: Turned, blur: F64) {
+  (cell, side) = (edge.cell, samples * edge.cell)
+  (cos, sin) = (F64(edge.degrees).to_radians().cos(), F64(edge.degrees).to_radians().sin())
+  grid = thermal_image(cell, blur, (x, y) => edge.depth(x, y, cos, sin))
+  depths = List.filled_by(side * side, at => edge.depth(at % side, at / side, cos, sin))
+
+  // This is its angle to the view's sides.
+  tilt = min(edge.degrees % 180, 180 - edge.degrees % 180)
+  for i, contrast in contrasts {
+    survey = survey_of(depths, side, grid, contrast)
+    for y in 0..side {
+      is_at_top_or_bottom = y < 2 * cell or y >= side - 2 * cell
+      for x in 0..side {
+        estimate = survey.estimate_at(Point { x, y }) else panic("the whole photograph is in view")
+        depth = depths[y * side + x]
+        error = if depth > 0.0 { estimate - cold } else { warm - estimate }
+        if error == 0 { continue }
+
+        percent = (100 * Int(error).abs()).ceil_div(warm - cold)
+        is_at_side = x < 2 * cell or x >= side - 2 * cell
+        if not is_at_side and not is_at_top_or_bottom {
+          if edge.is_corner {
+            raise(edit @corner[i], percent)
+          } else {
+            raise(edit @straight[i], percent)
+          }
+
+          if depth.abs() >= F64(cell) { raise(edit @one_sample_away, percent) }
+          if depth.abs() >= F64(2 * cell) { raise(edit @two_samples_away, percent) }
+        } else if not edge.is_corner {
+          is_shallow = (is_at_side and tilt < 30) or (is_at_top_or_bottom and tilt > 60)
+          if is_shallow {
+            raise(edit @shallow_rim[i], percent)
+          } else {
+            raise(edit @steep_rim[i], percent)
+          }
+        }
+      }
+    }
+  }
+}
+
+// As for a Patch, but a pixel whose middle is right on the edge is inside, which makes a tip
+// sharpest.
+fn Turned.depth(self, x: Int, y: Int, cos: F64, sin: F64) -> F64 {
+  (left, above) = (F64(@x - 4 * x - 2) / 4.0, F64(@y - 4 * y - 2) / 4.0)
+  depth = cos * left + sin * above
+  (if @is_corner { min(depth, cos * above - sin * left) } else { depth }) + 0.000_001
+}
+
+// These give the worst figures that slow/every_edge.stet finds. Each is degrees, x, y and cell.
+const worst_corners = [
+  (0, 142, 142, 8),
+  (0, 154, 154, 8),
+  (0, 458, 458, 25),
+  (1, 130, 134, 8),
+  (1, 134, 138, 8),
+  (1, 142, 142, 8),
+  (1, 458, 454, 25),
+  (7, 130, 130, 8),
+  (7, 478, 402, 25),
+  (16, 134, 138, 8),
+  (23, 132, 150, 8),
+  (25, 442, 434, 25),
+  (33, 430, 418, 25),
+  (36, 422, 418, 25),
+  (37, 414, 418, 25),
+  (43, 406, 430, 25),
+  (133, 450, 402, 25),
+  (137, 470, 494, 25),
+]
+
+const worst_straights = [
+  (0, 406, 400, 25),
+  (0, 490, 400, 25),
+  (1, 0, 400, 25),
+  (1, 0, 422, 25),
+  (1, 0, 430, 25),
+  (1, 130, 128, 8),
+  (1, 131, 288, 8),
+  (1, 144, 288, 8),
+  (1, 145, 128, 8),
+  (1, 154, 128, 8),
+  (1, 466, 900, 25),
+  (1, 476, 900, 25),
+  (1, 490, 400, 25),
+  (1, 900, 400, 25),
+  (1, 900, 488, 25),
+  (2, 900, 424, 25),
+  (30, 0, 402, 25),
+  (30, 412, 0, 25),
+  (30, 414, 900, 25),
+  (30, 418, 900, 25),
+  (30, 424, 0, 25),
+  (30, 442, 0, 25),
+  (30, 900, 400, 25),
+  (30, 900, 402, 25),
+  (30, 900, 406, 25),
+  (30, 900, 464, 25),
+  (30, 900, 466, 25),
+  (120, 900, 412, 25),
+  (175, 428, 400, 25),
+]
+
+// Those, and every whole degree at one place in the middle sample.
+fn some_turned_edges() -> List<Turned> {
+  var edges = List<Turned>()
+  for is_corner in [true, false] {
+    for (degrees, x, y, cell) in if is_corner { worst_corners[..] } else { worst_straights[..] } {
+      edges.push(Turned { is_corner, degrees, x, y, cell })
+    }
+
+    for degrees in 0..360 {
+      edges.push(Turned { is_corner, degrees, x: 146, y: 130, cell: 8 })
+    }
+  }
+
+  edges
+}
+
 fn raise(edit most: Int, percent: Int) { most = max(most, percent) }
 
 // Checks one pixel of a cold shape against a figure. Each of 80 by 60 samples reads the mean of its
@@ -251,23 +411,27 @@ fn check_pixel(point: Point, contrast: u8, figure: Int, is_cold: fn(Int, Int) ->
 
 // A change for the better fails too, so that README.md's figures are kept up to date.
 fn main() {
-  sharp = limits[0].most
+  sharp = limits[0].figures
   check_pixel(
     Point { x: 284, y: 240 },
     200,
     sharp.corner[4],
     (x, y) => (x - 324).abs() + (y - 240).abs() <= 40,
   )
-  check_pixel(Point { x: 306, y: 0 }, 60, sharp.rim[3], (x, y) => 4 * x + 5 * y < 1226)
+  check_pixel(Point { x: 306, y: 0 }, 60, sharp.steep_rim[3], (x, y) => 4 * x + 5 * y < 1226)
 
-  crossings = parallel.map(limits, limit => {
-    var most = Crossing {}
+  measured = parallel.map(limits, limit => {
+    var most = Crossing {}, figures = Table {}
     for patch in all_patches() { most.measure(patch, limit.blur) }
-    most
+    for edge in some_turned_edges() { figures.measure(edge, limit.blur) }
+    (most, figures)
   })
 
   for i, limit in limits {
-    most = crossings[i]
+    (most, figures) = measured[i]
     if most != limit.most { panic("with a blur of {limit.blur}, what crosses is {most}") }
+    if figures != limit.figures {
+      panic("with a blur of {limit.blur}, the figures are {figures}")
+    }
   }
 }
