@@ -15,9 +15,9 @@ None.
 5. A temperature is drawn where that part of the wall is in the photograph, at any distance.
 6. At the edges that README.md measures, no more of a step in temperature crosses than it says. At a
    straight edge whose sides differ by 60 in each channel, two samples or more inside the view, that's
-   11% with a sharp sensor, and 32% with a blur of one sample. Upright and level edges, and the two
-   simple slopes in test/edges.stet, are held to that script's tighter figures, such as 10% in place
-   of that 11%. Whatever the photograph shows, a reading is never blended into a pixel that's more
+   11% with a sharp sensor, and 32% with a blur of one sample. Upright and level edges, upright
+   corners and the slopes that test/edges.stet lists are held to that script's tighter figures, such as
+   10% in place of that 11%. Whatever the photograph shows, a reading is never blended into a pixel that's more
    than two samples from its middle, across or down. Where a sample is at least a pixel wide and high,
    changing one reading changes no enlarged temperature more than four samples from its middle.
 7. Away from outlines, hatching, labels and frames, a color means what the scale says it means.

@@ -184,30 +184,37 @@ A `Schedule` has all of these as values, with their pixel counts: `patches`, `un
 ## How well edges hold
 An edge in the photograph cuts down how much of a step in temperature crosses it, but doesn't stop
 it all. These are the worst errors on either side of an edge, as percentages of the step, wherever
-the edge cuts a sample. They're measured on made-up scenes, with 8 and with 25 pixels to a sample,
-and at the worst of some two dozen angles.
+the edge cuts a sample. They're measured on made-up scenes of a dark, cold patch, with 8 and with 25
+pixels to a sample, and at the worst of every whole degree.
 
 The columns are how much the two sides differ in each channel, so 0 is an edge that can't be seen.
 The blur is the standard deviation of a Gaussian, in samples, on top of each cell's own averaging.
 
 | Edge | Sensor's blur | 0 | 10 | 30 | 60 | 200 |
 |-|-|-:|-:|-:|-:|-:|
-| Straight | None | 54 | 33 | 17 | 11 | 6 |
-| | 0.7 | 51 | 37 | 29 | 26 | 25 |
-| | 1 | 51 | 40 | 34 | 32 | 31 |
-| The corner of a square patch | None | 77 | 59 | 32 | 33 | 54 |
-| | 0.7 | 75 | 63 | 48 | 45 | 58 |
-| | 1 | 75 | 65 | 55 | 53 | 61 |
-| Slanting, within two samples of the view's end | None | 76 | 58 | 33 | 51 | 76 |
-| | 0.7 | 65 | 53 | 42 | 52 | 64 |
-| | 1 | 62 | 52 | 44 | 52 | 61 |
+| Straight | None | 54 | 34 | 17 | 11 | 6 |
+| | 0.7 | 51 | 37 | 29 | 27 | 26 |
+| | 1 | 51 | 40 | 34 | 32 | 32 |
+| The corner of a square patch, turned any way | None | 79 | 60 | 35 | 57 | 79 |
+| | 0.7 | 76 | 64 | 51 | 64 | 76 |
+| | 1 | 76 | 66 | 57 | 67 | 76 |
+| Within two samples of the view's end, at 30 degrees or more to it | None | 85 | 74 | 79 | 85 | 85 |
+| | 0.7 | 71 | 64 | 67 | 71 | 71 |
+| | 1 | 66 | 61 | 63 | 66 | 66 |
+| Within two samples of the view's end, at under 30 degrees to it | None | 99 | 99 | 99 | 99 | 99 |
+| | 0.7 | 75 | 75 | 75 | 75 | 75 |
+| | 1 | 69 | 69 | 69 | 69 | 69 |
 
-An edge that runs along the view's outermost samples doesn't hold at all. No sample saw only the strip
-beyond it, so that strip can be wrong by nearly the whole step: 97%, 74% and 68% for the three blurs.
-Keep what matters two samples inside the view.
+The last three rows say that an edge which runs along the view's end doesn't hold at all. No sample saw
+only the strip beyond it, so that strip can be wrong by nearly the whole step. Keep what matters two
+samples inside the view.
 
-The worst errors are right at the edge. For the three blurs, they're at most 17%, 27% and 36% one
-sample away, and 1%, 4% and 9% two samples away. Sharper corners and thin strips aren't measured.
+The worst errors are right at the edge, and at the very tip of a corner. Two samples inside the view,
+for the three blurs, they're at most 17%, 28% and 37% one sample away, and 1%, 4% and 10% two samples
+away. Sharper corners, corners at the view's end and thin strips aren't measured.
+
+Upright corners and a few common slopes hold better, and test/edges.stet keeps tighter figures for them.
+With no blur, an upright corner's are 77, 59, 32, 33 and 54.
 
 ## Speed
 Measured by demo/bench.stet, on four cores with AVX-512. One core takes about three times as long.
@@ -286,7 +293,8 @@ schedule's lines. So is the text that `lines()` returns.
   joint, and only a fringe is hidden of any other patch. Those are all on generated scenes.
 - Changing one reading changes no enlarged temperature more than four samples from its middle, across
   or down, on generated scenes where a sample is at least a pixel wide and high.
-- How well edges hold. test/edges.stet measures every figure of that section.
+- How well edges hold. slow/every_edge.stet searches for the worst edges at every whole degree, and
+  test/edges.stet measures every figure of that section from those.
 - A margin that covers a dry wall's spread leaves it clear, and a program with no margin doesn't build.
 - With rectangles to ignore, the scale agrees with a plain version, a schedule changes it only by
   its labels, and the picture is the same as on a chosen scale, all on generated scenes.

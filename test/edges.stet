@@ -56,10 +56,10 @@ pub const limits = [
   Limit {
     blur: 0.0,
     figures: Table {
-      straight: [54, 33, 17, 11, 6],
-      corner: [77, 59, 32, 33, 54],
-      steep_rim: [76, 58, 33, 51, 76],
-      shallow_rim: [76, 58, 33, 51, 76],
+      straight: [54, 34, 17, 11, 6],
+      corner: [79, 60, 35, 57, 79],
+      steep_rim: [85, 74, 79, 85, 85],
+      shallow_rim: [99, 99, 99, 99, 99],
       one_sample_away: 17,
       two_samples_away: 1,
     },
@@ -77,11 +77,11 @@ pub const limits = [
   Limit {
     blur: 0.7,
     figures: Table {
-      straight: [51, 37, 29, 26, 25],
-      corner: [75, 63, 48, 45, 58],
-      steep_rim: [65, 53, 42, 52, 64],
-      shallow_rim: [65, 53, 42, 52, 64],
-      one_sample_away: 27,
+      straight: [51, 37, 29, 27, 26],
+      corner: [76, 64, 51, 64, 76],
+      steep_rim: [71, 64, 67, 71, 71],
+      shallow_rim: [75, 75, 75, 75, 75],
+      one_sample_away: 28,
       two_samples_away: 4,
     },
     most: Crossing {
@@ -98,12 +98,12 @@ pub const limits = [
   Limit {
     blur: 1.0,
     figures: Table {
-      straight: [51, 40, 34, 32, 31],
-      corner: [75, 65, 55, 53, 61],
-      steep_rim: [62, 52, 44, 52, 61],
-      shallow_rim: [62, 52, 44, 52, 61],
-      one_sample_away: 36,
-      two_samples_away: 9,
+      straight: [51, 40, 34, 32, 32],
+      corner: [76, 66, 57, 67, 76],
+      steep_rim: [66, 61, 63, 66, 66],
+      shallow_rim: [69, 69, 69, 69, 69],
+      one_sample_away: 37,
+      two_samples_away: 10,
     },
     most: Crossing {
       straight: [51, 40, 34, 32, 31],
