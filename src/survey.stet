@@ -163,23 +163,32 @@ internal spec fn Survey.has_extremes(self, range: Scale) -> Bool {
 }
 
 // Returns the coldest and the warmest of the enlarged temperatures.
-internal simd fn Survey.extremes(self) -> Scale {
+internal fn Survey.extremes(self) -> Scale {
   claim @has_extremes(result)
-  claim any row in @temperatures { row.has(result.coldest) }
-  claim any row in @temperatures { row.has(result.warmest) }
-
-  var coldest = @temperatures[0][0], warmest = @temperatures[0][0]
-  for row in @temperatures {
-    for temperature in row {
-      coldest = min(coldest, temperature)
-      warmest = max(warmest, temperature)
-    }
-  }
 
   prove every y, row in @temperatures {
     every x, temperature in row { @shows(temperature) }
   } by {
     is_shown_at(self, Point { x: @columns.start + x, y: @rows.start + y })
+  }
+
+  extremes_of(@temperatures)
+}
+
+simd fn extremes_of(rows: [List<Temperature>]) -> Scale {
+  claim every row in rows {
+    every temperature in row { result.coldest <= temperature <= result.warmest }
+  }
+
+  claim any row in rows { row.has(result.coldest) }
+  claim any row in rows { row.has(result.warmest) }
+
+  var coldest = rows[0][0], warmest = rows[0][0]
+  for row in rows {
+    for temperature in row {
+      coldest = min(coldest, temperature)
+      warmest = max(warmest, temperature)
+    }
   }
 
   Scale { coldest, warmest }
