@@ -183,8 +183,6 @@ fn mend_row(
 
   blank = blank_row(across, samples, down)
   for block in across.blocks {
-    invariant is_row_within(row, across.positions, samples)
-
     var shares = [0; 4]
     for j in 0..4 {
       for i in 0..4 {

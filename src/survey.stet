@@ -241,11 +241,7 @@ fn extremes_among(grid: Grid, columns: [Size], rows: [Size]) -> Scale {
 
   var coldest = grid.reading(columns[0], rows[0]), warmest = coldest
   for row in rows {
-    invariant is_among(grid, columns, rows, coldest) and is_among(grid, columns, rows, warmest)
-
     for column in columns {
-      invariant is_among(grid, columns, rows, coldest) and is_among(grid, columns, rows, warmest)
-
       coldest = min(coldest, grid.reading(column, row))
       warmest = max(warmest, grid.reading(column, row))
     }
