@@ -17,9 +17,10 @@ None.
    straight edge whose sides differ by 60 in each channel, two samples or more inside the view, that's
    11% with a sharp sensor, and 32% with a blur of one sample. Upright and level edges, upright
    corners and the slopes that test/edges.stet lists are held to that script's tighter figures, such as
-   10% in place of that 11%. Whatever the photograph shows, a reading is never blended into a pixel that's more
-   than two samples from its middle, across or down. Where a sample is at least a pixel wide and high,
-   changing one reading changes no enlarged temperature more than four samples from its middle.
+   10% in place of that 11%. Whatever the photograph shows, a reading is never blended into a pixel
+   that's more than two samples from its middle, across or down. Where a sample is at least a pixel
+   wide and high, changing one reading changes no enlarged temperature more than four samples from its
+   middle.
 7. Away from outlines, hatching, labels and frames, a color means what the scale says it means.
 8. No photograph hides a patch that the sensor read, cold or warm, whatever its shape and however its
    temperature changes. On an even wall, a quarter of each cell that differs by half a degree or more

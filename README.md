@@ -217,20 +217,21 @@ Upright corners and a few common slopes hold better, and test/edges.stet keeps t
 With no blur, an upright corner's are 77, 59, 32, 33 and 54.
 
 ## Speed
-Measured by demo/bench.stet, on four cores with AVX-512. One core takes about three times as long.
-So does `Survey.new` on a scene that's covered in edges and small patches. Borders cost more as
-the dots grow, so if every row has some damp, the table's last drawing takes about 50 ms.
+Measured by demo/bench.stet, on four shared cores with AVX-512. One core takes about three times as
+long. So does `Survey.new` on a scene that's covered in edges and small patches, and 12 million samples
+of noise take it 1.5 s. Borders cost more as the dots grow, so if every row has some damp, the table's
+last drawing takes about a third longer.
 
 | Grid | Photograph | `Survey.new` | `Report.draw` | With a schedule | Ignoring a radiator | With both |
 |-|-|-:|-:|-:|-:|-:|
-| 80 × 60 | 640 × 480 | 0.5 ms | 0.3 ms | 0.5 ms | 0.4 ms | 1 ms |
-| 160 × 120 | 4000 × 3000 | 9 ms | 9 ms | 16 ms | 15 ms | 40 ms |
-| 640 × 480 | 8000 × 6000 | 53 ms | 38 ms | 70 ms | 65 ms | 180 ms |
+| 80 × 60 | 640 × 480 | 1.2 ms | 0.3 ms | 0.5 ms | 0.5 ms | 0.7 ms |
+| 160 × 120 | 4000 × 3000 | 17 ms | 15 ms | 27 ms | 26 ms | 36 ms |
+| 640 × 480 | 8000 × 6000 | 118 ms | 64 ms | 107 ms | 100 ms | 153 ms |
 
 A schedule is worked out on one core, and costs more as there's more damp. On a photograph of 4000 by
-3000, test/full_size_schedule.stet draws a report in 50 to 80 ms, whether the damp fills the view, is
+3000, test/full_size_schedule.stet draws a report in 60 to 120 ms, whether the damp fills the view, is
 one long winding patch or is 30,000 specks. Three million specks or a checkerboard of single pixels
-take up to a quarter of a second. Each rectangle that's left out or ignored adds time for its own area.
+take up to 0.6 s. Each rectangle that's left out or ignored adds time for its own area.
 
 ## What's proved
 These hold for every call that returns.
@@ -266,8 +267,8 @@ Of a report's values:
   marker.
 - The report's `scale` is the chosen one, if there is one. A fitted scale holds every label's reading,
   and the enlarged temperature and the reading of every pixel that's in view and not ignored. If all of
-  the view is ignored, it holds all of it. It's in whole degrees, and no wider than those need, except
-  that it's never empty.
+  the view is ignored, it holds all of it. It's in whole degrees, where a temperature's range allows,
+  and no wider than those need, except that it's never empty.
 - A style is refused exactly when a spot is out of view or its scale is empty. The only other refusal
   is of a report that could be over 2^24 pixels tall, counting a line for every label.
 
