@@ -92,7 +92,7 @@ to a sample. The rectangle above gives a scale of 18 to 20, in place of 18 to 60
 the radiator gives 18 to 39.
 
 - What's in the rectangles is still drawn and hatched, with no frame. An enlarged temperature beyond
-  the scale gets the color of its end, which is marked ≤ or ≥.
+  the scale, chosen or fitted, gets the color of its end, which is marked ≤ or ≥.
 - They may overlap, be empty or reach beyond the photograph. They do nothing if they cover the whole
   view, or if a scale is chosen.
 - They need no schedule and change none of its figures. What a schedule leaves out is a separate list.
@@ -138,7 +138,8 @@ Lines like these are also written at the bottom of the picture:
   only once, so the lines may add up to a little more than the total.
 
 **A schedule can miss a small leak.** It counts only what's hatched, and a lone or thin cold reading is
-drawn milder than it read. So one that's well beyond the margin may go unhatched and uncounted, above
+drawn milder than it read. On a blank wall, a lone one keeps under half of its difference. So one that's
+well beyond the margin may go unhatched and uncounted, above
 all beside a hot pipe. "TOTAL 0.000m²" doesn't prove a wall dry, so label any spot that you suspect.
 
 **Leave out about three samples more on each side of a window.** Its cold blurs past its edge, into the
@@ -178,6 +179,7 @@ A `Schedule` has all of these as values, with their pixel counts: `patches`, `un
 - A label takes the first free place beside its spot that covers no damp, if there is one. A marker, or a
   label whose places all cover damp, can still hide a small patch.
 - Outlines follow brightness, so an edge between two colors that are about as bright has none.
+  Temperatures still follow that edge.
 - Temperatures run from -327.68 to 327.67 °C, and an image's sides from 1 to 2^24.
 - Decoding and saving image files is left to the caller.
 
@@ -259,7 +261,8 @@ Of the finished picture that `Report.draw` returns:
 
 Frames go over the colors and hatching, and labels and markers go over all three. So these rules don't
 cover a label's box, or the square of 11 by 11 dots around its spot, and a small patch can be hidden
-there. A dot is a pixel, or several on a large photograph. How many is only tested.
+there. A dot is a pixel, or several on a large photograph, so text, stripes, borders, frames and outlines
+grow with the photograph. How many is only tested.
 
 Of a report's values:
 - Every spot and listed patch gets a label, whose `reading` is the sensor's for the cell under that
