@@ -33,7 +33,12 @@ test "the README's schedule" {
   found = drawn.schedule else panic("one was asked for")
   expect drawn.labels.map(label => label.text) == ["DRY 20.10°C", "P1 16.25°C", "P2 16.25°C"]
   expect found.patches[0].bounds.top == 200 and found.patches[1].bounds.bottom() == 100
-  expect found.lines().map(line => line.cut(' ').0) == ["P1", "P2", "TOTAL", "LEFT"]
+  expect found.lines() == [
+    "P1 ≥0.344m² 432×798mm 16.25°C",
+    "P2 ≥0.049m² 432×114mm 16.25°C",
+    "TOTAL ≥0.393m²",
+    "LEFT OUT 0.158m²",
+  ]
 }
 
 test "the README's radiator" {

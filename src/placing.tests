@@ -21,6 +21,23 @@ test "a label moves off a small leak" {
     == rect(207, 239, 69, 11)
 }
 
+test "a label with leaks on both sides goes below its spot, or else above" {
+  (leaks, area): (List<(Int, Int)>, Rect) = each(
+    ([(20, 30), (30, 30)], rect(166, 251, 69, 11)),
+    ([(20, 30), (30, 30), (25, 32)], rect(166, 227, 69, 11)),
+  )
+
+  survey = wall_of(grid_of(80, 60, (x, y) => if leaks.has((x, y)) { 1700 } else { 2000 }))
+  expect Report.draw(survey, style).labels[0].area == area
+}
+
+test "on a large photograph, a label moves off a small leak too" {
+  grid = grid_of(80, 60, (x, y) => if x == 30 and y == 30 { 1700 } else { 2000 })
+  (margin, left): (u16, Int) = each((100, 149), (150, 313))
+  report = Report.draw(wall_of(grid, 960), Style { dry_spot: Point { x: 300, y: 366 }, margin })
+  expect report.labels[0].area == rect(left, 355, 138, 22)
+}
+
 test "a label whose places all cover damp takes the first" {
   survey = wall_of(grid_of(80, 60, (x, _) => if x < 20 { 1600 } else { 2000 }))
   report = Report.draw(survey, Style { ..style, spots: [Point { x: 60, y: 240 }] })

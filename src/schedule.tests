@@ -1,7 +1,8 @@
+import ./colors { Scale }
 import ./report { Report, Style }
-import ./scenes { gray, grid_of, picture_of }
+import ./scenes { gray, grid_of, picture_of, shows }
 import ./walls {
-  all_dry, cold_strip, rect, rig, schedule_of, scheduled, twenty_five_blocks, two_blocks,
+  all_dry, cold_strip, one_block, rect, rig, schedule_of, scheduled, twenty_five_blocks, two_blocks,
   unscheduled, wall_of,
 }
 
@@ -128,7 +129,7 @@ test "a speck that's drawn damp, but read dry, is only counted and summed" {
     480,
     (x, y) => gray(if dark.any(area => area.has(Point { x, y })) { 40 } else { 200 }),
   )
-  grid = grid_of(80, 60, (x, y) => if 10 <= x <= 14 and 10 <= y <= 14 { 1600 } else { 2000 })
+  grid = one_block(1600)
   report =
     with_margin_of_one(Survey.new(photo, grid, rig, 2500), ScheduleRequest { smallest_area: 0 })
   expect schedule_of(report).lines()
@@ -166,4 +167,60 @@ test "a patch that read dry takes none of the twenty places, however large it is
   schedule = schedule_of(scheduled(wall_of(grid), [rect(440, 40, 120, 280)]))
   expect schedule.patches.size == 20 and schedule.patches.all(patch => patch.reading == 1600)
   expect schedule.unlisted_count == 1 and schedule.unlisted.pixels > schedule.patches[0].pixels
+}
+
+test "a wall that's below freezing is scheduled like any other" {
+  survey = wall_of(one_block(-750, wall: -500))
+  report = with_margin_of_one(survey, ScheduleRequest { smallest_area: 0 })
+  expect report.scale == Scale { coldest: -800, warmest: -500 }
+  expect report.labels.map(label => label.text) == ["DRY -5.00°C", "P1 -7.50°C"]
+  expect schedule_of(report).lines() == ["P1 0.043m² 210×210mm -7.50°C", "TOTAL 0.043m²"]
+}
+
+test "a patch that's colder than a chosen scale keeps its reading, and the scale stays" {
+  scale = Scale { coldest: 1800, warmest: 2200 }
+  report = Report.draw(wall_of(one_block(1600)), Style {
+    ..unscheduled,
+    margin: 100,
+    scale,
+    schedule: ScheduleRequest { smallest_area: 0 },
+  })
+
+  expect report.scale == scale and report.labels[1].text == "P1 16.00°C"
+  expect shows(report.picture, "≤18.00°C", 480 + 27) and shows(report.picture, "22.00°C", 480 + 27)
+  expect not shows(report.picture, "≥22.00°C", 480 + 27)
+  expect schedule_of(report).lines()[0] == "P1 0.051m² 230×230mm 16.00°C"
+}
+
+test "with the dry spot inside the leak, nothing is damp" {
+  report = Report.draw(wall_of(one_block(1600)), Style {
+    dry_spot: Point { x: 100, y: 100 },
+    margin: 100,
+    schedule: ScheduleRequest { smallest_area: 0 },
+  })
+
+  expect report.labels.map(label => label.text) == ["DRY 16.00°C"]
+  expect report.scale == Scale { coldest: 1600, warmest: 2000 }
+  expect schedule_of(report).lines() == ["TOTAL 0.000m²"]
+}
+
+// README.md warns of this.
+test "a thin leak beside a hot pipe goes uncounted, though a label there has its reading" {
+  (pipe, lines): (Int, List<Text>) =
+    each((6000, ["TOTAL 0.000m²"]), (2000, ["P1 0.053m² 140×400mm 17.00°C", "TOTAL 0.053m²"]))
+
+  survey = wall_of(grid_of(80, 60, (x, y) => match (x, y) {
+    (30, _) => pipe
+    (29 | 31, 20..=29) => 1700
+    else => 2000
+  }))
+
+  report = Report.draw(survey, Style {
+    ..unscheduled,
+    margin: 100,
+    spots: [Point { x: 236, y: 200 }],
+    schedule: ScheduleRequest { smallest_area: 0 },
+  })
+
+  expect schedule_of(report).lines() == lines and report.labels[1].text == "17.00°C"
 }

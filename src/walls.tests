@@ -19,6 +19,11 @@ pub fn cold_strip() -> Grid {
   grid_of(80, 60, (x, _) => if x < 20 { 1600 } else { 2000 })
 }
 
+// A leak of 5 by 5 samples.
+pub fn one_block(leak: Int, wall: Int = 2000) -> Grid {
+  grid_of(80, 60, (x, y) => if 10 <= x <= 14 and 10 <= y <= 14 { leak } else { wall })
+}
+
 pub fn two_blocks() -> Grid {
   grid_of(80, 60, (x, y) => {
     if x == 45 and y == 35 { return 1500 }
