@@ -17,15 +17,6 @@ fn Palette.stops(self) -> List<u32> {
 // The temperatures at the two ends of a palette.
 pub data Scale { coldest: Temperature, warmest: Temperature }
 
-internal fn Scale.at(temperature: Temperature) -> Scale {
-  Scale { coldest: temperature, warmest: temperature }
-}
-
-// Returns the narrowest scale that holds both.
-internal fn Scale.union(self, other: Scale) -> Scale {
-  Scale { coldest: min(@coldest, other.coldest), warmest: max(@warmest, other.warmest) }
-}
-
 // Whether each end is a whole degree, or the end of a Temperature's range, and couldn't move in by
 // a degree. `needs` says whether it has to hold some temperature from one to another.
 internal spec fn Scale.is_narrowest(self, needs: fn(Int, Int) -> Bool) -> Bool {

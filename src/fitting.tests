@@ -100,8 +100,7 @@ test "the extremes outside some rectangles are those of the pixels there" (seed:
 test "one pixel outside is enough, at either end of a temperature's range" {
   reading: Temperature = each(-32_768, 32_767)
   survey = blank_wall(3, 1, grid_of(1, 1, (_, _) => reading))
-  expect extremes_outside(survey, [rect(0, 0, 1, 1), rect(2, 0, 1, 1)])
-    == Scale { coldest: reading, warmest: reading }
+  expect extremes_outside(survey, [rect(0, 0, 1, 1), rect(2, 0, 1, 1)]) == Range.at(reading)
   expect extremes_outside(survey, [rect(0, 0, 2, 1), rect(2, 0, 1, 1)]) is none
 }
 

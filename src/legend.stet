@@ -5,6 +5,7 @@ import ./colors { Scale }
 import ./font { celsius }
 import ./hatch { Stripes, hatch }
 import ./paint { Brush, colorize }
+import ./range { Range }
 import ./raster { Color, Point, Rect, Temperature }
 
 // These sizes are in dots.
@@ -21,7 +22,7 @@ const key_width = 21
 const long_bar = 384
 
 // The extremes are those of the picture, which may go beyond the scale.
-internal fn draw(edit canvas: Canvas, top: Int, brush: Brush, extremes: Scale) {
+internal fn draw(edit canvas: Canvas, top: Int, brush: Brush, extremes: Range) {
   claim canvas.keeps(old canvas, (_, y) => y >= top)
 
   zoom = canvas.zoom
@@ -67,7 +68,7 @@ fn along(scale: Scale, part: Int, whole: Int) -> Temperature {
 }
 
 // An end says so if its color also stands for temperatures beyond it.
-fn tick_text(scale: Scale, extremes: Scale, tick: Int, intervals: Int) -> Text {
+fn tick_text(scale: Scale, extremes: Range, tick: Int, intervals: Int) -> Text {
   number = celsius(along(scale, tick, intervals))
   if tick == 0 and extremes.coldest < scale.coldest { return "≤{number}" }
   if tick == intervals and extremes.warmest > scale.warmest { return "≥{number}" }

@@ -2,8 +2,8 @@
 // view.
 
 import ./alignment { Axis, Distance, Geometry, Rig, steps }
-import ./colors { Scale }
 import ./enlarge { enlarge, is_within_samples, is_within_window }
+import ./range { Range }
 import ./raster { Grid, Picture, Point, Rect, Temperature }
 import ./ruler { Ruler }
 
@@ -156,14 +156,14 @@ internal fn Survey.readings_in_row(self, y: Int) -> List<Temperature> {
 }
 
 // Whether a range holds every enlarged temperature, and each of its ends comes from a pixel.
-internal spec fn Survey.has_extremes(self, range: Scale) -> Bool {
+internal spec fn Survey.has_extremes(self, range: Range) -> Bool {
   @shows(range.coldest) and @shows(range.warmest) and every row in @temperatures {
     every temperature in row { range.coldest <= temperature <= range.warmest }
   }
 }
 
 // Returns the coldest and the warmest of the enlarged temperatures.
-internal fn Survey.extremes(self) -> Scale {
+internal fn Survey.extremes(self) -> Range {
   claim @has_extremes(result)
 
   prove every y, row in @temperatures {
@@ -175,7 +175,7 @@ internal fn Survey.extremes(self) -> Scale {
   extremes_of(@temperatures)
 }
 
-simd fn extremes_of(rows: [List<Temperature>]) -> Scale {
+simd fn extremes_of(rows: [List<Temperature>]) -> Range {
   claim every row in rows {
     every temperature in row { result.coldest <= temperature <= result.warmest }
   }
@@ -191,11 +191,11 @@ simd fn extremes_of(rows: [List<Temperature>]) -> Scale {
     }
   }
 
-  Scale { coldest, warmest }
+  Range { coldest, warmest }
 }
 
 // Returns the coldest and the warmest of the readings that are under a pixel in view.
-internal fn Survey.extreme_readings(self) -> Scale {
+internal fn Survey.extreme_readings(self) -> Range {
   claim every point: Point {
     if @is_in_view(point.x, point.y) {
       result.coldest <= @reading(point.x, point.y) <= result.warmest
@@ -230,7 +230,7 @@ spec fn is_among(grid: Grid, columns: [Size], rows: [Size], reading: Int) -> Boo
   }
 }
 
-fn extremes_among(grid: Grid, columns: [Size], rows: [Size]) -> Scale {
+fn extremes_among(grid: Grid, columns: [Size], rows: [Size]) -> Range {
   claim is_among(grid, columns, rows, result.coldest)
     and is_among(grid, columns, rows, result.warmest)
   claim every row in rows {
@@ -247,5 +247,5 @@ fn extremes_among(grid: Grid, columns: [Size], rows: [Size]) -> Scale {
     }
   }
 
-  Scale { coldest, warmest }
+  Range { coldest, warmest }
 }

@@ -1,0 +1,15 @@
+// A range of temperatures.
+
+import ./raster { Temperature }
+
+// It includes both ends. Where there may be no temperatures at all, use a `Range?`.
+internal data Range { coldest: Temperature, warmest: Temperature } where coldest <= warmest
+
+internal fn Range.at(temperature: Temperature) -> Range {
+  Range { coldest: temperature, warmest: temperature }
+}
+
+// Returns the narrowest range that holds both.
+internal fn Range.union(self, other: Range) -> Range {
+  Range { coldest: min(@coldest, other.coldest), warmest: max(@warmest, other.warmest) }
+}
