@@ -3,7 +3,7 @@
 import random
 import ./alignment { Lens, Rig }
 import ./plain_schedule { Job, plain_schedule, random_job }
-import ./raster { Point }
+import ./raster { Point, Temperature }
 import ./report { Report, Style }
 import ./scenes {
   Scene, blank_wall, gray, grid_of, picture_of, points_of, random_scene, shows, square_lens,
@@ -88,20 +88,20 @@ fn shown_outside(survey: Survey, rects: [Rect]) -> List<Temperature> {
     + points.filter_map(point => survey.reading_at(point))
 }
 
-test "the extremes outside some rectangles are those of the pixels there" (seed: u32) {
+test "the range outside some rectangles is that of the pixels there" (seed: u32) {
   var rng = random.new(seed)
   survey = survey_of(random_scene(seed))
   rects = random_rects(survey, edit rng)
   shown = shown_outside(survey, rects)
-  extremes = extremes_outside(survey, rects)
-  expect extremes?.coldest == shown.min() and extremes?.warmest == shown.max()
+  range = survey.range_of_both_outside(rects)
+  expect range?.coldest == shown.min() and range?.warmest == shown.max()
 }
 
 test "one pixel outside is enough, at either end of a temperature's range" {
   reading: Temperature = each(-32_768, 32_767)
   survey = blank_wall(3, 1, grid_of(1, 1, (_, _) => reading))
-  expect extremes_outside(survey, [rect(0, 0, 1, 1), rect(2, 0, 1, 1)]) == Range.at(reading)
-  expect extremes_outside(survey, [rect(0, 0, 2, 1), rect(2, 0, 1, 1)]) is none
+  expect survey.range_of_both_outside([rect(0, 0, 1, 1), rect(2, 0, 1, 1)]) == Range.at(reading)
+  expect survey.range_of_both_outside([rect(0, 0, 2, 1), rect(2, 0, 1, 1)]) is none
 }
 
 // Many of these ignore all but a strip or a corner of the view, and so most labels and damp.

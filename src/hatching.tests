@@ -61,7 +61,7 @@ test "the margin needs to be just the noise's whole spread" {
 test "a lone cold sample isn't hatched if it's drawn within the margin" {
   grid = grid_of(80, 60, (x, y) => if x == 30 and y == 30 { 1700 } else { 2000 })
   survey = blank_wall(640, 480, grid)
-  expect survey.extremes().coldest == 1868
+  expect survey.range_of_estimates().coldest == 1868
   expect inked_points(survey, Style { dry_spot, margin: 150 }) == []
 }
 

@@ -1,7 +1,6 @@
 // What the rectangles that a fitted scale ignores do to a report.
 
 import ./colors { Scale }
-import ./fitting
 import ./raster { Point, Rect, Temperature }
 import ./report { Report, Style }
 import ./scenes { gray, grid_of, picture_of, shows }
@@ -57,7 +56,7 @@ test "an ignored radiator is drawn just as it is on a chosen scale" {
 test "the heat that blurs past a rectangle is on the scale" {
   (survey, radiator) = (radiator_room(), rect(400, 280, 120, 80))
   expect ignoring(survey, [radiator]).scale == degrees(18, 39)
-  expect fitting.extremes_outside(survey, [radiator])?.warmest == 3813
+  expect survey.range_of_both_outside([radiator])?.warmest == 3813
 }
 
 test "a reading is on the scale if any pixel over it is outside the rectangles" {

@@ -21,8 +21,8 @@ const key_width = 21
 // A bar that's shorter than this has room for three of the longest temperatures, but not for five.
 const long_bar = 384
 
-// The extremes are those of the picture, which may go beyond the scale.
-internal fn draw(edit canvas: Canvas, top: Int, brush: Brush, extremes: Range) {
+// `all_estimates` is the range of the enlarged temperatures in view, which may go beyond the scale.
+internal fn draw(edit canvas: Canvas, top: Int, brush: Brush, all_estimates: Range) {
   claim canvas.keeps(old canvas, (_, y) => y >= top)
 
   zoom = canvas.zoom
@@ -39,7 +39,7 @@ internal fn draw(edit canvas: Canvas, top: Int, brush: Brush, extremes: Range) {
     x = bar.left + (bar.width - zoom) * tick / intervals
     canvas.fill(Rect { left: x, top: bar.bottom(), width: zoom, height: tick_height * zoom }, white)
 
-    text = tick_text(brush.ramp.scale, extremes, tick, intervals)
+    text = tick_text(brush.ramp.scale, all_estimates, tick, intervals)
     width = canvas.width_of(text)
     left = (x - width / 2).clamp(bar.left, bar.right() - width)
     canvas.write(text, Point { x: left, y: top + numbers_top * zoom })
@@ -68,10 +68,10 @@ fn along(scale: Scale, part: Int, whole: Int) -> Temperature {
 }
 
 // An end says so if its color also stands for temperatures beyond it.
-fn tick_text(scale: Scale, extremes: Range, tick: Int, intervals: Int) -> Text {
+fn tick_text(scale: Scale, all_estimates: Range, tick: Int, intervals: Int) -> Text {
   number = celsius(along(scale, tick, intervals))
-  if tick == 0 and extremes.coldest < scale.coldest { return "≤{number}" }
-  if tick == intervals and extremes.warmest > scale.warmest { return "≥{number}" }
+  if tick == 0 and all_estimates.coldest < scale.coldest { return "≤{number}" }
+  if tick == intervals and all_estimates.warmest > scale.warmest { return "≥{number}" }
   number
 }
 

@@ -4,7 +4,7 @@ import ./border { dash_at, is_near_dry }
 import ./canvas { Canvas }
 import ./colors { Palette, Ramp, Scale }
 import ./emboss { Depth, relief_at }
-import ./fitting { fit_scale, has_between, is_on_scale, is_outside }
+import ./fitting { fit_scale, has_between, is_on_scale }
 import ./frames { is_on_any_rim }
 import ./hatch { Margin, clear, has_damp, ink_at }
 import ./labels { Label, Role, Spot, are_apart, is_near, misses_marker, quotes }
@@ -13,7 +13,7 @@ import ./listing
 import ./paint { Brush, is_painted, paint, painted }
 import ./raster { BadImage, Picture, Point, Rect, Side, Temperature, max_side, side }
 import ./schedule { Patch, Schedule, ScheduleRequest }
-import ./survey { Survey }
+import ./survey { Survey, is_outside }
 
 pub data Style {
   // A pixel of the photograph where the wall is known to be dry.
@@ -296,8 +296,8 @@ pub fn Report.draw(survey: Survey, style: Style) -> Report fails BadStyle | BadI
   dry = chosen[0].reading
   schedule = schedule_for(survey, dry, style)
   spots = with_patches(chosen, patches_of(schedule))
-  extremes = survey.extremes()
-  scale = style.scale else fit_scale(survey, style.scale_ignores, extremes, spots)
+  all_estimates = survey.range_of_estimates()
+  scale = style.scale else fit_scale(survey, style.scale_ignores, all_estimates, spots)
 
   photo = survey.photo
   zoom = photo.zoom()
@@ -324,7 +324,7 @@ pub fn Report.draw(survey: Survey, style: Style) -> Report fails BadStyle | BadI
   draw_photograph(edit canvas, survey, brush, style.left_out())
 
   spec bare = canvas
-  legend.draw(edit canvas, photo.height, brush, extremes)
+  legend.draw(edit canvas, photo.height, brush, all_estimates)
   listing.draw(edit canvas, labels_bottom, rows)
   for label in placed {
     invariant canvas.keeps(bare, (x, y) => {

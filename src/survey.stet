@@ -1,6 +1,8 @@
 // A photograph and a thermal grid that have been aligned, with a temperature for each pixel in
 // view.
 
+part survey_ranges
+
 import ./alignment { Axis, Distance, Geometry, Rig, steps }
 import ./enlarge { enlarge, is_within_samples, is_within_window }
 import ./range { Range }
@@ -93,14 +95,6 @@ internal spec fn Survey.estimate(self, x: Int, y: Int) -> Int {
   row.get(x - @columns.start) else 0
 }
 
-// Whether that's the enlarged temperature or the reading of a pixel in view.
-internal spec fn Survey.shows(self, temperature: Int) -> Bool {
-  any point: Point {
-    @is_in_view(point.x, point.y)
-      and (@estimate(point.x, point.y) == temperature or @reading(point.x, point.y) == temperature)
-  }
-}
-
 // The part of the photograph that the heat camera saw.
 pub fn Survey.view(self) -> Rect {
   claim every point: Point {
@@ -153,99 +147,4 @@ internal fn Survey.readings_in_row(self, y: Int) -> List<Temperature> {
 
   row = @rows.positions[y - @rows.start] / steps
   @columns.positions.map(position => @grid.reading(position / steps, row))
-}
-
-// Whether a range holds every enlarged temperature, and each of its ends comes from a pixel.
-internal spec fn Survey.has_extremes(self, range: Range) -> Bool {
-  @shows(range.coldest) and @shows(range.warmest) and every row in @temperatures {
-    every temperature in row { range.coldest <= temperature <= range.warmest }
-  }
-}
-
-// Returns the coldest and the warmest of the enlarged temperatures.
-internal fn Survey.extremes(self) -> Range {
-  claim @has_extremes(result)
-
-  prove every y, row in @temperatures {
-    every x, temperature in row { @shows(temperature) }
-  } by {
-    is_shown_at(self, Point { x: @columns.start + x, y: @rows.start + y })
-  }
-
-  extremes_of(@temperatures)
-}
-
-simd fn extremes_of(rows: [List<Temperature>]) -> Range {
-  claim every row in rows {
-    every temperature in row { result.coldest <= temperature <= result.warmest }
-  }
-
-  claim any row in rows { row.has(result.coldest) }
-  claim any row in rows { row.has(result.warmest) }
-
-  var coldest = rows[0][0], warmest = rows[0][0]
-  for row in rows {
-    for temperature in row {
-      coldest = min(coldest, temperature)
-      warmest = max(warmest, temperature)
-    }
-  }
-
-  Range { coldest, warmest }
-}
-
-// Returns the coldest and the warmest of the readings that are under a pixel in view.
-internal fn Survey.extreme_readings(self) -> Range {
-  claim every point: Point {
-    if @is_in_view(point.x, point.y) {
-      result.coldest <= @reading(point.x, point.y) <= result.warmest
-    }
-  }
-
-  claim @shows(result.coldest) and @shows(result.warmest)
-
-  range = extremes_among(@grid, @columns.samples_in_view(), @rows.samples_in_view())
-  prove every y, down in @rows.positions {
-    every x, across in @columns.positions {
-      @shows(@grid.readings.get(down / steps * @grid.width + across / steps) else 0)
-    }
-  } by {
-    is_shown_at(self, Point { x: @columns.start + x, y: @rows.start + y })
-  }
-
-  range
-}
-
-proof fn is_shown_at(survey: Survey, point: Point) {
-  require survey.is_in_view(point.x, point.y)
-  claim survey.shows(survey.estimate(point.x, point.y))
-    and survey.shows(survey.reading(point.x, point.y))
-}
-
-spec fn is_among(grid: Grid, columns: [Size], rows: [Size], reading: Int) -> Bool {
-  any row in rows {
-    any column in columns {
-      (grid.readings.get(row * grid.width + column) else 0) == reading
-    }
-  }
-}
-
-fn extremes_among(grid: Grid, columns: [Size], rows: [Size]) -> Range {
-  claim is_among(grid, columns, rows, result.coldest)
-    and is_among(grid, columns, rows, result.warmest)
-  claim every row in rows {
-    every column in columns {
-      result.coldest <= (grid.readings.get(row * grid.width + column) else 0) <= result.warmest
-    }
-  }
-
-  var coldest = grid.reading(columns[0], rows[0]), warmest = coldest
-  for row in rows {
-    for column in columns {
-      coldest = min(coldest, grid.reading(column, row))
-      warmest = max(warmest, grid.reading(column, row))
-    }
-  }
-
-  Range { coldest, warmest }
 }
