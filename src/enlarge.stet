@@ -3,10 +3,16 @@
 //
 // A pixel's temperature is a weighted mean of the 4 by 4 samples around it. A sample weighs more
 // the nearer it is, and the more its part of the photograph looks like the pixel, so little crosses
-// a visible edge. Any part of a patch that this hides is then blended back in. The weights are
-// integers and none is negative, so a mean can't overshoot.
+// a visible edge. The weights are integers and none is negative, so a mean can't overshoot.
+//
+// Following the photograph can also leave real damp out, in two ways, and each has its own repair:
+// - A peak is a sample that stands out from its neighbors. If its cell doesn't show it, the peak is
+//   lost, and enlarge_peaks.stet restores it by blending in its reading.
+// - Any other cell of a patch is measured by its depth, which is how far it is from the wall around
+//   the patch. If it's drawn too shallow, enlarge_depth.stet deepens it by blending in what a blank
+//   photograph would give.
 
-part enlarge_faded, enlarge_hidden, enlarge_proof
+part enlarge_depth, enlarge_peaks, enlarge_proof
 
 import parallel
 import ./alignment { Axis, steps }
@@ -52,13 +58,13 @@ internal fn enlarge(
     enlarge_row(rgb, across, samples[top..top + 4], nearness_at(rows.positions[y]))
   })
 
-  hidden = find_hidden(temperatures, grid, columns, rows)
-  faded = find_faded(temperatures, samples, hidden, columns, rows)
+  lost_peaks = find_lost_peaks(temperatures, grid, columns, rows)
+  shallow = find_shallow_cells(temperatures, samples, lost_peaks, columns, rows)
   temperatures.parallel_each((y, edit row) => {
     top = window_at(rows.positions[y])
     down = nearness_at(rows.positions[y])
-    mend_row(edit row, across, samples[top..top + 4], faded[top..top + 4], down)
-    restore_row(edit row, across, samples[top..top + 4], hidden[top..top + 4], down)
+    deepen_cells(edit row, across, samples[top..top + 4], shallow[top..top + 4], down)
+    restore_peaks(edit row, across, samples[top..top + 4], lost_peaks[top..top + 4], down)
   })
 
   temperatures

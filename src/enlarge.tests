@@ -45,7 +45,14 @@ fn apart(a: Color, b: Color) -> Int {
 fn plain_likeness(a: Color, b: Color) -> Int { max(252 - 4 * apart(a, b), 0).pow(4) / 65_536 + 256 }
 
 // Whether a sample stands out from those around it, and yet under a quarter of its cell shows that.
-fn hides(guided: [Int], grid: Grid, columns: Axis, rows: Axis, column: Int, row: Int) -> Bool {
+fn is_lost_peak(
+  guided: [Int],
+  grid: Grid,
+  columns: Axis,
+  rows: Axis,
+  column: Int,
+  row: Int,
+) -> Bool {
   reading = Int(grid.reading(column, row))
   around = [-1, 0, 0, 0, 0, 1].flat_map(down => [-1, 0, 0, 0, 0, 1].map(across => {
     grid.reading((column + across).clamp(0, grid.width - 1), (row + down).clamp(0, grid.height - 1))
@@ -87,7 +94,7 @@ fn pixels_of(axis: Axis, sample: Int) -> List<Int> {
 
 // Whether a cell is part of a patch, and no fringe, and yet under a quarter of it shows that. The
 // sign is -1 for a cold patch.
-fn fades(scene: Scene, guided: [Int], colors: [List<Color>], at: Int, sign: Int) -> Bool {
+fn is_too_shallow(scene: Scene, guided: [Int], colors: [List<Color>], at: Int, sign: Int) -> Bool {
   (columns, rows) = axes_of(scene)
   grid = scene.grid
   (column, row) = (at % grid.width, at / grid.width)
@@ -136,26 +143,29 @@ fn blanked(scene: Scene, level: u8) -> Scene {
   Scene { ..scene, photo: picture_of(scene.photo.width, scene.photo.height, (_, _) => gray(level)) }
 }
 
-fn plain_enlarged(scene: Scene, mends: Bool = true) -> List<Int> {
+fn plain_enlarged(scene: Scene, deepens: Bool = true) -> List<Int> {
   (columns, rows) = axes_of(scene)
   grid = scene.grid
   (guided, blank) = (plain_guided(scene), plain_guided(blanked(scene, 0)))
-  hidden = List.filled_by(grid.readings.size, at => {
-    hides(guided, grid, columns, rows, at % grid.width, at / grid.width)
+  lost_peaks = List.filled_by(grid.readings.size, at => {
+    is_lost_peak(guided, grid, columns, rows, at % grid.width, at / grid.width)
   })
 
   colors = guide.sample_colors(scene.photo, columns, rows)
-  faded = List.filled_by(grid.readings.size, at => {
-    mends and not hidden[at] and [-1, 1].any(sign => fades(scene, guided, colors, at, sign))
+  shallow = List.filled_by(grid.readings.size, at => {
+    deepens
+      and not lost_peaks[at]
+      and [-1, 1].any(sign => is_too_shallow(scene, guided, colors, at, sign))
   })
 
   List.filled_by(guided.size, at => {
     shares =
       shares_at(grid, columns.positions[at % columns.size()], rows.positions[at / columns.size()])
-    unguided = min(2 * shares.sum(((n, share)) => Int(faded[n]) * share), 65_536)
-    mended = guided[at] + rounded(unguided * (blank[at] - guided[at]))
-    mended
-      + rounded(shares.sum(((n, share)) => Int(hidden[n]) * share * (grid.readings[n] - mended)))
+    unguided = min(2 * shares.sum(((n, share)) => Int(shallow[n]) * share), 65_536)
+    deepened = guided[at] + rounded(unguided * (blank[at] - guided[at]))
+    deepened + rounded(
+      shares.sum(((n, share)) => Int(lost_peaks[n]) * share * (grid.readings[n] - deepened))
+    )
   })
 }
 
@@ -165,14 +175,15 @@ test "the vector code agrees with the plain version" (seed: u32) {
   }
 }
 
-test "many of the ragged scenes have a faded cell" {
+test "many of the ragged scenes have a cell that's too shallow" {
   scenes = List.filled_by(20, seed => ragged_scene(u32(seed)))
-  expect scenes.count(scene => plain_enlarged(scene) != plain_enlarged(scene, mends: false)) >= 5
+  expect scenes.count(scene => plain_enlarged(scene) != plain_enlarged(scene, deepens: false)) >= 5
 }
 
-test "under a blank photograph, mending changes nothing" (seed: u32, level: u8) {
+test "under a blank photograph, deepening changes nothing" (seed: u32, level: u8) {
   scene = blanked(random_scene(seed), level)
-  expect enlarged(scene).map(temperature => Int(temperature)) == plain_enlarged(scene, mends: false)
+  expect enlarged(scene).map(temperature => Int(temperature))
+    == plain_enlarged(scene, deepens: false)
 }
 
 test "a temperature is within the range of the samples around it" (seed: u32) {

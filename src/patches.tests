@@ -49,7 +49,8 @@ fn differences(survey: Survey, column: Int, row: Int, cell: Int) -> List<Int> {
 }
 
 // Returns the cells of a patch that are drawn under a third as strongly as on a blank photograph.
-fn hidden_cells(photo: Picture, grid: Grid) -> List<Point> {
+// It judges the finished enlargement, so it covers both repairs.
+fn cells_not_shown(photo: Picture, grid: Grid) -> List<Point> {
   (side, cell) = (grid.width, photo.width / grid.width)
   survey = survey_of(Scene { photo, grid, rig: matched_rig })
   unguided = blank_wall(photo.width, photo.height, grid)
@@ -80,7 +81,7 @@ fn shows_patch(seed: u32) -> Bool {
     if is_inside { dry + step } else { dry }
   })
 
-  hidden_cells(photo, grid).is_empty()
+  cells_not_shown(photo, grid).is_empty()
 }
 
 test "no photograph can hide a patch" (seed: u32) { expect shows_patch(seed) }
@@ -88,7 +89,7 @@ test "no photograph can hide a patch" (seed: u32) { expect shows_patch(seed) }
 // This scene fails if every sample is weighed by its color.
 expect shows_patch(7)
 
-// These fail if a hidden sample gets the full weight of a matching color, and so drowns a neighbor.
+// These fail if a lost peak gets the full weight of a matching color, and so drowns a neighbor.
 expect shows_patch(821) and shows_patch(2383)
 
 // A leak that's up to three samples wide runs along a joint, at any slant. The joint may be soft,
@@ -113,7 +114,7 @@ test "no joint can hide any part of a leak along it" (seed: u32) {
     if 4 <= along <= 8 and left <= across < left + width { dry + sign * steps[along] } else { dry }
   })
 
-  expect hidden_cells(photo, grid) == []
+  expect cells_not_shown(photo, grid) == []
 }
 
 // How far from the dry wall each sample reads, of those within some distance of a cell.
@@ -151,14 +152,14 @@ fn shows_ragged_patch(seed: u32) -> Bool {
     })
   }
 
-  hidden_cells(photo, grid).all(at => could_be_fringe(grid, at))
+  cells_not_shown(photo, grid).all(at => could_be_fringe(grid, at))
 }
 
 test "whatever a patch's shape and temperatures, only a fringe can be hidden" (seed: u32) {
   expect shows_ragged_patch(seed)
 }
 
-// In these, a cell shows over a third until a dry neighbor is put back.
+// In these, a cell shows over a third until a dry neighbor is restored as a lost peak.
 expect shows_ragged_patch(148_569) and shows_ragged_patch(685_913)
 
 // A sample is 8 pixels square.

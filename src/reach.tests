@@ -6,7 +6,7 @@ import ./raster { Color, Grid, Point }
 import ./scenes { Scene, axes_of, grid_of, picture_of, ragged_scene, square_lens, survey_of }
 
 // A sample is from one to five pixels wide and high, and the grid may go beyond the photograph.
-// Specks and tiles of paint hide many of the samples, which is how a reading's effect spreads.
+// Specks and tiles of paint call for many repairs, which is how a reading's effect spreads.
 fn busy_scene(edit rng: random.Rng) -> Scene {
   contrast = [20, 60, 256][rng.below(3)]
   paints = List.filled_by(2 + rng.below(3), _ => Color {

@@ -59,8 +59,8 @@ pub fn random_scene(seed: u32) -> Scene {
   Scene { photo, grid, rig }
 }
 
-// A patch that's full of holes, and has stripes that fade many of its cells. A sample is from two
-// to nine pixels wide and high, and the grid may go beyond the photograph.
+// A patch that's full of holes, and has stripes that make many of its cells too shallow. A sample
+// is from two to nine pixels wide and high, and the grid may go beyond the photograph.
 pub fn ragged_scene(seed: u32) -> Scene {
   var rng = random.new(seed)
   (sign, spread) = ([-1, 1][rng.below(2)], [20, 300, 30_000][rng.below(3)])

@@ -1,7 +1,7 @@
-// Finds the cells of a patch that the photograph has faded into the wall, and draws them as a blank
-// photograph would.
+// Finds the cells of a patch that are drawn too shallow, or too much like the wall, and deepens
+// them toward what a blank photograph gives.
 //
-// Such a cell needn't stand out from its neighbors, as a hidden sample does. It may be the mild end
+// Such a cell needn't stand out from its neighbors, as a peak does. It may be the mild end
 // of a leak, or lie in the middle of one. So it's measured from the wall around the patch.
 
 part of enlarge
@@ -27,12 +27,12 @@ fn Wall.beyond(self, depth: Int) -> Peak {
   }
 }
 
-// Returns whether each cell is faded, padded as the samples are. A hidden sample is put back
+// Returns whether each cell is too shallow, padded as the samples are. A lost peak is restored
 // anyway. Only the readings within two samples come into it, which limits how far one reaches.
-fn find_faded(
+fn find_shallow_cells(
   temperatures: [List<Temperature>],
   samples: [List<Sample>],
-  hidden: [List<Bool>],
+  lost_peaks: [List<Bool>],
   columns: Axis,
   rows: Axis,
 ) -> List<List<Bool>> {
@@ -41,7 +41,7 @@ fn find_faded(
     (top, bottom) = pixels_in(rows, row) else return List.filled(columns.samples, false)
     ranges = ranges_along(samples[row..row + 5])
     List.filled_by(columns.samples, column => {
-      if hidden[row + 2][column + 2] { return false }
+      if lost_peaks[row + 2][column + 2] { return false }
 
       (left, right) = cells[column] else return false
       (low, high) = ranges[column]
@@ -86,7 +86,7 @@ fn ranges_along(lines: [List<Sample>]) -> List<(Temperature, Temperature)> {
 // cell is only wall, or is the fringe of a deeper patch that has a look of its own, whose edge has
 // to hold.
 //
-// The aim is a third. Asking for more leaves room for a dry neighbor that's put back afterward, but
+// The aim is a third. Asking for more leaves room for a dry neighbor that's restored afterward, but
 // beside a deeper cell, much more would take the tail of its blur for a leak.
 fn fifths_to_show(samples: [List<Sample>], x: Int, y: Int, wall: Wall) -> Int? {
   own = samples[y][x]
@@ -166,27 +166,27 @@ fn smoothed(samples: [List<Sample>], across: Size, down: Size) -> Int {
   (sum + 32_768).floor_div(65_536)
 }
 
-// Moves each pixel toward what a blank photograph gives, by twice the share that faded samples have
-// of it. That's over two fifths of the way, even in the corner of a lone faded cell.
-fn mend_row(
+// Moves each pixel toward what a blank photograph gives, by twice the share that shallow cells have
+// of it. That's over two fifths of the way, even in the corner of a lone shallow cell.
+fn deepen_cells(
   edit row: [Temperature],
   across: Columns,
   samples: [List<Sample>],
-  faded: [List<Bool>],
+  shallow: [List<Bool>],
   down: Spline,
 ) {
-  require samples.size == 4, faded.size == 4, row.size == across.positions.size
+  require samples.size == 4, shallow.size == 4, row.size == across.positions.size
   proved require is_row_within(row, across.positions, samples)
   claim is_row_within(row, across.positions, samples)
 
-  if not faded.any(line => line.has(true)) { return }
+  if not shallow.any(line => line.has(true)) { return }
 
   blank = blank_row(across, samples, down)
   for block in across.blocks {
     var shares = [0; 4]
     for j in 0..4 {
       for i in 0..4 {
-        if faded[j][block.window + i] { shares[i] += down[j] }
+        if shallow[j][block.window + i] { shares[i] += down[j] }
       }
     }
 
@@ -199,7 +199,7 @@ fn mend_row(
   }
 }
 
-// This goes through the same arithmetic as any row, so that mending changes nothing at all if the
+// This goes through the same arithmetic as any row, so that deepening changes nothing at all if the
 // photograph is blank.
 fn blank_row(across: Columns, samples: [List<Sample>], down: Spline) -> List<Temperature> {
   require samples.size == 4

@@ -1,4 +1,5 @@
-// Finds the samples whose readings the photograph has hidden, and puts them back.
+// Finds the peaks that following the photograph has lost, and restores them. A peak is a sample
+// that stands out from its neighbors.
 //
 // A sample on an edge has a color between the edge's two sides, so the pixels of both ignore it.
 // That's right if its reading is between theirs too, but a leak along that edge would vanish.
@@ -11,8 +12,8 @@ const noise = 5
 // The temperatures that count as showing a sample.
 data Peak { low: Temperature, high: Temperature }
 
-// Returns whether each sample is hidden, padded as the samples are.
-fn find_hidden(
+// Returns whether each sample is a lost peak, padded as the samples are.
+fn find_lost_peaks(
   temperatures: [List<Temperature>],
   grid: Grid,
   columns: Axis,
@@ -78,15 +79,15 @@ fn peak_at(grid: Grid, column: Int, row: Int) -> Peak? {
   }
 }
 
-// Gives each hidden sample the share of a pixel that it would have on a blank wall.
-fn restore_row(
+// Gives each lost peak the share of a pixel that it would have on a blank wall.
+fn restore_peaks(
   edit row: [Temperature],
   across: Columns,
   samples: [List<Sample>],
-  hidden: [List<Bool>],
+  lost_peaks: [List<Bool>],
   down: Spline,
 ) {
-  require samples.size == 4, hidden.size == 4, row.size == across.positions.size
+  require samples.size == 4, lost_peaks.size == 4, row.size == across.positions.size
   proved require is_row_within(row, across.positions, samples)
   claim is_row_within(row, across.positions, samples)
 
@@ -94,9 +95,9 @@ fn restore_row(
     invariant is_row_within(row, across.positions, samples)
 
     window = block.window
-    if not hidden.any(line => line[window..window + 4].has(true)) { continue }
+    if not lost_peaks.any(line => line[window..window + 4].has(true)) { continue }
     for x in block.start..block.end {
-      row[x] = restored(row[x], samples, hidden, window, nearness_at(across.positions[x]), down)
+      row[x] = restored(row[x], samples, lost_peaks, window, nearness_at(across.positions[x]), down)
     }
   }
 }
@@ -104,7 +105,7 @@ fn restore_row(
 fn restored(
   estimate: Temperature,
   samples: [List<Sample>],
-  hidden: [List<Bool>],
+  lost_peaks: [List<Bool>],
   window: Size,
   across: Spline,
   down: Spline,
@@ -123,7 +124,7 @@ fn restored(
     for i in 0..4 {
       invariant is_between(line, total(across, i), low, high)
 
-      value = if hidden[j][window + i] { samples[j][window + i].reading } else { estimate }
+      value = if lost_peaks[j][window + i] { samples[j][window + i].reading } else { estimate }
       line += Int(across[i]) * value
     }
 
