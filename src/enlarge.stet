@@ -12,12 +12,13 @@
 //   the patch. If it's drawn too shallow, enlarge_depth.stet deepens it by blending in what a blank
 //   photograph would give.
 
-part enlarge_depth, enlarge_peaks, enlarge_proof
+part enlarge_cells, enlarge_depth, enlarge_peaks, enlarge_proof
 
 import parallel
 import ./alignment { Axis, steps }
 import ./guide
-import ./raster { Color, Grid, Picture, Temperature }
+import ./range { Range }
+import ./raster { Color, Grid, Picture, Side, Temperature }
 
 // How many pixels of a row are blended at once.
 const lanes = 32
@@ -99,19 +100,17 @@ fn enlarge_row(
   means
 }
 
-// Repeats the outer samples twice on every side, so that no window is cut off.
 fn padded_samples(grid: Grid, colors: [List<Color>]) -> List<List<Sample>> {
-  claim result.size == grid.height + 4
+  claim result.size == grid.height + 2 * padding
   claim every y, row in result {
-    row.size == grid.width + 4
-      and every x, sample in row { sample.reading == nearest_reading(grid, x - 2, y - 2) }
+    row.size == grid.width + 2 * padding and every x, sample in row {
+      sample.reading == nearest_reading(grid, x - padding, y - padding)
+    }
   }
 
-  List.filled_by(grid.height + 4, y => List.filled_by(grid.width + 4, x => {
-    row = (y - 2).clamp(0, grid.height - 1)
-    column = (x - 2).clamp(0, grid.width - 1)
+  padded(grid.width, grid.height, (column, row) => {
     Sample { color: colors[row][column], reading: grid.reading(column, row) }
-  }))
+  })
 }
 
 // Returns the first of the four padded samples whose middles are nearest to a position.

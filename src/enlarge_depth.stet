@@ -18,13 +18,9 @@ data Wall { reading: Temperature, sign: Int }
 fn Wall.depth_of(self, temperature: Int) -> Int { (temperature - @reading) * @sign }
 
 // The temperatures that are at least that deep.
-fn Wall.beyond(self, depth: Int) -> Peak {
+fn Wall.beyond(self, depth: Int) -> Range {
   limit = Temperature(@reading + @sign * depth)
-  if @sign < 0 {
-    Peak { low: Temperature.min_value(), high: limit }
-  } else {
-    Peak { low: limit, high: Temperature.max_value() }
-  }
+  if @sign < 0 { Range.at_most(limit) } else { Range.at_least(limit) }
 }
 
 // Returns whether each cell is too shallow, padded as the samples are. A lost peak is restored
@@ -37,22 +33,24 @@ fn find_shallow_cells(
   rows: Axis,
 ) -> List<List<Bool>> {
   cells = List.filled_by(columns.samples, column => pixels_in(columns, column))
-  padded(parallel.filled_by(rows.samples, row => {
+  is_shallow = parallel.filled_by(rows.samples, row => {
     (top, bottom) = pixels_in(rows, row) else return List.filled(columns.samples, false)
-    ranges = ranges_along(samples[row..row + 5])
+    ranges = ranges_along(samples[row..=row + 2 * padding])
     List.filled_by(columns.samples, column => {
-      if lost_peaks[row + 2][column + 2] { return false }
+      if item_at(lost_peaks, column, row) { return false }
 
       (left, right) = cells[column] else return false
       (low, high) = ranges[column]
       [Wall { reading: high, sign: -1 }, Wall { reading: low, sign: 1 }].any(wall => {
-        fifths = fifths_to_show(samples, column + 2, row + 2, wall) else return false
+        fifths = fifths_to_show(samples, column, row, wall) else return false
         depth =
           blank_depth(samples, columns.positions[left..right], rows.positions[top..bottom], wall)
         not shows(temperatures[top..bottom], left, right, wall.beyond((fifths * depth).ceil_div(5)))
       })
     })
-  }))
+  })
+
+  padded(columns.samples, rows.samples, (column, row) => is_shallow[row][column])
 }
 
 // Returns the start and end of a cell's pixels, from the view's edge, or none if it has none.
@@ -88,16 +86,17 @@ fn ranges_along(lines: [List<Sample>]) -> List<(Temperature, Temperature)> {
 //
 // The aim is a third. Asking for more leaves room for a dry neighbor that's restored afterward, but
 // beside a deeper cell, much more would take the tail of its blur for a leak.
-fn fifths_to_show(samples: [List<Sample>], x: Int, y: Int, wall: Wall) -> Int? {
-  own = samples[y][x]
+fn fifths_to_show(samples: [List<Sample>], column: Int, row: Int, wall: Wall) -> Int? {
+  own = item_at(samples, column, row)
   if wall.depth_of(own.reading) < min_depth { return none }
 
   var fifths = 3
-  for line in samples[y - 1..y + 2] {
-    for other in line[x - 1..x + 2] {
+  for down in -1..=1 {
+    for across in -1..=1 {
+      other = item_at(samples, column + across, row + down)
       if not is_deeper(other, own, wall) { continue }
       if distance(other.color, own.color) > alike
-          and not is_joint_color(other.color, samples, x, y, wall) {
+          and not is_joint_color(other.color, samples, column, row, wall) {
         return none
       }
 
@@ -116,12 +115,18 @@ fn is_deeper(other: Sample, own: Sample, wall: Wall) -> Bool {
 
 // Whether a color could be a mix of two samples on opposite sides of one, with nothing deeper
 // between them. A slanting joint clips the nearest two, so the next two are tried as well.
-fn is_joint_color(color: Color, samples: [List<Sample>], x: Int, y: Int, wall: Wall) -> Bool {
-  own = samples[y][x]
+fn is_joint_color(
+  color: Color,
+  samples: [List<Sample>],
+  column: Int,
+  row: Int,
+  wall: Wall,
+) -> Bool {
+  own = item_at(samples, column, row)
   for (across, down) in [(1, 0), (0, 1)] {
     for step in 1..=2 {
-      a = samples[y - step * down][x - step * across]
-      b = samples[y + step * down][x + step * across]
+      a = item_at(samples, column - step * across, row - step * down)
+      b = item_at(samples, column + step * across, row + step * down)
       if is_deeper(a, own, wall) or is_deeper(b, own, wall) { break }
 
       furthest = max(distance(color, a.color), distance(color, b.color))

@@ -9,9 +9,6 @@ part of enlarge
 // A reading that's this near to the mean around it, in hundredths of a degree, doesn't stand out.
 const noise = 5
 
-// The temperatures that count as showing a sample.
-data Peak { low: Temperature, high: Temperature }
-
 // Returns whether each sample is a lost peak, padded as the samples are.
 fn find_lost_peaks(
   temperatures: [List<Temperature>],
@@ -20,34 +17,22 @@ fn find_lost_peaks(
   rows: Axis,
 ) -> List<List<Bool>> {
   footprints = List.filled_by(grid.width, column => columns.footprint(column))
-  padded(parallel.filled_by(grid.height, row => {
+  is_lost = parallel.filled_by(grid.height, row => {
     (top, bottom) = rows.footprint(row)
     lines = temperatures[top - rows.start..bottom - rows.start]
     List.filled_by(grid.width, column => {
-      peak = peak_at(grid, column, row) else return false
+      wanted = range_that_shows_peak(grid, column, row) else return false
       (left, right) = footprints[column]
-      not shows(lines, left - columns.start, right - columns.start, peak)
+      not shows(lines, left - columns.start, right - columns.start, wanted)
     })
-  }))
-}
-
-fn padded(flags: [List<Bool>]) -> List<List<Bool>> {
-  List.filled_by(flags.size + 4, y => {
-    row = flags[(y - 2).clamp(0, flags.size - 1)]
-    List.filled_by(row.size + 4, x => row[(x - 2).clamp(0, row.size - 1)])
   })
+
+  padded(grid.width, grid.height, (column, row) => is_lost[row][column])
 }
 
-// A quarter of a cell is enough, so that a pipe keeps its outline. Asking for much less would let
-// the blurred pixels along an edge pass for showing it.
-fn shows(lines: [List<Temperature>], left: Int, right: Int, peak: Peak) -> Bool {
-  showing =
-    lines.sum(line => line[left..right].count(estimate => peak.low <= estimate <= peak.high))
-  4 * showing >= lines.size * (right - left)
-}
-
-// Returns none if the sample doesn't stand out from the eight around it.
-fn peak_at(grid: Grid, column: Int, row: Int) -> Peak? {
+// Returns the temperatures that count as showing a sample, or none if it doesn't stand out from the
+// eight around it.
+fn range_that_shows_peak(grid: Grid, column: Int, row: Int) -> Range? {
   reading = grid.reading(column, row)
 
   // These are the spline's weights at the middle of a cell.
@@ -71,9 +56,9 @@ fn peak_at(grid: Grid, column: Int, row: Int) -> Peak? {
 
   // If a neighbor goes well beyond it, it's only the fringe of a patch, and an edge may cut it off.
   if pull > noise and Int(reading) - lowest <= pull {
-    Peak { low: Temperature.min_value(), high: limit }
+    Range.at_most(limit)
   } else if -pull > noise and Int(highest) - reading <= -pull {
-    Peak { low: limit, high: Temperature.max_value() }
+    Range.at_least(limit)
   } else {
     none
   }
