@@ -263,10 +263,10 @@ inline fn blend_block(
 // channels differ by 63 in all. It stays at 1/256 from there, so that a pixel which is unlike all
 // its samples still gets a smooth blend of them.
 inline fn likeness(a: Color, b: Color) -> u16 {
-  distance =
+  difference =
     gap(a.red, b.red).saturating_add(gap(a.green, b.green)).saturating_add(gap(a.blue, b.blue))
 
-  closeness = 4 * u16(63 - min(distance, 63))
+  closeness = 4 * u16(63 - min(difference, 63))
   squared = closeness * closeness
   scaled(squared, squared) + 256
 }

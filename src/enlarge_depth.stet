@@ -1,8 +1,8 @@
 // Finds the cells of a patch that are drawn too shallow, or too much like the wall, and deepens
 // them toward what a blank photograph gives.
 //
-// Such a cell needn't stand out from its neighbors, as a peak does. It may be the mild end
-// of a leak, or lie in the middle of one. So it's measured from the wall around the patch.
+// Such a cell needn't stand out from its neighbors, as a peak does. It may be the mild end of a
+// leak, or lie in the middle of one. So it's measured from the wall around the patch.
 
 part of enlarge
 
@@ -40,9 +40,10 @@ fn find_shallow_cells(
       if item_at(lost_peaks, column, row) { return false }
 
       (left, right) = cells[column] else return false
-      (low, high) = ranges[column]
-      [Wall { reading: high, sign: -1 }, Wall { reading: low, sign: 1 }].any(wall => {
-        fifths = fifths_to_show(samples, column, row, wall) else return false
+      near = ranges[column]
+      walls = [Wall { reading: near.warmest, sign: -1 }, Wall { reading: near.coldest, sign: 1 }]
+      walls.any(wall => {
+        fifths = fifths_to_show(standing_of(samples, column, row, wall)) else return false
         depth =
           blank_depth(samples, columns.positions[left..right], rows.positions[top..bottom], wall)
         not shows(temperatures[top..bottom], left, right, wall.beyond((fifths * depth).ceil_div(5)))
@@ -59,8 +60,9 @@ fn pixels_in(axis: Axis, sample: Int) -> (Int, Int)? {
   if axis.sample_under(start) == sample { (start - axis.start, end - axis.start) } else { none }
 }
 
-// Returns the coldest and the warmest reading of each 5 by 5 samples along five padded rows.
-fn ranges_along(lines: [List<Sample>]) -> List<(Temperature, Temperature)> {
+// Takes five padded rows, and returns the range of the 5 by 5 readings around each cell of the
+// middle one.
+fn ranges_along(lines: [List<Sample>]) -> List<Range> {
   var lows = lines[0].map(sample => sample.reading), highs = lines[0].map(sample => sample.reading)
   for line in lines[1..] {
     for x, sample in line {
@@ -69,42 +71,59 @@ fn ranges_along(lines: [List<Sample>]) -> List<(Temperature, Temperature)> {
     }
   }
 
-  List.filled_by(lows.size - 4, x => {
+  List.filled_by(lows.size - 2 * padding, x => {
     var low = lows[x], high = highs[x]
-    for i in 1..5 {
+    for i in 1..=2 * padding {
       low = min(low, lows[x + i])
       high = max(high, highs[x + i])
     }
 
-    (low, high)
+    Range { coldest: low, warmest: high }
   })
 }
 
-// Returns how many fifths of its depth on a blank photograph a cell has to show. It's none if the
-// cell is only wall, or is the fringe of a deeper patch that has a look of its own, whose edge has
-// to hold.
-//
-// The aim is a third. Asking for more leaves room for a dry neighbor that's restored afterward, but
-// beside a deeper cell, much more would take the tail of its blur for a leak.
-fn fifths_to_show(samples: [List<Sample>], column: Int, row: Int, wall: Wall) -> Int? {
-  own = item_at(samples, column, row)
-  if wall.depth_of(own.reading) < min_depth { return none }
+// What a cell is to the patch around it. A `slope` has a deeper neighbor, and a `core` has none.
+type Standing = wall | fringe | slope | core
 
-  var fifths = 3
-  for down in -1..=1 {
-    for across in -1..=1 {
+fn standing_of(samples: [List<Sample>], column: Int, row: Int, wall: Wall) -> Standing {
+  own = item_at(samples, column, row)
+  if wall.depth_of(own.reading) < min_depth { return :wall }
+
+  var standing = Standing.core
+  for down in -1..2 {
+    for across in -1..2 {
       other = item_at(samples, column + across, row + down)
       if not is_deeper(other, own, wall) { continue }
-      if distance(other.color, own.color) > alike
-          and not is_joint_color(other.color, samples, column, row, wall) {
-        return none
-      }
-
-      fifths = 2
+      if is_fringe_of(other, samples, column, row, wall) { return :fringe }
+      standing = :slope
     }
   }
 
-  fifths
+  standing
+}
+
+// How many fifths of its depth on a blank photograph a cell has to show. A fringe needn't show at
+// all, since the deeper patch's edge has to hold.
+//
+// The aim is a third. Asking for more leaves room for a dry neighbor that's restored afterward, but
+// beside a deeper cell, much more would take the tail of its blur for a leak.
+table fifths_to_show(standing: Standing) -> Int? {
+  :wall or :fringe => none
+  :slope           => 2
+  :core            => 3
+}
+
+// A cell is only the fringe of a deeper neighbor if that one has a look of its own, which is unlike
+// the cell and unlike any joint through it.
+fn is_fringe_of(
+  deeper: Sample,
+  samples: [List<Sample>],
+  column: Int,
+  row: Int,
+  wall: Wall,
+) -> Bool {
+  color_difference(deeper.color, item_at(samples, column, row).color) > alike
+    and not is_joint_color(deeper.color, samples, column, row, wall)
 }
 
 // A cell that's under a quarter inside a patch reads under three quarters as deep, even if the
@@ -129,15 +148,16 @@ fn is_joint_color(
       b = item_at(samples, column + step * across, row + step * down)
       if is_deeper(a, own, wall) or is_deeper(b, own, wall) { break }
 
-      furthest = max(distance(color, a.color), distance(color, b.color))
-      if furthest <= distance(a.color, b.color) + alike { return true }
+      furthest = max(color_difference(color, a.color), color_difference(color, b.color))
+      if furthest <= color_difference(a.color, b.color) + alike { return true }
     }
   }
 
   false
 }
 
-fn distance(a: Color, b: Color) -> Int {
+// Adds up how much each channel differs.
+fn color_difference(a: Color, b: Color) -> Int {
   Int(gap(a.red, b.red)) + gap(a.green, b.green) + gap(a.blue, b.blue)
 }
 
