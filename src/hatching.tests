@@ -7,6 +7,7 @@ import ./raster { Point }
 import ./report { Report, Style }
 import ./scenes { blank_wall, gray, grid_of, points_of, random_scene, survey_of }
 import ./survey { Survey }
+import ./walls { all_dry, blank_photo, cold_strip, lone_sample, wall_grid, wall_of }
 
 const dry_spot = Point { x: 600, y: 400 }
 
@@ -39,7 +40,7 @@ fn inked_points(survey: Survey, style: Style) -> List<Point> {
 }
 
 test "an even wall has no hatching, even with a margin of 0" {
-  survey = blank_wall(640, 480, grid_of(80, 60, (_, _) => 2000))
+  survey = wall_of(all_dry())
   expect inked_points(survey, Style { dry_spot, margin: 0 }) == []
 }
 
@@ -53,34 +54,28 @@ test "a margin that covers the noise leaves a dry wall clear, wherever the dry s
 }
 
 test "the margin needs to be just the noise's whole spread" {
-  survey = blank_wall(640, 480, grid_of(80, 60, (x, _) => if x < 40 { 1990 } else { 2010 }))
+  survey = wall_of(wall_grid((x, _) => if x < 40 { 1990 } else { 2010 }))
   expect inked_points(survey, Style { dry_spot, margin: 20 }) == []
   expect inked_points(survey, Style { dry_spot, margin: 19 }) != []
 }
 
 test "a lone cold sample isn't hatched if it's drawn within the margin" {
-  grid = grid_of(80, 60, (x, y) => if x == 30 and y == 30 { 1700 } else { 2000 })
-  survey = blank_wall(640, 480, grid)
+  survey = wall_of(lone_sample(1700))
   expect survey.range_of_estimates().coldest == 1868
   expect inked_points(survey, Style { dry_spot, margin: 150 }) == []
 }
 
 test "a streak that lies between two stripes gets a border" {
   grid = grid_of(160, 120, (x, y) => if x + y == 121 and 20 <= y < 100 { 1600 } else { 2000 })
-  survey = blank_wall(640, 480, grid)
+  survey = wall_of(grid)
   damp = points_of(survey.photo).filter(point => is_colder(survey, point, 1850))
   inked = inked_points(survey, Style { dry_spot, margin: 150 })
   expect damp.size == 1584 and inked.size == 638 and inked.all(point => damp.has(point))
 }
 
-// The left quarter is damp, with a margin of two degrees.
-fn wall_with_damp_side(width: Int, height: Int) -> Survey {
-  blank_wall(width, height, grid_of(80, 60, (x, _) => if x < 20 { 1600 } else { 2000 }))
-}
-
 test "a border is one dot wide, and there's none where the view ends" {
-  (width, height, zoom) = each((640, 480, 1), (960, 720, 2))
-  survey = wall_with_damp_side(width, height)
+  (width, zoom) = each((640, 1), (960, 2))
+  survey = wall_of(cold_strip(), blank_photo(width))
   style = Style { dry_spot, margin: 200 }
   end = width / 4
   expect inked_points(survey, style) == points_of(survey.photo).filter(point => {
@@ -89,7 +84,7 @@ test "a border is one dot wide, and there's none where the view ends" {
 }
 
 test "no palette or scale changes which pixels are inked, or their ink" {
-  survey = wall_with_damp_side(640, 480)
+  survey = wall_of(cold_strip())
   usual = Style { dry_spot, margin: 200 }
   other = each(
     Style { ..usual, palette: :rainbow },

@@ -3,10 +3,10 @@
 import ./colors { Scale }
 import ./raster { Point, Rect, Temperature }
 import ./report { Report, Style }
-import ./scenes { gray, grid_of, picture_of, shows }
+import ./scenes { gray, shows }
 import ./schedule { ScheduleRequest }
 import ./survey { Survey }
-import ./walls { rect, rig, schedule_of, wall_of }
+import ./walls { rect, schedule_of, wall_grid, wall_of, wall_photo }
 
 const style = Style { dry_spot: Point { x: 600, y: 400 }, margin: 100 }
 
@@ -16,7 +16,7 @@ const on_fixture = Point { x: 460, y: 320 }
 
 // A wall at 20 °C, with a leak at 18 °C.
 fn room_with(fixture: Int) -> Survey {
-  wall_of(grid_of(80, 60, (x, y) => {
+  wall_of(wall_grid((x, y) => {
     if 10 <= x <= 14 and 10 <= y <= 14 { return 1800 }
     if 50 <= x <= 64 and 35 <= y <= 44 { fixture } else { 2000 }
   }))
@@ -138,7 +138,7 @@ test "a patch that's listed in an ignored rectangle is still on the scale" {
 }
 
 test "leaving out an ignored window, or its coldest part, takes its label's reading off the scale" {
-  survey = wall_of(grid_of(80, 60, (x, y) => {
+  survey = wall_of(wall_grid((x, y) => {
     if 50 <= x <= 64 and 35 <= y <= 44 {
       if x < 55 { 500 } else { 1000 }
     } else {
@@ -157,12 +157,12 @@ test "leaving out an ignored window, or its coldest part, takes its label's read
 
 test "damp under a warm reading isn't listed by itself, and doesn't widen the scale" {
   // A dark pipe hides in one column of samples, whose other pixels are drawn as cold as the leak.
-  photo = picture_of(640, 480, (x, _) => gray(if 404 <= x < 408 { 0 } else { 255 }))
-  grid = grid_of(80, 60, (x, y) => {
+  photo = wall_photo((x, _) => if 404 <= x < 408 { 0 } else { 255 })
+  grid = wall_grid((x, y) => {
     if x == 50 { 2300 } else if 40 <= x < 50 and 35 <= y <= 44 { 0 } else { 2000 }
   })
 
-  survey = Survey.new(photo, grid, rig, 2500)
+  survey = wall_of(grid, photo)
   (pipe, leak) = (rect(376, 0, 64, 480), rect(0, 0, 400, 480))
   alone = ignoring(survey, [pipe], with_schedule([leak]))
   expect schedule_of(alone).unlisted_count == 1 and alone.labels.size == 1
@@ -182,16 +182,15 @@ test "an ignored window that's too small to list stays off the scale" {
 }
 
 test "a schedule doesn't bring back an ignored radiator that's beside a leak" {
-  photo =
-    picture_of(640, 480, (x, y) => gray(if 404 <= x < 520 and 280 <= y < 360 { 240 } else { 180 }))
-  grid = grid_of(80, 60, (x, y) => match (x, y) {
+  photo = wall_photo((x, y) => if 404 <= x < 520 and 280 <= y < 360 { 240 } else { 180 })
+  grid = wall_grid((x, y) => match (x, y) {
     (40..=49, 35..=44) => 1800
     (50, 35..=44) => 3900
     (51..=64, 35..=44) => 6000
     else => 2000
   })
 
-  (survey, radiator) = (Survey.new(photo, grid, rig, 2500), rect(376, 256, 168, 128))
+  (survey, radiator) = (wall_of(grid, photo), rect(376, 256, 168, 128))
   usual = each(style, with_schedule(), with_schedule(smallest_area: 50))
   expect ignoring(survey, [radiator], usual).scale == degrees(18, 20)
 

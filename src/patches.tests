@@ -4,7 +4,7 @@ import random
 import ./raster { Color, Grid, Picture, Point }
 import ./scenes { Scene, blank_wall, gray, grid_of, matched_rig, picture_of, survey_of }
 import ./survey { Survey }
-import ./walls { rig }
+import ./walls { wall_grid, wall_of, wall_photo }
 
 // The scene is this many samples wide and high.
 const samples = 7
@@ -162,47 +162,42 @@ test "whatever a patch's shape and temperatures, only a fringe can be hidden" (s
 // In these, a cell shows over a third until a dry neighbor is restored as a lost peak.
 expect shows_ragged_patch(148_569) and shows_ragged_patch(685_913)
 
-// A sample is 8 pixels square.
-fn wall_with(gray_at: fn(Int, Int) -> u8, reading_at: fn(Int, Int) -> Int) -> Survey {
-  photo = picture_of(640, 480, (x, y) => gray(gray_at(x, y)))
-  Survey.new(photo, grid_of(80, 60, reading_at), rig, 2500)
-}
-
 // The temperature that a quarter of a cold cell is at or below.
 fn coldest_quarter(survey: Survey, column: Int, row: Int) -> Int {
   dry - differences(survey, column, row, 8)[15]
 }
 
 test "the mild end of a leak down a joint shows" {
-  survey = wall_with(
-    (x, _) => if x < 244 { 220 } else { 120 },
-    (x, y) => {
-      if x == 30 and 20 <= y <= 24 { 1900 - 100 * (y - 20) } else { dry }
-    },
-  )
+  photo = wall_photo((x, _) => if x < 244 { 220 } else { 120 })
+  grid = wall_grid((x, y) => {
+    if x == 30 and 20 <= y <= 24 { 1900 - 100 * (y - 20) } else { dry }
+  })
 
+  survey = wall_of(grid, photo)
   for i, limit in [1975, 1954, 1933, 1913, 1912] {
     expect coldest_quarter(survey, 30, 20 + i) <= limit
   }
 }
 
 test "damp around a dry hole shows" {
-  survey = wall_with(
-    (x, y) => if x % 8 == 0 and (x / 8, y / 8) != (30, 30) { 40 } else { 240 },
-    (x, y) => if 28 <= x <= 32 and 28 <= y <= 32 and (x, y) != (30, 30) { 1950 } else { dry },
-  )
+  photo = wall_photo((x, y) => if x % 8 == 0 and (x / 8, y / 8) != (30, 30) { 40 } else { 240 })
+  grid = wall_grid((x, y) => if 28 <= x <= 32 and 28 <= y <= 32 and (x, y) != (30, 30) {
+    1950
+  } else {
+    dry
+  })
 
+  survey = wall_of(grid, photo)
   expect coldest_quarter(survey, 29, 30) <= 1984
 }
 
 test "a cell that a patch's edge only clips is drawn dry beyond that edge" {
-  survey = wall_with(
-    (x, _) => if x < 241 { 30 } else { 230 },
-    (x, _) => {
-      if x < 30 { 1000 } else if x == 30 { 1875 } else { dry }
-    },
-  )
+  photo = wall_photo((x, _) => if x < 241 { 30 } else { 230 })
+  grid = wall_grid((x, _) => {
+    if x < 30 { 1000 } else if x == 30 { 1875 } else { dry }
+  })
 
+  survey = wall_of(grid, photo)
   for y in 0..480 {
     for x in 241..640 {
       expect survey.estimate_at(Point { x, y }) is some(estimate) and estimate >= 1940

@@ -5,15 +5,15 @@ import ./alignment { Rig }
 import ./labels { Label }
 import ./raster { Point, Rect }
 import ./report { Report, Style }
-import ./scenes { blank_wall, gray, grid_of, picture_of }
+import ./scenes { blank_wall, grid_of }
 import ./schedule { ScheduleRequest }
 import ./survey { Survey }
-import ./walls { rect, rig, wall_of }
+import ./walls { blank_photo, cold_strip, lone_sample, rect, usual_rig, wall_grid, wall_of }
 
 const style = Style { dry_spot: Point { x: 200, y: 244 }, margin: 100 }
 
 test "a label moves off a small leak" {
-  survey = wall_of(grid_of(80, 60, (x, y) => if x == 30 and y == 30 { 1700 } else { 2000 }))
+  survey = wall_of(lone_sample(1700))
   expect Report.draw(survey, style).labels[0].area == rect(125, 239, 69, 11)
 
   // With this margin, nothing is damp.
@@ -27,19 +27,19 @@ test "a label with leaks on both sides goes below its spot, or else above" {
     ([(20, 30), (30, 30), (25, 32)], rect(166, 227, 69, 11)),
   )
 
-  survey = wall_of(grid_of(80, 60, (x, y) => if leaks.has((x, y)) { 1700 } else { 2000 }))
+  survey = wall_of(wall_grid((x, y) => if leaks.has((x, y)) { 1700 } else { 2000 }))
   expect Report.draw(survey, style).labels[0].area == area
 }
 
 test "on a large photograph, a label moves off a small leak too" {
-  grid = grid_of(80, 60, (x, y) => if x == 30 and y == 30 { 1700 } else { 2000 })
+  survey = wall_of(lone_sample(1700), blank_photo(960))
   (margin, left): (u16, Int) = each((100, 149), (150, 313))
-  report = Report.draw(wall_of(grid, 960), Style { dry_spot: Point { x: 300, y: 366 }, margin })
+  report = Report.draw(survey, Style { dry_spot: Point { x: 300, y: 366 }, margin })
   expect report.labels[0].area == rect(left, 355, 138, 22)
 }
 
 test "a label whose places all cover damp takes the first" {
-  survey = wall_of(grid_of(80, 60, (x, _) => if x < 20 { 1600 } else { 2000 }))
+  survey = wall_of(cold_strip())
   report = Report.draw(survey, Style { ..style, spots: [Point { x: 60, y: 240 }] })
   expect report.labels[1].area == rect(67, 235, 45, 11)
 }
@@ -97,10 +97,9 @@ test "a label takes its first free place that covers no damp, or else its first"
 }
 
 test "damp is found where it is in the photograph, wherever the view begins" {
-  photo = picture_of(640, 480, (_, _) => gray(128))
-  grid = grid_of(80, 60, (x, y) => if x == 20 and y == 25 { 1700 } else { 2000 })
+  grid = wall_grid((x, y) => if x == 20 and y == 25 { 1700 } else { 2000 })
 
   // From 2,500 mm, that moves the view by 10 samples across and 5 down.
-  survey = Survey.new(photo, grid, Rig { ..rig, offset_right: 400, offset_down: 200 }, 2500)
+  survey = wall_of(grid, rig: Rig { ..usual_rig, offset_right: 400, offset_down: 200 })
   expect Report.draw(survey, style).labels[0].area == rect(125, 239, 69, 11)
 }

@@ -1,9 +1,9 @@
 import ./colors { Scale }
 import ./report { Report, Style }
-import ./scenes { gray, grid_of, picture_of, shows }
+import ./scenes { shows }
 import ./walls {
-  all_dry, cold_strip, one_block, rect, rig, schedule_of, scheduled, twenty_five_blocks, two_blocks,
-  unscheduled, wall_of,
+  all_dry, blank_photo, cold_strip, one_block, rect, schedule_of, scheduled, twenty_five_blocks,
+  two_blocks, unscheduled, wall_grid, wall_of, wall_photo,
 }
 
 test "there's no schedule unless a style asks for one" {
@@ -30,7 +30,7 @@ test "a strip down the view's edge is one patch, which is cut off" {
 }
 
 test "a finer photograph has more pixels, of the same wall" {
-  schedule = schedule_of(scheduled(wall_of(cold_strip(), width: 960)))
+  schedule = schedule_of(scheduled(wall_of(cold_strip(), blank_photo(960))))
   patch = schedule.patches[0]
   expect patch.pixels == 172_800 and patch.area == 1.92 and patch.width == 800
   expect schedule.lines() == ["P1 ≥1.920m² 800×2400mm 16.00°C", "TOTAL ≥1.920m²"]
@@ -124,14 +124,8 @@ fn with_margin_of_one(survey: Survey, request: ScheduleRequest) -> Report {
 
 test "a speck that's drawn damp, but read dry, is only counted and summed" {
   dark = [rect(80, 80, 40, 40), rect(124, 98, 3, 3)]
-  photo = picture_of(
-    640,
-    480,
-    (x, y) => gray(if dark.any(area => area.has(Point { x, y })) { 40 } else { 200 }),
-  )
-  grid = one_block(1600)
-  report =
-    with_margin_of_one(Survey.new(photo, grid, rig, 2500), ScheduleRequest { smallest_area: 0 })
+  photo = wall_photo((x, y) => if dark.any(area => area.has(Point { x, y })) { 40 } else { 200 })
+  report = with_margin_of_one(wall_of(one_block(1600), photo), ScheduleRequest { smallest_area: 0 })
   expect schedule_of(report).lines()
     == ["P1 0.040m² 200×200mm 16.00°C", "1 MORE 0.001m²", "TOTAL 0.041m²"]
 }
@@ -143,7 +137,7 @@ test "the blur around a window is listed only if a reading under it is beyond th
     (1899, "P1 ≥0.061m² 665×460mm 18.99°C", 2),
   )
 
-  survey = wall_of(grid_of(80, 60, (x, y) => match (x, y) {
+  survey = wall_of(wall_grid((x, y) => match (x, y) {
     (49, 40) => beside
     (50..=64, 35..=44) => 500
     else => 2000
@@ -159,7 +153,7 @@ test "the blur around a window is listed only if a reading under it is beyond th
 }
 
 test "a patch that read dry takes none of the twenty places, however large it is" {
-  grid = grid_of(80, 60, (x, y) => {
+  grid = wall_grid((x, y) => {
     if 55 <= x < 70 and 5 <= y < 40 { return 500 }
     if x < 50 and y < 40 and 5 <= x % 10 < 8 and 5 <= y % 10 < 8 { 1600 } else { 2000 }
   })
@@ -209,7 +203,7 @@ test "a thin leak beside a hot pipe goes uncounted, though a label there has its
   (pipe, lines): (Int, List<Text>) =
     each((6000, ["TOTAL 0.000m²"]), (2000, ["P1 0.053m² 140×400mm 17.00°C", "TOTAL 0.053m²"]))
 
-  survey = wall_of(grid_of(80, 60, (x, y) => match (x, y) {
+  survey = wall_of(wall_grid((x, y) => match (x, y) {
     (30, _) => pipe
     (29 | 31, 20..=29) => 1700
     else => 2000

@@ -10,7 +10,7 @@ import ./scenes { gray, grid_of, picture_of, points_of, shows_at, square_lens }
 import ./schedule { ScheduleRequest }
 import ./survey { Survey }
 import ./walls {
-  all_dry, cold_strip, rect, schedule_of, scheduled, two_blocks, unscheduled, wall_of,
+  all_dry, blank_photo, cold_strip, rect, schedule_of, scheduled, two_blocks, unscheduled, wall_of,
 }
 
 fn label_texts(report: Report) -> List<Text> { report.labels.map(label => label.text) }
@@ -77,7 +77,7 @@ fn ends_with(report: Report, rows: [Text], zoom: Int = 1) -> Bool {
 
 test "the lines are written below the scale, and grow with the photograph" {
   (width, zoom) = each((640, 1), (960, 2))
-  survey = wall_of(two_blocks(), width)
+  survey = wall_of(two_blocks(), blank_photo(width))
   report = scheduled(survey, [rect(0, 0, 100, 200)])
   lines = schedule_of(report).lines()
   expect ends_with(report, lines, zoom)
@@ -137,7 +137,7 @@ test "a rectangle that's left out has a frame, and is still hatched inside it" {
 }
 
 test "a frame grows with the photograph, and markers and labels go on top of it" {
-  survey = wall_of(all_dry(), 1440)
+  survey = wall_of(all_dry(), blank_photo(1440))
   left_out = [rect(590, 398, 100, 30), rect(560, 380, 2, 40), rect(500, 390, 70, 10)]
   style = Style { ..unscheduled, schedule: ScheduleRequest { smallest_area: 0, left_out } }
   report = Report.draw(survey, style)
