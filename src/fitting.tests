@@ -2,12 +2,15 @@
 
 import random
 import ./alignment { Lens, Rig }
-import ./plain_schedule { Job, plain_schedule, random_job }
+import ./jobs { Job, random_job }
+import ./plain_schedule { plain_schedule }
 import ./raster { Temperature }
 import ./report { Report, Style }
-import ./scenes { Scene, blank_wall, grid_of, points_of, random_scene, shows, survey_of }
+import ./scenes {
+  Scene, blank_wall, grid_of, points_of, random_point_in_view, random_scene, rect, shows, survey_of,
+}
 import ./schedule { ScheduleRequest }
-import ./walls { lone_sample, rect, usual_rig, wall_grid, wall_of }
+import ./walls { lone_sample, usual_rig, wall_grid, wall_of }
 
 const style = Style { dry_spot: Point { x: 600, y: 400 }, margin: 150 }
 const lone_spot = Point { x: 244, y: 244 }
@@ -101,10 +104,7 @@ fn ignoring_job(seed: u32) -> Job {
     + List.filled(rng.below(2), Rect { ..view, left: view.left + 2 })
     + [Rect { ..view, top: view.top + 2, width: rng.below(2) * view.width }].list()
 
-  spots = List.filled_by(rng.below(2), _ => {
-    Point { x: view.left + rng.below(view.width), y: view.top + rng.below(view.height) }
-  })
-
+  spots = List.filled_by(rng.below(2), _ => random_point_in_view(job.survey, edit rng))
   schedule = if rng.below(4) == 0 { none } else { job.style.schedule }
   Job { ..job, style: Style { ..job.style, scale_ignores, spots, schedule } }
 }

@@ -5,7 +5,9 @@ import ./colors { Scale }
 import ./hatch { Margin }
 import ./raster { Point }
 import ./report { Report, Style }
-import ./scenes { blank_wall, gray, grid_of, points_of, random_scene, survey_of }
+import ./scenes {
+  blank_wall, gray, grid_of, points_of, random_point_in_view, random_scene, survey_of,
+}
 import ./survey { Survey }
 import ./walls { all_dry, blank_photo, cold_strip, lone_sample, wall_grid, wall_of }
 
@@ -49,7 +51,7 @@ test "a margin that covers the noise leaves a dry wall clear, wherever the dry s
 ) {
   var rng = random.new(seed)
   survey = blank_wall(96, 64, grid_of(12, 8, (_, _) => 1990 + rng.below(21)))
-  anywhere = Point { x: rng.below(96), y: rng.below(64) }
+  anywhere = random_point_in_view(survey, edit rng)
   expect inked_points(survey, Style { dry_spot: anywhere, margin: 20 }) == []
 }
 

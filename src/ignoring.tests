@@ -3,10 +3,10 @@
 import ./colors { Scale }
 import ./raster { Point, Rect, Temperature }
 import ./report { Report, Style }
-import ./scenes { gray, shows }
+import ./scenes { gray, rect, shows }
 import ./schedule { ScheduleRequest }
 import ./survey { Survey }
-import ./walls { rect, schedule_of, wall_grid, wall_of, wall_photo }
+import ./walls { schedule_of, wall_grid, wall_of, wall_photo }
 
 const style = Style { dry_spot: Point { x: 600, y: 400 }, margin: 100 }
 

@@ -1,8 +1,10 @@
 // Checks that no photograph can hide a patch that the sensor read.
 
 import random
-import ./raster { Color, Grid, Picture, Point }
-import ./scenes { Scene, blank_wall, gray, grid_of, matched_rig, picture_of, survey_of }
+import ./raster { Grid, Picture, Point }
+import ./scenes {
+  Scene, blank_wall, gray, grid_of, matched_rig, picture_of, random_paints, survey_of,
+}
 import ./survey { Survey }
 import ./walls { wall_grid, wall_of, wall_photo }
 
@@ -14,13 +16,7 @@ const dry = 2000
 // Two or three paints, which meet at joints, in stripes, in tiles or in specks. One of the
 // places where they meet is `origin`.
 fn random_photo(cell: Int, origin: Point, edit rng: random.Rng) -> Picture {
-  contrast = [20, 60, 256][rng.below(3)]
-  paints = List.filled_by(2 + rng.below(2), _ => Color {
-    red: u8(rng.below(contrast)),
-    green: u8(rng.below(contrast)),
-    blue: u8(rng.below(contrast)),
-  })
-
+  paints = random_paints(3, edit rng)
   (across, down) = [(1, 0), (0, 1), (1, 1), (3, -1)][rng.below(4)]
   (pattern, width) = (rng.below(5), 1 + rng.below(4 * cell))
   picture_of(samples * cell, samples * cell, (x, y) => {

@@ -5,10 +5,10 @@ import ./alignment { Rig }
 import ./labels { Label }
 import ./raster { Point, Rect }
 import ./report { Report, Style }
-import ./scenes { blank_wall, grid_of }
+import ./scenes { blank_wall, grid_of, random_point_in_view, rect }
 import ./schedule { ScheduleRequest }
 import ./survey { Survey }
-import ./walls { blank_photo, cold_strip, lone_sample, rect, usual_rig, wall_grid, wall_of }
+import ./walls { blank_photo, cold_strip, lone_sample, usual_rig, wall_grid, wall_of }
 
 const style = Style { dry_spot: Point { x: 200, y: 244 }, margin: 100 }
 
@@ -50,7 +50,7 @@ fn labeled_wall(seed: u32) -> (Survey, Style) {
   rarity = 5 + rng.below(100)
   survey =
     blank_wall(200, 60, grid_of(50, 15, (_, _) => if rng.below(rarity) == 0 { 1500 } else { 2000 }))
-  spots = List.filled_by(1 + rng.below(6), _ => Point { x: rng.below(200), y: rng.below(60) })
+  spots = List.filled_by(1 + rng.below(6), _ => random_point_in_view(survey, edit rng))
   request = ScheduleRequest {
     smallest_area: rng.below(50),
     left_out: [rect(0, 0, rng.below(201), 60)],

@@ -1,56 +1,16 @@
-// A slow, plain version of the schedule, written from the ticket's words, and the tests against it.
+// A slow, plain version of the schedule, written from README.md and NOTES.md, and the tests against
+// it.
 
-import random
-import ./alignment { Distance, Lens, Millimeters, Rig }
+import ./alignment { Millimeters }
 import ./colors { Palette, Scale }
 import ./emboss { Depth }
-import ./raster { Point, Rect }
+import ./jobs { Job, random_job }
+import ./raster { Point }
 import ./report { Report, Style }
 import ./ruler { SquareMeters }
-import ./scenes { Scene, gray, grid_of, picture_of, points_of, random_scene }
-import ./schedule { Amount, Patch, Schedule, ScheduleRequest }
-import ./survey { Survey }
-import ./walls { rect, schedule_of }
-
-pub data Job { survey: Survey, lens: Lens, distance: Distance, style: Style }
-
-// Its cold samples are scattered, and have few readings, so there are many patches and many ties.
-fn speckled_scene(edit rng: random.Rng) -> Scene {
-  (columns, rows, grain, rarity) =
-    (10 + rng.below(30), 10 + rng.below(20), 1 + rng.below(2), 2 + rng.below(20))
-  Scene {
-    photo: picture_of(columns * grain + 3, rows * grain, (_, _) => gray(u8(200 * rng.below(2)))),
-    grid: grid_of(columns, rows, (_, _) => if rng.below(rarity) == 0 {
-      1000 + rng.below(2)
-    } else {
-      2000
-    }),
-    rig: Rig {
-      photo: Lens { width: 1100, height: 730.5 },
-      thermal: Lens { width: 1000, height: 730.5 },
-    },
-  }
-}
-
-pub fn random_job(seed: u32) -> Job {
-  var rng = random.new(seed)
-  scene = if rng.below(3) == 0 { random_scene(seed) } else { speckled_scene(edit rng) }
-  distance: Distance = Millimeters.units(100_000 + rng.below(200_000))
-  survey = Survey.new(scene.photo, scene.grid, scene.rig, distance) catch e { panic("{e}") }
-
-  (view, width, height) = (survey.view(), survey.photo.width, survey.photo.height)
-  left_out = List.filled_by(rng.below(4), _ => {
-    rect(rng.below(width + 8) - 6, rng.below(height + 8) - 6, rng.below(14), rng.below(14))
-  })
-
-  style = Style {
-    dry_spot: Point { x: view.left + rng.below(view.width), y: view.top + rng.below(view.height) },
-    margin: [u16(0), 1, 200][rng.below(3)],
-    schedule: ScheduleRequest { smallest_area: rng.below(2) * rng.below(500), left_out },
-  }
-
-  Job { survey, lens: scene.rig.photo, distance, style }
-}
+import ./scenes { points_of, rect }
+import ./schedule { Amount, Patch, Schedule }
+import ./walls { schedule_of }
 
 fn around(point: Point) -> List<Point> {
   List.filled_by(9, i => Point { x: point.x + i % 3 - 1, y: point.y + i / 3 - 1 })

@@ -2,19 +2,15 @@
 
 import random
 import ./alignment { Lens, Millimeters, Rig, steps }
-import ./raster { Color, Grid, Point }
-import ./scenes { Scene, axes_of, grid_of, picture_of, ragged_scene, square_lens, survey_of }
+import ./raster { Point }
+import ./scenes {
+  Scene, axes_of, grid_of, picture_of, ragged_scene, random_paints, square_lens, survey_of,
+}
 
 // A sample is from one to five pixels wide and high, and the grid may go beyond the photograph.
 // Specks and tiles of paint call for many repairs, which is how a reading's effect spreads.
 fn busy_scene(edit rng: random.Rng) -> Scene {
-  contrast = [20, 60, 256][rng.below(3)]
-  paints = List.filled_by(2 + rng.below(3), _ => Color {
-    red: u8(rng.below(contrast)),
-    green: u8(rng.below(contrast)),
-    blue: u8(rng.below(contrast)),
-  })
-
+  paints = random_paints(4, edit rng)
   (tile, specks) = (1 + rng.below(8), 1 + rng.below(3))
   photo = picture_of(40, 40, (x, y) => {
     paints[(x / tile + y / tile + rng.below(specks)) % paints.size]

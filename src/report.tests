@@ -1,10 +1,9 @@
 import random
 import ./alignment { Extent, Lens, Rig }
 import ./plain
-import ./raster { Temperature }
 import ./scenes {
-  Scene, find_text, gray, grid_of, matched_rig, picture_of, shows, shows_at, points_of,
-  random_scene, survey_of, square_lens,
+  Scene, find_text, gray, grid_of, matched_rig, picture_of, points_of, random_point_in_view,
+  random_scene, shows, shows_at, square_lens, survey_of,
 }
 
 fn corner_of(survey: Survey) -> Point { Point { x: survey.view().left, y: survey.view().top } }
@@ -19,11 +18,6 @@ test "beyond the thermal view, the photograph is left as it was" (seed: u32, pal
   }
 }
 
-fn spot_in(survey: Survey, edit rng: random.Rng) -> Point {
-  view = survey.view()
-  Point { x: view.left + rng.below(view.width), y: view.top + rng.below(view.height) }
-}
-
 test "every pixel of the photograph is drawn as the plain version draws it" (
   seed: u32,
   palette: Palette,
@@ -34,8 +28,8 @@ test "every pixel of the photograph is drawn as the plain version draws it" (
   survey = survey_of(random_scene(seed))
   var rng = random.new(seed)
   style = Style {
-    dry_spot: spot_in(survey, edit rng),
-    spots: List.filled_by(rng.below(3), _ => spot_in(survey, edit rng)),
+    dry_spot: random_point_in_view(survey, edit rng),
+    spots: List.filled_by(rng.below(3), _ => random_point_in_view(survey, edit rng)),
     margin,
     palette,
     scale: coldest.map(coldest_end => Scale { coldest: coldest_end, warmest: 1900 }),

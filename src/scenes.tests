@@ -1,9 +1,9 @@
-// Small scenes for the tests to share.
+// Small scenes for the tests to share, what they're built from, and ways to read a picture back.
 
 import random
 import ./alignment { Axis, Extent, Lens, Millimeters, Rig }
 import ./font
-import ./raster { Color, Grid, Picture, Point, Temperature }
+import ./raster { Color, Grid, Picture, Point, Rect, Temperature }
 import ./survey { Survey }
 
 pub const square_lens = Lens { width: 1000, height: 1000 }
@@ -12,6 +12,10 @@ pub const square_lens = Lens { width: 1000, height: 1000 }
 pub const matched_rig = Rig { photo: square_lens, thermal: square_lens }
 
 pub fn gray(level: u8) -> Color { Color { red: level, green: level, blue: level } }
+
+pub fn rect(left: Int, top: Int, width: Size, height: Size) -> Rect {
+  Rect { left, top, width, height }
+}
 
 pub fn picture_of(width: Int, height: Int, color_at: fn(Int, Int) -> Color) -> Picture {
   var rgb = List<u8>()
@@ -28,6 +32,16 @@ pub fn picture_of(width: Int, height: Int, color_at: fn(Int, Int) -> Color) -> P
 pub fn grid_of(width: Int, height: Int, reading_at: fn(Int, Int) -> Int) -> Grid {
   readings = List.filled_by(width * height, i => Temperature(reading_at(i % width, i / width)))
   Grid.new(width, height, readings) catch e { panic("{e}") }
+}
+
+// Returns from two to `most` colors, which may be much alike or far apart.
+pub fn random_paints(most: Int, edit rng: random.Rng) -> List<Color> {
+  contrast = [20, 60, 256][rng.below(3)]
+  List.filled_by(2 + rng.below(most - 1), _ => Color {
+    red: u8(rng.below(contrast)),
+    green: u8(rng.below(contrast)),
+    blue: u8(rng.below(contrast)),
+  })
 }
 
 pub data Scene { photo: Picture, grid: Grid, rig: Rig }
@@ -103,6 +117,11 @@ pub fn survey_of(scene: Scene) -> Survey {
 // A blank wall, which the two cameras see just the same part of.
 pub fn blank_wall(width: Int, height: Int, grid: Grid) -> Survey {
   survey_of(Scene { photo: picture_of(width, height, (_, _) => gray(128)), grid, rig: matched_rig })
+}
+
+pub fn random_point_in_view(survey: Survey, edit rng: random.Rng) -> Point {
+  view = survey.view()
+  Point { x: view.left + rng.below(view.width), y: view.top + rng.below(view.height) }
 }
 
 pub fn points_of(picture: Picture) -> List<Point> {

@@ -1,8 +1,8 @@
 import ./colors { Scale }
 import ./report { Report, Style }
-import ./scenes { shows }
+import ./scenes { rect, shows }
 import ./walls {
-  all_dry, blank_photo, cold_strip, one_block, rect, schedule_of, scheduled, twenty_five_blocks,
+  all_dry, blank_photo, cold_strip, one_block, schedule_of, scheduled, twenty_five_blocks,
   two_blocks, unscheduled, wall_grid, wall_of, wall_photo,
 }
 

@@ -2,15 +2,15 @@
 
 import ./alignment { Lens, Rig }
 import ./colors { Ramp }
+import ./jobs { random_job }
 import ./plain
-import ./plain_schedule { random_job }
 import ./raster { Point, Rect }
 import ./report { Report, Style }
-import ./scenes { gray, grid_of, picture_of, points_of, shows_at, square_lens }
+import ./scenes { gray, grid_of, picture_of, points_of, rect, shows_at, square_lens }
 import ./schedule { ScheduleRequest }
 import ./survey { Survey }
 import ./walls {
-  all_dry, blank_photo, cold_strip, rect, schedule_of, scheduled, two_blocks, unscheduled, wall_of,
+  all_dry, blank_photo, cold_strip, schedule_of, scheduled, two_blocks, unscheduled, wall_of,
 }
 
 fn label_texts(report: Report) -> List<Text> { report.labels.map(label => label.text) }

@@ -60,10 +60,6 @@ pub fn twenty_five_blocks() -> Grid {
 
 pub fn all_dry() -> Grid { wall_grid((_, _) => 2000) }
 
-pub fn rect(left: Int, top: Int, width: Size, height: Size) -> Rect {
-  Rect { left, top, width, height }
-}
-
 pub const unscheduled = Style { dry_spot: Point { x: 600, y: 400 }, margin: 200 }
 
 pub fn scheduled(survey: Survey, left_out: [Rect] = [], smallest_area: Size = 0) -> Report {
