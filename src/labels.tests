@@ -1,3 +1,5 @@
+// Checks where labels go when only room matters. labels_avoid_damp.tests adds the damp.
+
 const view = Rect { left: 10, top: 10, width: 200, height: 100 }
 
 fn spot_at(x: Int, y: Int) -> Spot { Spot { point: Point { x, y }, reading: 1850, role: :chosen } }

@@ -1,16 +1,11 @@
-// A slow, plain version of the schedule, written from README.md and NOTES.md, and the tests against
-// it.
+// A slow, plain version of the schedule, written from README.md and NOTES.md.
 
 import ./alignment { Millimeters }
-import ./colors { Palette, Scale }
-import ./emboss { Depth }
-import ./jobs { Job, random_job }
+import ./jobs { Job }
 import ./raster { Point }
-import ./report { Report, Style }
 import ./ruler { SquareMeters }
 import ./scenes { points_of, rect }
 import ./schedule { Amount, Patch, Schedule }
-import ./walls { schedule_of }
 
 fn around(point: Point) -> List<Point> {
   List.filled_by(9, i => Point { x: point.x + i % 3 - 1, y: point.y + i / 3 - 1 })
@@ -101,31 +96,4 @@ pub fn plain_schedule(job: Job) -> Schedule {
     is_cut_off: all.any(patch => patch.is_cut_off),
     left_out: amount(job, left_out.size),
   }
-}
-
-test "a schedule has the figures that the plain version has" (seed: u32) {
-  job = random_job(seed)
-  expect schedule_of(Report.draw(job.survey, job.style)) == plain_schedule(job)
-}
-
-test "the generated scenes have crowds, ties, small patches and damp that's left out" {
-  schedules = List.filled_by(40, seed => plain_schedule(random_job(u32(seed))))
-  expect schedules.any(it => it.patches.size == 20 and it.unlisted_count > 0)
-  expect schedules.any(it => 0 < it.patches.size < 20 and it.unlisted_count > 0)
-  expect schedules.any(it => it.patches.size > 1 and it.patches[0].pixels == it.patches[1].pixels)
-  expect schedules.any(
-    it => it.left_out.pixels > 0 and it.patches.any(patch => not patch.is_cut_off)
-  )
-}
-
-test "no palette, scale, outline or label changes a figure" (
-  seed: u32,
-  palette: Palette,
-  outlines: Depth,
-) {
-  job = random_job(seed)
-  usual = schedule_of(Report.draw(job.survey, job.style))
-  spots = usual.patches.map(patch => patch.spot)
-  other = Style { ..job.style, palette, outlines, spots, scale: Scale { coldest: 0, warmest: 1 } }
-  expect schedule_of(Report.draw(job.survey, other)) == usual
 }

@@ -1,4 +1,9 @@
-import ./colors { Scale }
+// Checks a schedule's figures and lines. schedule_drawing.tests checks how it's drawn.
+
+import ./colors { Palette, Scale }
+import ./emboss { Depth }
+import ./jobs { random_job }
+import ./plain_schedule { plain_schedule }
 import ./report { Report, Style }
 import ./scenes { rect, shows }
 import ./walls {
@@ -217,4 +222,31 @@ test "a thin leak beside a hot pipe goes uncounted, though a label there has its
   })
 
   expect schedule_of(report).lines() == lines and report.labels[1].text == "17.00°C"
+}
+
+test "a schedule has the figures that the plain version has" (seed: u32) {
+  job = random_job(seed)
+  expect schedule_of(Report.draw(job.survey, job.style)) == plain_schedule(job)
+}
+
+test "the generated scenes have crowds, ties, small patches and damp that's left out" {
+  schedules = List.filled_by(40, seed => plain_schedule(random_job(u32(seed))))
+  expect schedules.any(it => it.patches.size == 20 and it.unlisted_count > 0)
+  expect schedules.any(it => 0 < it.patches.size < 20 and it.unlisted_count > 0)
+  expect schedules.any(it => it.patches.size > 1 and it.patches[0].pixels == it.patches[1].pixels)
+  expect schedules.any(
+    it => it.left_out.pixels > 0 and it.patches.any(patch => not patch.is_cut_off)
+  )
+}
+
+test "no palette, scale, outline or label changes a figure" (
+  seed: u32,
+  palette: Palette,
+  outlines: Depth,
+) {
+  job = random_job(seed)
+  usual = schedule_of(Report.draw(job.survey, job.style))
+  spots = usual.patches.map(patch => patch.spot)
+  other = Style { ..job.style, palette, outlines, spots, scale: Scale { coldest: 0, warmest: 1 } }
+  expect schedule_of(Report.draw(job.survey, other)) == usual
 }

@@ -1,4 +1,4 @@
-// Checks which of its places a label takes.
+// Checks that a label in a finished report takes a place that covers no damp, if it has one.
 
 import random
 import ./alignment { Rig }

@@ -1,4 +1,5 @@
-// Checks that no photograph can hide a patch that the sensor read.
+// Checks that the enlargement shows each cold or warm patch that the sensor read, whatever the
+// photograph.
 
 import random
 import ./raster { Grid, Picture, Point }

@@ -1,4 +1,4 @@
-// What a schedule adds to a report's picture.
+// Checks what a schedule adds to a report's picture: its labels, its lines and its frames.
 
 import ./alignment { Lens, Rig }
 import ./colors { Ramp }
