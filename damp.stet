@@ -11,15 +11,16 @@ import ./src/raster
 import ./src/report
 import ./src/ruler
 import ./src/schedule
+import ./src/style
 import ./src/survey
 
 pub type Survey = survey.Survey
 pub type NoOverlap = survey.NoOverlap
 
-pub type Style = report.Style
+pub type Style = style.Style
 pub type Report = report.Report
 pub type Label = labels.Label
-pub type BadStyle = report.BadStyle
+pub type BadStyle = style.BadStyle
 pub type Palette = colors.Palette
 pub type Scale = colors.Scale
 pub type Depth = emboss.Depth

@@ -1,9 +1,9 @@
 // Fits a scale to the labels, and to the pixels that are outside the rectangles that it ignores.
 
 import ./colors { Scale }
-import ./labels { Spot }
 import ./range { Range }
 import ./raster { Point, Rect }
+import ./spots { Spot }
 import ./survey { Survey, is_between, is_outside }
 
 internal spec fn is_on_scale(survey: Survey, scale: Scale, x: Int, y: Int) -> Bool {

@@ -2,9 +2,9 @@
 
 import random
 import ./alignment { Distance, Lens, Millimeters, Rig }
-import ./report { Style }
 import ./scenes { Scene, gray, grid_of, picture_of, random_point_in_view, random_scene, rect }
 import ./schedule { ScheduleRequest }
+import ./style { Style }
 import ./survey { Survey }
 
 // The photo lens and the distance are kept for the plain schedule, which works out its own sizes.

@@ -4,6 +4,7 @@ import ./canvas { Canvas, black, white }
 import ./font
 import ./legend
 import ./raster { Point, Rect, Temperature, Zoom }
+import ./spots { Role, Spot }
 
 // The area is where the text is written on the report's picture.
 pub data Label { spot: Point, reading: Temperature, text: Text, area: Rect }
@@ -31,16 +32,11 @@ internal spec fn are_apart(labels: [Label]) -> Bool {
   }
 }
 
-// Why a spot is labeled. Patches are numbered from 1.
-internal type Role = dry | chosen | patch(Int)
-
 table prefix(role: Role) -> Text {
   :dry           => "DRY "
   :chosen        => ""
   :patch(number) => "P{number} "
 }
-
-internal data Spot { point: Point, reading: Temperature, role: Role }
 
 // These sizes are in dots.
 const arm = 4

@@ -4,20 +4,21 @@ import random
 import ./alignment { Rig }
 import ./labels { Label }
 import ./raster { Point, Rect }
-import ./report { Report, Style }
+import ./report { Report }
 import ./scenes { blank_wall, grid_of, random_point_in_view, rect }
 import ./schedule { ScheduleRequest }
+import ./style { Style }
 import ./survey { Survey }
 import ./walls { blank_photo, cold_strip, lone_sample, usual_rig, wall_grid, wall_of }
 
-const style = Style { dry_spot: Point { x: 200, y: 244 }, margin: 100 }
+const usual_style = Style { dry_spot: Point { x: 200, y: 244 }, margin: 100 }
 
 test "a label moves off a small leak" {
   survey = wall_of(lone_sample(1700))
-  expect Report.draw(survey, style).labels[0].area == rect(125, 239, 69, 11)
+  expect Report.draw(survey, usual_style).labels[0].area == rect(125, 239, 69, 11)
 
   // With this margin, nothing is damp.
-  expect Report.draw(survey, Style { ..style, margin: 150 }).labels[0].area
+  expect Report.draw(survey, Style { ..usual_style, margin: 150 }).labels[0].area
     == rect(207, 239, 69, 11)
 }
 
@@ -28,7 +29,7 @@ test "a label with leaks on both sides goes below its spot, or else above" {
   )
 
   survey = wall_of(wall_grid((x, y) => if leaks.has((x, y)) { 1700 } else { 2000 }))
-  expect Report.draw(survey, style).labels[0].area == area
+  expect Report.draw(survey, usual_style).labels[0].area == area
 }
 
 test "on a large photograph, a label moves off a small leak too" {
@@ -40,7 +41,7 @@ test "on a large photograph, a label moves off a small leak too" {
 
 test "a label whose places all cover damp takes the first" {
   survey = wall_of(cold_strip())
-  report = Report.draw(survey, Style { ..style, spots: [Point { x: 60, y: 240 }] })
+  report = Report.draw(survey, Style { ..usual_style, spots: [Point { x: 60, y: 240 }] })
   expect report.labels[1].area == rect(67, 235, 45, 11)
 }
 
@@ -101,5 +102,5 @@ test "damp is found where it is in the photograph, wherever the view begins" {
 
   // From 2,500 mm, that moves the view by 10 samples across and 5 down.
   survey = wall_of(grid, rig: Rig { ..usual_rig, offset_right: 400, offset_down: 200 })
-  expect Report.draw(survey, style).labels[0].area == rect(125, 239, 69, 11)
+  expect Report.draw(survey, usual_style).labels[0].area == rect(125, 239, 69, 11)
 }

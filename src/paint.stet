@@ -30,7 +30,7 @@ internal spec fn painted(survey: Survey, brush: Brush, x: Int, y: Int, channel: 
 }
 
 // Whether a byte is as it should be, if it's the one at that index of rows that are `stride` apart.
-internal spec fn is_painted(byte: Int, at: Int, stride: Int, survey: Survey, brush: Brush) -> Bool {
+spec fn is_painted(byte: Int, at: Int, stride: Int, survey: Survey, brush: Brush) -> Bool {
   stride > 0
     and if at % stride < 3 * survey.photo.width {
       byte == painted(survey, brush, at % stride / 3, at / stride, at % stride % 3)

@@ -2,8 +2,8 @@
 
 import ./colors { Ramp }
 import ./raster { Color, Picture, Point, Rect }
-import ./report { Style }
 import ./scenes { gray }
+import ./style { Style }
 import ./survey { Survey }
 
 fn brightness(photo: Picture, x: Int, y: Int) -> Int {

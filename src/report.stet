@@ -2,80 +2,27 @@
 
 import ./border { dash_at, is_near_dry }
 import ./canvas { Canvas }
-import ./colors { Palette, Ramp, Scale }
-import ./emboss { Depth, relief_at }
+import ./colors { Ramp, Scale }
+import ./emboss { relief_at }
 import ./fitting { fit_scale, has_between, is_on_scale }
 import ./frames { is_on_any_rim }
 import ./hatch { Margin, clear, has_damp, ink_at }
-import ./labels { Label, Role, Spot, are_apart, is_near, misses_marker, quotes }
+import ./labels { Label, are_apart, is_near, misses_marker, quotes }
 import ./legend
 import ./listing
-import ./paint { Brush, is_painted, paint, painted }
+import ./paint { Brush, paint, painted }
 import ./raster { BadImage, Picture, Point, Rect, Side, Temperature, max_side, side }
-import ./schedule { Patch, Schedule, ScheduleRequest }
+import ./schedule { Patch, Schedule }
+import ./spots { read_spots, with_patches }
+import ./style { BadStyle, Style }
 import ./survey { Survey, is_outside }
-
-pub data Style {
-  // A pixel of the photograph where the wall is known to be dry.
-  dry_spot: Point,
-
-  // What's colder than the dry spot's reading by more than this is hatched. It has to cover the
-  // camera's noise, so no default would be right.
-  margin: Margin,
-
-  // Other pixels to label with their readings.
-  spots: List<Point> = [],
-
-  palette: Palette = :iron,
-
-  // Set this to compare several pictures. Otherwise the scale is fitted to the enlarged
-  // temperatures and the readings in view.
-  scale: Scale? = none,
-
-  // Parts of the photograph that a fitted scale needn't hold, such as a radiator. It still holds
-  // every label's reading.
-  scale_ignores: List<Rect> = [],
-
-  outlines: Depth = 100,
-
-  // Set this to have the damp patches counted and measured.
-  schedule: ScheduleRequest? = none,
-}
 
 // The picture has the photograph at its top left, the scale below that, and any schedule at the
 // bottom. The first label is the dry spot's, then come those that were asked for, in order, and
 // then the listed patches'.
 pub data Report { picture: Picture, scale: Scale, labels: List<Label>, schedule: Schedule? = none }
 
-pub type BadStyle = out_of_view(Point) | empty_scale
-
-pub BadStyle is Shown {
-  fn text(self) -> Text {
-    match self {
-      :out_of_view(spot) => "the spot at {spot.x},{spot.y} is beyond the thermal view"
-      :empty_scale => "a scale's coldest end must be below its warmest"
-    }
-  }
-}
-
-// Whether its spots are all in view, and its scale isn't empty.
-spec fn Style.suits(self, survey: Survey) -> Bool {
-  survey.is_in_view(@dry_spot.x, @dry_spot.y)
-    and (every spot in @spots { survey.is_in_view(spot.x, spot.y) })
-    and if @scale is some(scale) { scale.coldest < scale.warmest }
-}
-
-fn Style.left_out(self) -> [Rect] {
-  if @schedule is some(request) { request.left_out } else { [] }
-}
-
-// Claims use this and the next in place of `Style.left_out` and `patches_of`, so that a slip in the
-// code can't change them too.
-spec fn Style.rectangles(self) -> [Rect] {
-  request = @schedule else return []
-  request.left_out
-}
-
+// Claims use this in place of `patches_of`, so that a slip in the code can't change them too.
 spec fn Report.patches(self) -> [Patch] {
   schedule = @schedule else return []
   schedule.patches
@@ -405,57 +352,12 @@ fn rows_of(schedule: Schedule?, photo: Picture) -> List<Text> {
   listing.wrap(found.lines(), width_for(photo), photo.zoom())
 }
 
-// The dry spot comes first.
-fn read_spots(survey: Survey, style: Style) -> List<Spot> fails BadStyle {
-  claim fails
-    == not (survey.is_in_view(style.dry_spot.x, style.dry_spot.y)
-      and every spot in style.spots { survey.is_in_view(spot.x, spot.y) })
-  claim if succeeds {
-    result.size == 1 + style.spots.size and every i, spot in result {
-      spot.point == (if i == 0 { style.dry_spot } else { style.spots[i - 1] })
-        and spot.role == (if i == 0 { :dry } else { :chosen })
-        and survey.is_in_view(spot.point.x, spot.point.y)
-        and spot.reading == survey.reading(spot.point.x, spot.point.y)
-    }
-  }
-
-  var spots = [read_spot(survey, style.dry_spot, :dry)].list()
-  for point in style.spots { spots.push(read_spot(survey, point, :chosen)) }
-  spots
-}
-
-fn read_spot(survey: Survey, point: Point, role: Role) -> Spot fails BadStyle {
-  Spot { point, reading: survey.reading_at(point) else fail :out_of_view(point), role }
-}
-
 fn schedule_for(survey: Survey, dry: Temperature, style: Style) -> Schedule? {
   Schedule.of(survey, dry, style.margin, try style.schedule)
 }
 
 fn patches_of(schedule: Schedule?) -> [Patch] {
   if schedule is some(found) { found.patches } else { [] }
-}
-
-fn with_patches(chosen: [Spot], patches: [Patch]) -> List<Spot> {
-  claim result.size == chosen.size + patches.size
-  claim every i, spot in result {
-    if i < chosen.size {
-      spot == chosen[i]
-    } else {
-      patch = patches[i - chosen.size]
-      spot.point == patch.spot
-        and spot.reading == patch.reading
-        and spot.role is :patch(number)
-        and number == i - chosen.size + 1
-    }
-  }
-
-  var spots = copy chosen
-  for i, patch in patches {
-    spots.push(Spot { point: patch.spot, reading: patch.reading, role: :patch(i + 1) })
-  }
-
-  spots
 }
 
 // Ties the index of a pixel's byte to the ways that the canvas and `paint` take an index apart.

@@ -1,5 +1,7 @@
 import random
 import ./alignment { Extent, Lens, Rig }
+import ./colors { Palette }
+import ./emboss { Depth }
 import ./plain
 import ./scenes {
   Scene, find_text, gray, grid_of, matched_rig, picture_of, points_of, random_point_in_view,

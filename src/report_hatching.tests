@@ -4,10 +4,11 @@ import random
 import ./colors { Scale }
 import ./hatch { Margin }
 import ./raster { Point }
-import ./report { Report, Style }
+import ./report { Report }
 import ./scenes {
   blank_wall, gray, grid_of, points_of, random_point_in_view, random_scene, survey_of,
 }
+import ./style { Style }
 import ./survey { Survey }
 import ./walls { all_dry, blank_photo, cold_strip, lone_sample, wall_grid, wall_of }
 

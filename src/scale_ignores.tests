@@ -7,15 +7,16 @@ import ./jobs { Job, random_job }
 import ./plain_schedule { plain_schedule }
 import ./range { Range }
 import ./raster { Point, Rect, Temperature }
-import ./report { Report, Style }
+import ./report { Report }
 import ./scenes {
   blank_wall, gray, grid_of, points_of, random_point_in_view, random_scene, rect, shows, survey_of,
 }
 import ./schedule { ScheduleRequest }
+import ./style { Style }
 import ./survey { Survey }
 import ./walls { schedule_of, wall_grid, wall_of, wall_photo }
 
-const style = Style { dry_spot: Point { x: 600, y: 400 }, margin: 100 }
+const usual_style = Style { dry_spot: Point { x: 600, y: 400 }, margin: 100 }
 
 // These are the pixels of a radiator or a window, and two samples more on each side.
 const around_fixture = Rect { left: 384, top: 264, width: 152, height: 112 }
@@ -36,7 +37,7 @@ fn degrees(coldest: Temperature, warmest: Temperature) -> Scale {
   Scale { coldest: 100 * coldest, warmest: 100 * warmest }
 }
 
-fn ignoring(survey: Survey, scale_ignores: [Rect], usual: Style = style) -> Report {
+fn ignoring(survey: Survey, scale_ignores: [Rect], usual: Style = usual_style) -> Report {
   Report.draw(survey, Style { ..usual, scale_ignores })
 }
 
@@ -51,13 +52,13 @@ fn are_same(a: Report, b: Report) -> Bool {
 
 test "an ignored radiator is drawn just as it is on a chosen scale" {
   survey = radiator_room()
-  expect Report.draw(survey, style).scale == degrees(18, 60)
+  expect Report.draw(survey, usual_style).scale == degrees(18, 60)
 
   report = ignoring(survey, [around_fixture])
   expect report.scale == degrees(18, 20)
   expect scale_shows(report, "18.00°C") and not scale_shows(report, "≤18.00°C")
   expect scale_shows(report, "≥20.00°C")
-  expect are_same(report, Report.draw(survey, Style { ..style, scale: degrees(18, 20) }))
+  expect are_same(report, Report.draw(survey, Style { ..usual_style, scale: degrees(18, 20) }))
 }
 
 test "the heat that blurs past a rectangle is on the scale" {
@@ -79,17 +80,17 @@ test "rectangles may overlap, be empty or reach beyond the photograph" {
 
 test "ignoring every pixel is the same as ignoring none" {
   survey = radiator_room()
-  expect are_same(ignoring(survey, [rect(-10, -10, 700, 500)]), Report.draw(survey, style))
+  expect are_same(ignoring(survey, [rect(-10, -10, 700, 500)]), Report.draw(survey, usual_style))
 }
 
 test "with a chosen scale, the rectangles do nothing" {
-  (survey, chosen) = (radiator_room(), Style { ..style, scale: degrees(10, 30) })
+  (survey, chosen) = (radiator_room(), Style { ..usual_style, scale: degrees(10, 30) })
   expect are_same(ignoring(survey, [around_fixture], chosen), Report.draw(survey, chosen))
 }
 
 test "an ignored window is beyond the scale's cold end, and is hatched as before" {
   survey = window_room()
-  (usual, report) = (Report.draw(survey, style), ignoring(survey, [around_fixture]))
+  (usual, report) = (Report.draw(survey, usual_style), ignoring(survey, [around_fixture]))
   expect usual.scale == degrees(5, 20) and report.scale == degrees(18, 20)
   expect scale_shows(report, "≤18.00°C")
   expect scale_shows(report, "20.00°C") and not scale_shows(report, "≥20.00°C")
@@ -105,7 +106,7 @@ test "an ignored window is beyond the scale's cold end, and is hatched as before
 }
 
 fn with_schedule(left_out: [Rect] = [], smallest_area: Size = 0) -> Style {
-  Style { ..style, schedule: ScheduleRequest { smallest_area, left_out } }
+  Style { ..usual_style, schedule: ScheduleRequest { smallest_area, left_out } }
 }
 
 test "a schedule has the same lines, whether or not the radiator is ignored" {
@@ -126,14 +127,17 @@ test "a rectangle may be as far off, or as large, as its numbers allow" {
 }
 
 test "a spot that's labeled in an ignored rectangle is still on the scale" {
-  labeled = each(Style { ..style, spots: [on_fixture] }, Style { ..style, dry_spot: on_fixture })
+  labeled = each(
+    Style { ..usual_style, spots: [on_fixture] },
+    Style { ..usual_style, dry_spot: on_fixture },
+  )
   expect ignoring(radiator_room(), [around_fixture], labeled).scale == degrees(18, 60)
   expect ignoring(window_room(), [around_fixture], labeled).scale == degrees(5, 20)
 }
 
 test "a label widens the scale only as far as its own reading" {
   leak = rect(64, 64, 72, 72)
-  labeled = Style { ..style, spots: [Point { x: 100, y: 100 }] }
+  labeled = Style { ..usual_style, spots: [Point { x: 100, y: 100 }] }
   expect ignoring(radiator_room(), [around_fixture, leak]).scale == degrees(20, 21)
   expect ignoring(radiator_room(), [around_fixture, leak], labeled).scale == degrees(18, 20)
 }
@@ -198,7 +202,7 @@ test "a schedule doesn't bring back an ignored radiator that's beside a leak" {
   })
 
   (survey, radiator) = (wall_of(grid, photo), rect(376, 256, 168, 128))
-  usual = each(style, with_schedule(), with_schedule(smallest_area: 50))
+  usual = each(usual_style, with_schedule(), with_schedule(smallest_area: 50))
   expect ignoring(survey, [radiator], usual).scale == degrees(18, 20)
 
   labeled = Style { ..usual, spots: [Point { x: 450, y: 300 }] }

@@ -4,8 +4,9 @@ import ./colors { Palette, Scale }
 import ./emboss { Depth }
 import ./jobs { random_job }
 import ./plain_schedule { plain_schedule }
-import ./report { Report, Style }
+import ./report { Report }
 import ./scenes { rect, shows }
+import ./style { Style }
 import ./walls {
   all_dry, blank_photo, cold_strip, one_block, schedule_of, scheduled, twenty_five_blocks,
   two_blocks, unscheduled, wall_grid, wall_of, wall_photo,

@@ -5,9 +5,10 @@ import ./colors { Ramp }
 import ./jobs { random_job }
 import ./plain
 import ./raster { Point, Rect }
-import ./report { Report, Style }
+import ./report { Report }
 import ./scenes { gray, grid_of, picture_of, points_of, rect, shows_at, square_lens }
 import ./schedule { ScheduleRequest }
+import ./style { Style }
 import ./survey { Survey }
 import ./walls {
   all_dry, blank_photo, cold_strip, schedule_of, scheduled, two_blocks, unscheduled, wall_of,

@@ -3,9 +3,10 @@
 
 import ./alignment { Distance, Lens, Rig }
 import ./raster { Grid, Picture, Point, Rect }
-import ./report { Report, Style }
+import ./report { Report }
 import ./scenes { gray, grid_of, picture_of }
 import ./schedule { Schedule, ScheduleRequest }
+import ./style { Style }
 import ./survey { Survey }
 
 const lens = Lens { width: 1280, height: 960 }
