@@ -152,7 +152,12 @@ internal spec fn is_near(spot: Point, x: Int, y: Int, zoom: Int) -> Bool {
   -5 * zoom <= x - spot.x + zoom / 2 < 6 * zoom and -5 * zoom <= y - spot.y + zoom / 2 < 6 * zoom
 }
 
-// Whether an area has no pixel in that square.
+// Whether a label or a marker may be drawn on a pixel.
+internal spec fn is_marked(labels: [Label], x: Int, y: Int, zoom: Int) -> Bool {
+  any label in labels { label.area.covers(x, y) or is_near(label.spot, x, y, zoom) }
+}
+
+// Whether an area has no pixel in the square of a spot's marker.
 internal spec fn misses_marker(area: Rect, spot: Point, zoom: Int) -> Bool {
   left = spot.x - zoom / 2 - 5 * zoom
   top = spot.y - zoom / 2 - 5 * zoom

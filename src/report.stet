@@ -1,17 +1,16 @@
 // Draws a survey as the picture that goes in an assessor's report.
 
 import ./border { dash_at, is_near_dry }
-import ./canvas { Canvas }
 import ./colors { Ramp, Scale }
+import ./drawing { draw_picture }
 import ./emboss { relief_at }
 import ./fitting { fit_scale, has_between, is_on_scale }
 import ./frames { is_on_any_rim }
-import ./hatch { Margin, clear, has_damp, ink_at }
-import ./labels { Label, are_apart, is_near, misses_marker, quotes }
-import ./legend
-import ./listing
-import ./paint { Brush, paint, painted }
-import ./raster { BadImage, Picture, Point, Rect, Side, Temperature, max_side, side }
+import ./hatch { clear, ink_at }
+import ./labels { Label, are_apart, is_marked, misses_marker, quotes }
+import ./layout { Layout, rows_of }
+import ./paint { Brush }
+import ./raster { BadImage, Picture, Point, Temperature, max_side }
 import ./schedule { Patch, Schedule }
 import ./spots { read_spots, with_patches }
 import ./style { BadStyle, Style }
@@ -26,11 +25,6 @@ pub data Report { picture: Picture, scale: Scale, labels: List<Label>, schedule:
 spec fn Report.patches(self) -> [Patch] {
   schedule = @schedule else return []
   schedule.patches
-}
-
-// Whether a label or a marker may be drawn on a pixel.
-spec fn is_marked(labels: [Label], x: Int, y: Int, zoom: Int) -> Bool {
-  any label in labels { label.area.covers(x, y) or is_near(label.spot, x, y, zoom) }
 }
 
 spec fn is_damp_at(survey: Survey, style: Style, x: Int, y: Int) -> Bool {
@@ -246,110 +240,13 @@ pub fn Report.draw(survey: Survey, style: Style) -> Report fails BadStyle | BadI
   all_estimates = survey.range_of_estimates()
   scale = style.scale else fit_scale(survey, style.scale_ignores, all_estimates, spots)
 
-  photo = survey.photo
-  zoom = photo.zoom()
-  legend_bottom = photo.height + legend.height * zoom
-  placed = labels.place(
-    spots,
-    survey.view(),
-    legend_bottom,
-    zoom,
-    area => has_damp_in(survey, area, dry, style.margin),
-  )
-  var labels_bottom = legend_bottom
-  for label in placed {
-    invariant legend_bottom <= labels_bottom <= legend_bottom + 11 * zoom * spots.size
-
-    labels_bottom = max(labels_bottom, label.area.bottom())
-  }
+  layout = Layout.new(survey, spots, schedule, dry, style.margin)
 
   ramp = Ramp.new(style.palette, scale)
+  zoom = survey.photo.zoom()
   brush = Brush { ramp, outlines: style.outlines, dry, margin: style.margin, zoom }
-  rows = rows_of(schedule, photo)
-  height = labels_bottom + rows.size * listing.row_height * zoom
-  var canvas = Canvas.new(width_for(photo), side(height), zoom)
-  draw_photograph(edit canvas, survey, brush, style.left_out())
-
-  spec bare = canvas
-  legend.draw(edit canvas, photo.height, brush, all_estimates)
-  listing.draw(edit canvas, labels_bottom, rows)
-  for label in placed {
-    invariant canvas.keeps(bare, (x, y) => {
-      y >= photo.height or (survey.is_in_view(x, y) and is_marked(placed, x, y, zoom))
-    })
-
-    labels.draw(edit canvas, label, survey.view())
-  }
-
-  prove every y in 0..photo.height {
-    every x in 0..photo.width {
-      every channel in 0..3 {
-        (survey.is_in_view(x, y) and is_marked(placed, x, y, zoom))
-          or (canvas.rgb.get(3 * (y * canvas.width + x) + channel) else 0)
-            == framed(survey, brush, style.left_out(), x, y, channel)
-      }
-    }
-  } by {
-    byte_is_at(canvas.width, photo.height, x, y, channel)
-  }
-
-  picture = Picture.new(canvas.width, height, take canvas.rgb)
-  Report { picture, scale, labels: placed, schedule }
-}
-
-// What one channel of a pixel of the photograph is, below any marker or label.
-spec fn framed(
-  survey: Survey,
-  brush: Brush,
-  left_out: [Rect],
-  x: Int,
-  y: Int,
-  channel: Int,
-) -> Int {
-  if survey.is_in_view(x, y) and is_on_any_rim(left_out, 2 * brush.zoom, x, y) {
-    if is_on_any_rim(left_out, brush.zoom, x, y) { 0 } else { 255 }
-  } else {
-    painted(survey, brush, x, y, channel)
-  }
-}
-
-fn draw_photograph(edit canvas: Canvas, survey: Survey, brush: Brush, left_out: [Rect]) {
-  proved require canvas.zoom == brush.zoom, canvas.width >= survey.photo.width
-  claim canvas.width == old canvas.width
-    and canvas.height == old canvas.height
-    and canvas.zoom == brush.zoom
-    and canvas.rgb.size == old canvas.rgb.size
-  claim every y in 0..survey.photo.height {
-    every x in 0..survey.photo.width {
-      every channel in 0..3 {
-        (canvas.rgb.get(3 * (y * canvas.width + x) + channel) else 0)
-          == framed(survey, brush, left_out, x, y, channel)
-      }
-    }
-  } by {
-    byte_is_at(canvas.width, survey.photo.height, x, y, channel)
-  }
-
-  stride = 3 * canvas.width
-  paint(survey, brush, edit canvas.rgb[..stride * survey.photo.height], stride)
-  frames.draw(edit canvas, left_out, survey.view())
-}
-
-// The area has to be in view.
-fn has_damp_in(survey: Survey, area: Rect, dry: Temperature, margin: Margin) -> Bool {
-  left = area.left - survey.view().left
-  for y in area.top..area.bottom() {
-    if has_damp(survey.estimates_in_row(y)[left..left + area.width], dry, margin) { return true }
-  }
-
-  false
-}
-
-fn width_for(photo: Picture) -> Side { max(photo.width, legend.min_width * photo.zoom()) }
-
-fn rows_of(schedule: Schedule?, photo: Picture) -> List<Text> {
-  found = schedule else return []
-  listing.wrap(found.lines(), width_for(photo), photo.zoom())
+  picture = draw_picture(survey, layout, brush, style.left_out(), all_estimates)
+  Report { picture, scale, labels: layout.labels, schedule }
 }
 
 fn schedule_for(survey: Survey, dry: Temperature, style: Style) -> Schedule? {
@@ -358,14 +255,4 @@ fn schedule_for(survey: Survey, dry: Temperature, style: Style) -> Schedule? {
 
 fn patches_of(schedule: Schedule?) -> [Patch] {
   if schedule is some(found) { found.patches } else { [] }
-}
-
-// Ties the index of a pixel's byte to the ways that the canvas and `paint` take an index apart.
-proof fn byte_is_at(width: Int, height: Int, x: Int, y: Int, channel: Int) {
-  require 0 <= x < width, 0 <= y < height, 0 <= channel < 3
-
-  spec at = 3 * (y * width + x) + channel
-  claim 0 <= at < 3 * width * height
-  claim at / 3 % width == x and at / 3 / width == y
-  claim at % (3 * width) == 3 * x + channel and at / (3 * width) == y
 }
