@@ -1,5 +1,7 @@
 // Draws a survey as the picture that goes in an assessor's report.
 
+part report_proof
+
 import ./border { dash_at, is_near_dry }
 import ./colors { Ramp, Scale }
 import ./drawing { draw_picture }
@@ -20,39 +22,6 @@ import ./survey { Survey, is_outside }
 // bottom. The first label is the dry spot's, then come those that were asked for, in order, and
 // then the listed patches'.
 pub data Report { picture: Picture, scale: Scale, labels: List<Label>, schedule: Schedule? = none }
-
-// Claims use this in place of `patches_of`, so that a slip in the code can't change them too.
-spec fn Report.patches(self) -> [Patch] {
-  schedule = @schedule else return []
-  schedule.patches
-}
-
-spec fn is_damp_at(survey: Survey, style: Style, x: Int, y: Int) -> Bool {
-  survey.is_in_view(x, y)
-    and survey.reading(style.dry_spot.x, style.dry_spot.y) - survey.estimate(x, y) > style.margin
-}
-
-spec fn touches_dry_wall(survey: Survey, style: Style, x: Int, y: Int) -> Bool {
-  (survey.is_in_view(x - 1, y) and not is_damp_at(survey, style, x - 1, y))
-    or (survey.is_in_view(x + 1, y) and not is_damp_at(survey, style, x + 1, y))
-    or (survey.is_in_view(x, y - 1) and not is_damp_at(survey, style, x, y - 1))
-    or (survey.is_in_view(x, y + 1) and not is_damp_at(survey, style, x, y + 1))
-}
-
-// The ink on a pixel in view, which is clear if it isn't hatched. No palette or scale comes into
-// it.
-spec fn hatching_at(survey: Survey, dry_spot: Point, margin: Int, x: Int, y: Int) -> Int {
-  limit = survey.reading(dry_spot.x, dry_spot.y) - margin
-  if survey.estimate(x, y) >= limit { return clear }
-
-  zoom = survey.photo.zoom()
-  across = x - survey.view().left
-  if is_near_dry(survey, limit, x, y, zoom) {
-    dash_at(across, y, zoom)
-  } else {
-    ink_at(across + y, zoom)
-  }
-}
 
 // It fails with BadImage only if the scale, the labels and a schedule's lines make the picture too
 // tall to be one.
@@ -128,14 +97,7 @@ pub fn Report.draw(survey: Survey, style: Style) -> Report fails BadStyle | BadI
   claim if succeeds and result.schedule is some(schedule) { schedule.is_measured_by(survey.ruler) }
 
   // Every spot and listed patch gets a label, which has the sensor's reading.
-  claim if succeeds {
-    result.labels.size == 1 + style.spots.size + result.patches().size
-      and result.labels[0].spot == style.dry_spot
-      and (every i, spot in style.spots { result.labels[i + 1].spot == spot })
-      and every i, patch in result.patches() {
-        result.labels[1 + style.spots.size + i].spot == patch.spot
-      }
-  }
+  claim if succeeds { result.labels_every_spot(style) }
 
   claim if succeeds {
     every label in result.labels {
@@ -153,83 +115,26 @@ pub fn Report.draw(survey: Survey, style: Style) -> Report fails BadStyle | BadI
 
   // A label has just the room that its text needs, and shares none of it with another. It's either
   // in view and clear of every marker, or below the scale.
-  claim if succeeds {
-    zoom = survey.photo.zoom()
-    are_apart(result.labels) and every label in result.labels {
-      label.fits_text(zoom)
-        and (label.area.top >= survey.photo.height + 54 * zoom
-          or (label.area.is_inside(survey.view())
-            and every other in result.labels { misses_marker(label.area, other.spot, zoom) }))
-    }
-  }
+  claim if succeeds { result.gives_labels_room(survey) }
 
   claim if succeeds {
     result.picture.width >= survey.photo.width and result.picture.height > survey.photo.height
   }
 
   // Beyond the thermal view, the photograph is left as it was.
-  claim if succeeds {
-    every y in 0..survey.photo.height {
-      every x in 0..survey.photo.width {
-        survey.is_in_view(x, y) or every channel in 0..3 {
-          result.picture.byte(x, y, channel) == survey.photo.byte(x, y, channel)
-        }
-      }
-    }
-  }
+  claim if succeeds { result.keeps_photograph_beyond_view(survey) }
 
   // In view, a pixel that's clear of the labels, markers and frames has its hatching's ink. If it
   // has none, it has its temperature's color on the report's scale, with any outline pressed in.
   claim if succeeds {
-    zoom = survey.photo.zoom()
-    ramp = Ramp.new(style.palette, result.scale)
-    every y in 0..survey.photo.height {
-      every x in 0..survey.photo.width {
-        if survey.is_in_view(x, y)
-            and not is_marked(result.labels, x, y, zoom)
-            and not is_on_any_rim(style.rectangles(), 2 * zoom, x, y) {
-          ink = hatching_at(survey, style.dry_spot, style.margin, x, y)
-          color = ramp.color_for(survey.estimate(x, y))
-          relief = relief_at(survey.photo, x, y, style.outlines, (zoom + 1) / 2)
-          every channel in 0..3 {
-            result.picture.byte(x, y, channel)
-              == if ink != clear { ink } else { max(min(color.channel(channel) + relief, 255), 0) }
-          }
-        }
-      }
-    }
+    result.colors_and_hatches_view(survey, style, Ramp.new(style.palette, result.scale))
   }
 
   // A rectangle that's left out has a frame in its outermost two dots, black outside white.
-  claim if succeeds {
-    zoom = survey.photo.zoom()
-    every y in 0..survey.photo.height {
-      every x in 0..survey.photo.width {
-        if survey.is_in_view(x, y)
-            and not is_marked(result.labels, x, y, zoom)
-            and is_on_any_rim(style.rectangles(), 2 * zoom, x, y) {
-          every channel in 0..3 {
-            result.picture.byte(x, y, channel)
-              == if is_on_any_rim(style.rectangles(), zoom, x, y) { 0 } else { 255 }
-          }
-        }
-      }
-    }
-  }
+  claim if succeeds { result.frames_left_out(survey, style) }
 
   // No damp area passes for dry, whatever its shape: where it meets dry wall, it's black or white.
-  claim if succeeds {
-    every y in 0..survey.photo.height {
-      every x in 0..survey.photo.width {
-        if is_damp_at(survey, style, x, y)
-            and touches_dry_wall(survey, style, x, y)
-            and not is_marked(result.labels, x, y, survey.photo.zoom()) {
-          (every channel in 0..3 { result.picture.byte(x, y, channel) == 0 })
-            or every channel in 0..3 { result.picture.byte(x, y, channel) == 255 }
-        }
-      }
-    }
-  }
+  claim if succeeds { result.borders_all_damp(survey, style) }
 
   chosen = read_spots(survey, style)
   if style.scale is some(given) and given.coldest >= given.warmest { fail BadStyle.empty_scale }
