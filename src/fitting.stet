@@ -4,10 +4,10 @@ import ./colors { Scale }
 import ./range { Range }
 import ./raster { Point, Rect }
 import ./spots { Spot }
-import ./survey { Survey, is_between, is_outside }
+import ./survey { Survey, are_both_in, is_outside }
 
 internal spec fn is_on_scale(survey: Survey, scale: Scale, x: Int, y: Int) -> Bool {
-  is_between(survey, scale.coldest, scale.warmest, x, y)
+  are_both_in(survey, scale.coldest, scale.warmest, x, y)
 }
 
 // Whether a pixel that's outside the rectangles, or any in view if they cover them all, has an
@@ -27,12 +27,12 @@ internal spec fn has_between(survey: Survey, rects: [Rect], low: Int, high: Int)
 spec fn holds_pixels(survey: Survey, rects: [Rect], low: Int, high: Int) -> Bool {
   (every point: Point {
     if is_outside(survey, rects, point.x, point.y) {
-      is_between(survey, low, high, point.x, point.y)
+      are_both_in(survey, low, high, point.x, point.y)
     }
   })
     and if every point: Point { not is_outside(survey, rects, point.x, point.y) } {
       every point: Point {
-        if survey.is_in_view(point.x, point.y) { is_between(survey, low, high, point.x, point.y) }
+        if survey.is_in_view(point.x, point.y) { are_both_in(survey, low, high, point.x, point.y) }
       }
     }
 }

@@ -115,7 +115,7 @@ internal spec fn is_outside(survey: Survey, rects: [Rect], x: Int, y: Int) -> Bo
 }
 
 // Whether a pixel's enlarged temperature and its reading are both from `low` to `high`.
-internal spec fn is_between(survey: Survey, low: Int, high: Int, x: Int, y: Int) -> Bool {
+internal spec fn are_both_in(survey: Survey, low: Int, high: Int, x: Int, y: Int) -> Bool {
   low <= survey.estimate(x, y) <= high and low <= survey.reading(x, y) <= high
 }
 
@@ -138,7 +138,7 @@ spec fn is_tight(survey: Survey, rects: [Rect], range: Range) -> Bool {
 internal fn Survey.range_of_both_outside(self, rects: [Rect]) -> Range? {
   claim every point: Point {
     if is_outside(self, rects, point.x, point.y) {
-      result is some(range) and is_between(self, range.coldest, range.warmest, point.x, point.y)
+      result is some(range) and are_both_in(self, range.coldest, range.warmest, point.x, point.y)
     }
   }
 
@@ -150,7 +150,7 @@ internal fn Survey.range_of_both_outside(self, rects: [Rect]) -> Range? {
     invariant if so_far is some(range) { is_tight(self, rects, range) }
     invariant every point: Point {
       if point.y < y and is_outside(self, rects, point.x, point.y) {
-        so_far is some(range) and is_between(self, range.coldest, range.warmest, point.x, point.y)
+        so_far is some(range) and are_both_in(self, range.coldest, range.warmest, point.x, point.y)
       }
     }
 
@@ -164,7 +164,7 @@ internal fn Survey.range_of_both_outside(self, rects: [Rect]) -> Range? {
 fn range_of_both_in_row(survey: Survey, rects: [Rect], y: Int) -> Range? {
   claim every x: Int {
     if is_outside(survey, rects, x, y) {
-      result is some(range) and is_between(survey, range.coldest, range.warmest, x, y)
+      result is some(range) and are_both_in(survey, range.coldest, range.warmest, x, y)
     }
   }
 
