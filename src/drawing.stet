@@ -34,8 +34,6 @@ internal fn draw_picture(
           or result.byte(x, y, channel) == framed(survey, brush, left_out, x, y, channel)
       }
     }
-  } by {
-    byte_is_at(layout.width, survey.photo.height, x, y, channel)
   }
 
   photo = survey.photo

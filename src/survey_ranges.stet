@@ -147,7 +147,6 @@ internal fn Survey.range_of_both_outside(self, rects: [Rect]) -> Range? {
   view = @view()
   var so_far: Range? = none
   for y in view.top..view.bottom() {
-    invariant if so_far is some(range) { is_tight(self, rects, range) }
     invariant every point: Point {
       if point.y < y and is_outside(self, rects, point.x, point.y) {
         so_far is some(range) and are_both_in(self, range.coldest, range.warmest, point.x, point.y)
