@@ -1,5 +1,5 @@
 // Measures README.md's table of edges at every whole degree, wherever the edge cuts a sample. It
-// takes some 20 minutes, so the gate doesn't run it:
+// takes 20 to 40 minutes, so the gate doesn't run it:
 //
 //     stet build slow/every_edge.stet -o tmp/every_edge && tmp/every_edge
 
